@@ -1,0 +1,22 @@
+# Notes
+
+## Open questions about the spec
+- **Which effects are unwanted?** The spec says "differences between sites or periods". We take a
+  group's expected average to be its site's effect plus its period's plus its treatment's. A time
+  trend that differs by site, a treatment that works differently by site, and carry-over from an
+  earlier period aren't modeled, and every report says so.
+- **What is a group's size for?** It can't change what's separable. We use it to choose, among all
+  the weights that cancel, those with the least variance.
+- **May a planned group be forbidden?** We allow it and print a note, so that `forbid North * *`
+  can mean "North can take no more groups".
+- **May a suggestion open a new site or period?** Only one that the file names. We never invent one.
+
+## Rules that must always hold
+1. A comparison is approved only with weights that cancel every site and period effect exactly,
+   and leave exactly the comparison that I asked for.
+2. A comparison is called tangled only if no weights at all could separate it.
+3. A suggested group never uses a combination that I marked as forbidden.
+4. If I add the suggested groups, the comparison can be separated. I'm told that nothing would help
+   only if no allowed groups would.
+5. Renaming or reordering the sites and treatments never changes a verdict.
+6. A line that can't be understood stops the check. It's never skipped or guessed at.
