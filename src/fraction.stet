@@ -1,0 +1,81 @@
+// Exact numbers, as the statistician writes and reads them.
+import big { Integer }
+
+pub fn whole(n: Int) -> Integer { Integer.from_int(n) }
+
+// The result is never negative.
+pub fn gcd(a: Integer, b: Integer) -> Integer { a.magnitude.gcd(b.magnitude).to_integer() }
+
+pub fn lcm(a: Integer, b: Integer) -> Integer { divide_exactly(a, gcd(a, b)).mul(b).abs() }
+
+pub fn divide_exactly(n: Integer, divisor: Integer) -> Integer {
+  division = n.div_rem_truncated(divisor) else panic("the divisor isn't zero")
+  if not division.remainder.is_zero() { panic("the divisor is a factor") }
+  division.quotient
+}
+
+pub fn divide_rounded(n: Integer, divisor: Integer) -> Integer {
+  n.div_rounded(divisor, :half_even) else panic("the divisor isn't zero")
+}
+
+pub fn power_of_ten(exponent: Size) -> Integer { whole(10).pow(exponent) }
+
+// A fraction in lowest terms, with a positive denominator.
+pub type Fraction { pub readonly numerator: Integer, pub readonly denominator: Integer }
+
+pub fn Fraction.new(numerator: Integer, denominator: Integer) -> Fraction {
+  require not denominator.is_zero()
+
+  common = gcd(numerator, denominator).mul_int(denominator.sign())
+  Fraction {
+    numerator: divide_exactly(numerator, common),
+    denominator: divide_exactly(denominator, common),
+  }
+}
+
+// Reads a number such as 2, -0.25 or 1/3.
+pub fn parse(text: Str) -> Fraction? {
+  sign = if text.starts_with("-") { -1 } else { 1 }
+  unsigned = text.strip_prefix("-") else text.trim_prefix("+")
+  if unsigned.cut('/') is (above, some(below)) {
+    denominator = try parse_digits(below)
+    if denominator.is_zero() { return none }
+    return Fraction((try parse_digits(above)).mul_int(sign), denominator)
+  }
+
+  (units, after_point) = unsigned.cut('.')
+  places = after_point else ""
+  Fraction((try parse_digits("{units}{places}")).mul_int(sign), power_of_ten(places.size))
+}
+
+fn parse_digits(digits: Str) -> Integer? {
+  (try big.Nat.parse_decimal(digits, max_digits: digits.size)).to_integer()
+}
+
+// Returns how many decimal places the number has, or none if they never end.
+pub fn Fraction.decimal_places(self) -> Size? {
+  var rest = @denominator, places: Size = 0
+  while rest != whole(1) {
+    common = gcd(rest, whole(10))
+    if common == whole(1) { return none }
+    rest = divide_exactly(rest, common)
+    places += 1
+  }
+
+  places
+}
+
+// Writes the number without rounding: as a decimal if it has one, and otherwise as a fraction.
+pub fn Fraction.exact_text(self) -> Text {
+  places = @decimal_places() else return "{@numerator}/{@denominator}"
+  @rounded_text(places)
+}
+
+pub fn Fraction.rounded_text(self, places: Size) -> Text {
+  scaled = divide_rounded(@numerator.mul(power_of_ten(places)), @denominator)
+  if places == 0 { return "{scaled}" }
+  digits = scaled.abs().decimal().pad_start(places + 1, '0')
+  point = digits.size - places
+  sign = if @numerator.negative { "-" } else { "" }
+  "{sign}{digits[..point]}.{digits[point..]}"
+}

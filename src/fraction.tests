@@ -1,0 +1,26 @@
+fn rewritten(text: Str) -> Text? { (try parse(text)).exact_text() }
+
+test "a number is written in lowest terms, as a decimal if it has one" {
+  expect rewritten("2") == "2"
+  expect rewritten("+2.50") == "2.5"
+  expect rewritten("-1/8") == "-0.125"
+  expect rewritten(".5") == "0.5"
+  expect rewritten("-4/12") == "-1/3"
+  expect rewritten("-0") == "0"
+  expect rewritten("123456789012345678901234567890/10") == "12345678901234567890123456789"
+}
+
+test "anything else isn't a number" {
+  expect parse(each("", "-", ".", "1/0", "1/", "/2", "1/-2", "--1", "-+1", "1.2.3", "1e3", "0,5"))
+    is none
+}
+
+test "what's written reads back as the same number" (numerator: Int, denominator: Int) {
+  if denominator == 0 { return }
+  number = Fraction(whole(numerator), whole(denominator))
+  expect parse(number.exact_text()) == number
+  expect number.numerator.mul_int(denominator) == number.denominator.mul_int(numerator)
+}
+
+expect Fraction(whole(-2), whole(3)).rounded_text(4) == "-0.6667"
+expect Fraction(whole(2999), whole(300)).rounded_text(2) == "10.00"
