@@ -1,0 +1,48 @@
+// Returns the mistake in a file that has two good groups and then `rest`.
+fn mistake_in(rest: Str) -> Text {
+  _ = read("group North A 1 10\ngroup South B 1 10\n{rest}") catch e {
+    return "{e.line else 0}: {e.message}"
+  }
+
+  "no mistake"
+}
+
+test "reads groups, spare levels and bans, in any order" {
+  plan = read(
+    "\u{feff}forbid East * 2\r\n\r\n# A comment\r\ngroup \"St Mary's\" A 1 40\r\nsites East\r\ngroup East A 2 7"
+  )
+  expect plan.names.site == ["St Mary's", "East"] and plan.names.period == ["1", "2"]
+  expect plan.groups == [
+    Group { cell: Cell { site: 0, treatment: 0, period: 0 }, size: 40, line: 4 },
+    Group { cell: Cell { site: 1, treatment: 0, period: 1 }, size: 7, line: 6 },
+  ]
+  expect plan.bans == [Ban { site: 1, treatment: none, period: 1 }]
+}
+
+test "a site and a period may share a name, and a name in quotes isn't a wildcard" {
+  plan = read("group 1 \"*\" 2 5\ngroup 2 B 1 5\nforbid 1 \"*\" 1")
+  expect plan.bans == [Ban { site: 0, treatment: 0, period: 1 }]
+}
+
+test "a line that can't be understood is refused" {
+  expect mistake_in("forbids North A 1").starts_with("3: a line begins with one of: group, ")
+  expect mistake_in("group St Mary A 1 10").starts_with("3: expected: group SITE")
+  expect mistake_in("forbid North A") == "3: expected: forbid SITE TREATMENT PERIOD, with * for any"
+  expect mistake_in("periods") == "3: expected: periods NAME NAME ..."
+  expect mistake_in("group * A 1 10") == "3: * stands for any site only after forbid"
+  expect mistake_in("\nsites \"East") == "4: a quote isn't closed"
+  expect read("# empty") fails Mistake { line: none, .. }
+}
+
+test "a group has at least one patient" {
+  size = each("0", "-3", "2.5", "many", "9223372036854775808")
+  expect mistake_in("group North A 1 {size}")
+    == "3: a size is a whole number from 1 to 9223372036854775807"
+}
+
+test "a misspelled name is refused" {
+  expect mistake_in("forbid Nroth * *")
+    == "3: no group has the site Nroth. If it's spelled right, add the line: sites Nroth"
+  expect mistake_in(each("forbid north * *", "group north A 1 10"))
+    == "3: the site north is written as North elsewhere"
+}

@@ -1,0 +1,39 @@
+// Splits a line of a study file into words, and writes a name so that it reads back as one.
+import scan
+
+// A word in quotes is always a name, even if it looks like a sign or a wildcard.
+pub data Word { text: Text, is_quoted: Bool = false }
+
+pub table WordError | message: Str {
+  open_quote        | "a quote isn't closed"
+  stray_quote       | "quotes go around a whole name, with a space on each side"
+  blank_name        | "a name can't be blank"
+  control_character | "a name can't hold a control character"
+}
+
+pub fn Word.is_symbol(self, symbol: Str) -> Bool { not @is_quoted and @text == symbol }
+
+// A # at the start of a word begins a comment.
+pub fn split(line: Str) -> List<Word> {
+  var scanner = scan.new(line), words = List<Word>()
+  loop {
+    _ = scanner.eat_chars_while(c => c.is_space())
+    if scanner.is_at_end() or scanner.eat("#") { return words }
+    words.push(read_word(edit scanner))
+  }
+}
+
+fn read_word(edit scanner: scan.Scanner) -> Word {
+  is_quoted = scanner.eat(`"`)
+  text: Text = scanner.eat_chars_while(c => c != '"' and (is_quoted or not c.is_space()))
+  if is_quoted and not scanner.eat(`"`) { fail WordError.open_quote }
+  if scanner.peek() is some(next) and not next.is_space() { fail WordError.stray_quote }
+  if text.chars.all(c => c.is_space()) { fail WordError.blank_name }
+  if text.chars.any(c => c.is_unsafe_to_print()) { fail WordError.control_character }
+  Word { text, is_quoted }
+}
+
+pub fn quote(name: Str) -> Text {
+  is_special = name is "*" | "+" | "-" or name.starts_with("#")
+  if is_special or name.chars.any(c => c.is_space()) { "\"{name}\"" } else { name }
+}

@@ -1,0 +1,20 @@
+fn texts(line: Str) -> List<Text> { split(line).map(word => word.text) }
+
+expect texts("  group\t\"St Mary's\" 5-FU\u{a0}ward#2 40 # a \"comment")
+  == ["group", "St Mary's", "5-FU", "ward#2", "40"]
+
+expect texts("# nothing here").is_empty()
+expect split(`* "*"`).map(word => word.is_symbol("*")) == [true, false]
+
+test "a damaged word is refused" {
+  expect split(`a "b c`) fails :open_quote
+  expect split(each(`a"b"`, `"a"b`, `"a""b"`)) fails :stray_quote
+  expect split(each(`""`, `" "`)) fails :blank_name
+  expect split("a\u{1b}[2J") fails :control_character
+}
+
+test "a quoted name reads back as that name, and not as a symbol" {
+  name = each("North", "St Mary's", "*", "+", "-", "#3", "a\u{a0}b", "Zürich")
+  [word] = split(quote(name)) else panic("it's one word")
+  expect word.text == name and not ["*", "+", "-"].any(symbol => word.is_symbol(symbol))
+}
