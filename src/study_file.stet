@@ -1,6 +1,7 @@
 // Reads the text of a study file. README.md describes the format.
 import unicode
-import ./study { Ban, ByFactor, Cell, Factor, Group, GroupSize, Study }
+import ./formula
+import ./study { Ban, ByFactor, Cell, Factor, Group, GroupSize, Question, Study }
 import ./words { Word, quote }
 
 // `line` is none for a mistake in the file as a whole.
@@ -8,6 +9,7 @@ pub data Mistake { line: Int?, message: Text }
 
 table Keyword {
   group
+  compare
   forbid
   sites
   treatments
@@ -32,7 +34,7 @@ pub fn read(text: Str) -> Study {
       :sites => reader.read_names(line, :site)
       :treatments => reader.read_names(line, :treatment)
       :periods => reader.read_names(line, :period)
-      :forbid => {}
+      :compare | :forbid => {}
     }
   }
 
@@ -44,7 +46,15 @@ pub fn read(text: Str) -> Study {
   }
 
   for line in lines {
+    if line.keyword is :compare { reader.read_question(line) }
     if line.keyword is :forbid { reader.read_ban(line) }
+  }
+
+  if reader.study.questions.is_empty() {
+    fail Mistake {
+      line: none,
+      message: "there are no comparisons. Add a line such as: compare Drug - Placebo",
+    }
   }
 
   reader.study
@@ -88,6 +98,18 @@ fn parse_size(text: Str) -> GroupSize? { GroupSize.of(try text.to_int()) }
 fn Reader.read_names(edit self, line: Line, factor: Factor) {
   if line.words.is_empty() { fail line.mistake("expected: {factor.plural} NAME NAME ...") }
   for word in line.words { _ = @add_level(line, factor, word) }
+}
+
+fn Reader.read_question(edit self, line: Line) {
+  comparison = formula.read(line.words, @study.names.treatment.size, word => {
+    @known_level(line, :treatment, word)
+  }) catch formula.FormulaError(e) {
+    fail line.mistake(e.message)
+  }
+
+  title =
+    line.words.map(word => if word.is_quoted { quote(word.text) } else { word.text }).join(" ")
+  @study.questions.push(Question { title, comparison })
 }
 
 fn Reader.read_ban(edit self, line: Line) {

@@ -9,7 +9,7 @@ fn mistake_in(rest: Str) -> Text {
 
 test "reads groups, spare levels and bans, in any order" {
   plan = read(
-    "\u{feff}forbid East * 2\r\n\r\n# A comment\r\ngroup \"St Mary's\" A 1 40\r\nsites East\r\ngroup East A 2 7"
+    "\u{feff}forbid East * 2\r\n\r\n# A comment\r\ngroup \"St Mary's\" A 1 40\r\nsites East\r\ngroup East A 2 7\ntreatments B\ncompare A - B"
   )
   expect plan.names.site == ["St Mary's", "East"] and plan.names.period == ["1", "2"]
   expect plan.groups == [
@@ -20,7 +20,7 @@ test "reads groups, spare levels and bans, in any order" {
 }
 
 test "a site and a period may share a name, and a name in quotes isn't a wildcard" {
-  plan = read("group 1 \"*\" 2 5\ngroup 2 B 1 5\nforbid 1 \"*\" 1")
+  plan = read("group 1 \"*\" 2 5\ngroup 2 B 1 5\nforbid 1 \"*\" 1\ncompare B - \"*\"")
   expect plan.bans == [Ban { site: 0, treatment: 0, period: 1 }]
 }
 
@@ -45,4 +45,14 @@ test "a misspelled name is refused" {
     == "3: no group has the site Nroth. If it's spelled right, add the line: sites Nroth"
   expect mistake_in(each("forbid north * *", "group north A 1 10"))
     == "3: the site north is written as North elsewhere"
+}
+
+test "a comparison is read with its title, and a study needs one" {
+  plan = read("compare  \"High dose\"   -  A  # main\ngroup N A 1 5\ntreatments \"High dose\"")
+  expect plan.questions.map(question => question.title) == [`"High dose" - A`]
+  expect plan.questions[0].comparison.numerators.map(n => n.to_int()) == [-1, 1]
+  expect mistake_in("").starts_with("0: there are no comparisons")
+  expect mistake_in("compare A + B")
+    .starts_with("3: a comparison's coefficients have to add up to 0")
+  expect mistake_in("compare A - C").starts_with("3: no group has the treatment C")
 }
