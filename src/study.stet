@@ -39,10 +39,18 @@ pub data Study {
   questions: List<Question> = [],
 }
 
-pub fn Study.cells(self) -> List<Cell> { @groups.map(group => group.cell) }
+// All that a verdict depends on: a cell for each group, with no names or sizes.
+pub data Design { level_counts: ByFactor<Size>, cells: List<Cell> }
 
-pub fn Study.level_counts(self) -> ByFactor<Size> {
-  ByFactor { site: @names.site.size, treatment: @names.treatment.size, period: @names.period.size }
+pub fn Study.design(self) -> Design {
+  Design {
+    level_counts: ByFactor {
+      site: @names.site.size,
+      treatment: @names.treatment.size,
+      period: @names.period.size,
+    },
+    cells: @groups.map(group => group.cell),
+  }
 }
 
 pub fn is_forbidden(bans: [Ban], cell: Cell) -> Bool {

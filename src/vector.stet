@@ -83,7 +83,7 @@ pub fn Vector.direction(take self) -> Vector {
 
 // Takes away the multiple of `row` that clears the column where `row` begins, and returns the
 // direction of what's left.
-pub fn Vector.eliminate(self, row: Vector) -> Vector {
+pub fn Vector.eliminate(take self, row: Vector) -> Vector {
   require not row.is_zero()
 
   pivot = row.entries[0]
