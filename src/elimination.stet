@@ -16,15 +16,6 @@ fn Echelon.row_at(self, column: Size) -> read Vector? {
   if column < @width { @rows[column] } else { none }
 }
 
-pub fn Echelon.free_columns(self) -> List<Size> {
-  var free = List<Size>()
-  for column, row in @rows {
-    if row is none { free.push(column) }
-  }
-
-  free
-}
-
 // Clears every pivot column of `start`, and returns the direction of what's left. That's zero
 // exactly when `start` is a combination of the rows.
 pub fn Echelon.reduce(self, take start: Vector) -> Vector {

@@ -1,0 +1,60 @@
+// Small generated studies, and a slow model of which comparisons they can separate.
+import ./study { Cell }
+
+// With so few levels, groups often share one.
+pub type Level = Int where 0 <= it <= 3
+pub type Coefficient = Int where -2 <= it <= 2
+pub data SampleGroup { site: Level, treatment: Level, period: Level, size: u8 }
+
+// The comparison is of treatments 0 to 2, with these coefficients, against treatment 3.
+pub data Sample { first: SampleGroup, others: List<SampleGroup>, coefficients: [Coefficient; 3] }
+
+pub fn Sample.groups(self) -> List<SampleGroup> { [@first] + @others.first_items(12) }
+
+pub fn Sample.cells(self) -> List<Cell> {
+  @groups()
+    .map(group => Cell { site: group.site, treatment: group.treatment, period: group.period })
+}
+
+pub fn Sample.contrast(self) -> List<Int> {
+  if @coefficients.all(coefficient => coefficient == 0) { return [1, -1, 0, 0] }
+  @coefficients.map(coefficient => Int(coefficient)) + [-@coefficients.sum()]
+}
+
+// The study's file, in which level 2 of each factor is called S2, T2 or P2.
+pub fn Sample.text(self) -> Text {
+  var text = ""
+  for group in @groups() {
+    text.add("group S{group.site} T{group.treatment} P{group.period} {Int(group.size) + 1}\n")
+  }
+
+  text.add("sites S0 S1 S2 S3\ntreatments T0 T1 T2 T3\nperiods P0 P1 P2 P3\ncompare")
+  for treatment, coefficient in @contrast() { text.add(" + {coefficient} T{treatment}") }
+  text + "\n"
+}
+
+// The textbook test: a comparison can be separated if adding it to the table doesn't raise the
+// table's rank. This table has a column for the overall mean and for every level.
+pub fn model_separates(cells: [Cell], contrast: [Int]) -> Bool {
+  rows = cells.map(cell => List.filled_by(13, column => {
+    if [0, 1 + cell.site, 5 + cell.period, 9 + cell.treatment].has(column) { 1 } else { 0 }
+  }))
+
+  rank(rows + [List.filled(9, 0) + contrast]) == rank(rows)
+}
+
+// Bareiss's method, whose numbers are determinants, and so stay small here.
+fn rank(take rows: List<List<Int>>) -> Int {
+  var found = 0, previous = 1
+  for column in 0..13 {
+    pivot = rows.remove(rows.find_where(row => row[column] != 0) else continue)
+    rows = rows.map(row => {
+      List.filled_by(13, at => (row[at] * pivot[column] - pivot[at] * row[column]) / previous)
+    })
+
+    previous = pivot[column]
+    found += 1
+  }
+
+  found
+}
