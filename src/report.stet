@@ -1,0 +1,92 @@
+// Puts a review into words.
+import unicode
+import ./evidence { Tangle, Weights }
+import ./fraction { Fraction }
+import ./review { Finding, Review }
+import ./study { Cell, Comparison, Factor, Study, is_forbidden }
+import ./words { quote }
+
+pub fn write(plan: Study, review: Review) -> Text {
+  var sections: List<Text> = [overview(plan)]
+  for finding in review.findings { sections.push(describe(plan, finding)) }
+
+  separable = review.findings.size - review.tangled_count()
+  sections.push(
+    "Separable: {separable} of {review.findings.size.with_noun("comparison", "comparisons")}.\n"
+  )
+  sections.join("\n")
+}
+
+// Lists every name, so that a misspelled one stands out.
+fn overview(plan: Study) -> Text {
+  names = Factor.all.map(factor => {
+    row: List<Text> = [factor.plural, plan.names.of(factor).map(name => quote(name)).join(" ")]
+    row
+  })
+
+  var text = "A study of {plan.groups.size.with_noun("group", "groups")}\n"
+  text.add(indent(unicode.format_table(names, [])))
+  text.add("  Effects are taken to add up, with no interaction or carry-over.\n")
+  for group in plan.groups {
+    if is_forbidden(plan.bans, group.cell) {
+      text.add("  Note: the planned group on line {group.line} has a forbidden combination.\n")
+    }
+  }
+
+  text
+}
+
+fn describe(plan: Study, finding: Finding) -> Text {
+  title = finding.question.title
+  match finding.answer {
+    :separable(weights) => "SEPARABLE: {title}\n" + indent(describe_weights(plan, weights))
+    :tangled(tangles) => {
+      reasons = tangles.map(tangle => describe_tangle(plan, finding.question.comparison, tangle))
+      "TANGLED: {title}\n" + indent(reasons.join(""))
+    }
+  }
+}
+
+fn describe_weights(plan: Study, weights: Weights) -> Text {
+  var rows: List<List<Text>> = [["line", "site", "treatment", "period", "size", "weight"]]
+  for index, group in plan.groups {
+    if weights.numerators[index].is_zero() { continue }
+    weight = signed(Fraction(weights.numerators[index], weights.denominator))
+    rows.push(["{group.line}"] + cell_names(plan, group.cell) + ["{group.size}", weight])
+  }
+
+  var text = "These weights on the group averages cancel every site and period exactly:\n"
+  text.add(indent(unicode.format_table(rows, [:right, :left, :left, :left, :right])))
+  if weights.numerators.any(numerator => numerator.is_zero()) {
+    text.add("Every other group has a weight of 0.\n")
+  }
+
+  text
+}
+
+fn describe_tangle(plan: Study, comparison: Comparison, tangle: Tangle) -> Text {
+  var rows = List<List<Text>>()
+  for factor in [Factor.treatment, Factor.site, Factor.period] {
+    for level, change in tangle.of(factor) {
+      if change.is_zero() { continue }
+      name = quote(plan.names.of(factor)[level])
+      rows.push([factor.name, name, signed(Fraction(change, fraction.whole(1)))])
+    }
+  }
+
+  // One effect can change unseen by itself only if no group has it.
+  if rows is [only] { return "No group has the {only[0]} {only[1]}.\n" }
+  movement = signed(Fraction(evidence.movement(tangle, comparison), comparison.denominator))
+  "Together these changes would move it by {movement}, yet no group's average would move:\n"
+    + indent(unicode.format_table(rows, []))
+}
+
+fn cell_names(plan: Study, cell: Cell) -> List<Text> {
+  Factor.all.map(factor => quote(plan.names.of(factor)[cell.of(factor)]))
+}
+
+fn signed(number: Fraction) -> Text {
+  if number.numerator.negative { number.exact_text() } else { "+{number.exact_text()}" }
+}
+
+fn indent(text: Str) -> Text { text.lines().map(line => "  {line}\n").join("") }
