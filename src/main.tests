@@ -48,12 +48,12 @@ test "a tangled comparison is printed with every effect in its way" with scenari
       Effects are taken to add up, with no interaction or carry-over.
 
     TANGLED: B - A
-      Together these changes would move it by -1, yet no group's average would move:
-        treatment  B  -1
-        period     2  +1
-      Together these changes would move it by -1, yet no group's average would move:
-        treatment  B            -1
-        site       "St Mary's"  +1
+      Together these changes would move it by +1, yet no group's average would move:
+        treatment  B  +1
+        period     2  -1
+      Together these changes would move it by +1, yet no group's average would move:
+        treatment  B            +1
+        site       "St Mary's"  -1
 
     Separable: 0 of 1 comparison.
 

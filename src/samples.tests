@@ -1,5 +1,12 @@
 // Small generated studies, and a slow model of which comparisons they can separate.
-import ./study { Cell }
+import ./study { Cell, Study }
+import ./study_file
+
+// Reads a study whose groups are three letters each: a site, a treatment and a period.
+pub fn short_study(groups: Str, rest: Str) -> Study {
+  lines = groups.words().map(group => "group {group[0..1]} {group[1..2]} {group[2..3]} 10\n")
+  study_file.read(lines.join("") + rest)
+}
 
 // With so few levels, groups often share one.
 pub type Level = Int where 0 <= it <= 3

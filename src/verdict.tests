@@ -1,15 +1,13 @@
-import ./samples { Sample, model_separates }
+import ./samples { Sample, model_separates, short_study }
+import ./study { Study }
 import ./study_file
 
-fn is_separable(text: Str) -> Bool {
-  plan = study_file.read(text)
+fn is_separable(plan: Study) -> Bool {
   judge(Table(plan.design()), plan.questions[0].comparison) is :separable(_)
 }
 
-// Each group is three letters: its site, treatment and period.
 fn separates_b_from_a(groups: Str) -> Bool {
-  lines = groups.words().map(group => "group {group[0..1]} {group[1..2]} {group[2..3]} 10\n")
-  is_separable(lines.join("") + "treatments A B\ncompare B - A")
+  is_separable(short_study(groups, "treatments A B\ncompare B - A"))
 }
 
 test "well-known designs" {
@@ -27,7 +25,8 @@ test "sharing sites and sharing periods isn't enough" {
 }
 
 test "verdicts match the model" (sample: Sample) {
-  expect is_separable(sample.text()) == model_separates(sample.cells(), sample.contrast())
+  expect is_separable(study_file.read(sample.text()))
+    == model_separates(sample.cells(), sample.contrast())
 }
 
 test "every design with two sites, treatments and periods matches the model" {
