@@ -28,6 +28,7 @@ test "a separable comparison is printed with its weights" with scenarios {
            2  North  Drug       2         20  +0.5
            3  South  Drug       1         20  +0.5
            4  South  Placebo    2         20  -0.5
+      Standard error: about 0.2236 times one patient's standard deviation.
 
     Separable: 1 of 1 comparison.
 

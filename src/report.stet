@@ -4,6 +4,7 @@ import ./evidence { Tangle, Weights }
 import ./fraction { Fraction }
 import ./review { Finding, Review }
 import ./study { Cell, Comparison, Factor, Study, is_forbidden }
+import ./weights { standard_error }
 import ./words { quote }
 
 pub fn write(plan: Study, review: Review) -> Text {
@@ -61,7 +62,8 @@ fn describe_weights(plan: Study, weights: Weights) -> Text {
     text.add("Every other group has a weight of 0.\n")
   }
 
-  text
+  error = standard_error(weights, plan.sizes()).rounded_text(4)
+  text + "Standard error: about {error} times one patient's standard deviation.\n"
 }
 
 fn describe_tangle(plan: Study, comparison: Comparison, tangle: Tangle) -> Text {

@@ -3,6 +3,7 @@ import ./effects { Table }
 import ./evidence { Tangle, Weights }
 import ./study { Question, Study }
 import ./verdict { judge }
+import ./weights { Precision }
 
 pub type Answer = separable(Weights) | tangled(List<Tangle>)
 pub data Finding { question: Question, answer: Answer }
@@ -10,9 +11,10 @@ pub data Review { findings: List<Finding> }
 
 pub fn Review.new(plan: Study) -> Review {
   table = Table(plan.design())
+  precision = Precision(table, plan.sizes())
   findings = plan.questions.map(question => {
-    answer: Answer = match judge(table, question.comparison) {
-      :separable(weights) => :separable(weights)
+    answer: Answer = match judge(table, precision, question.comparison) {
+      :separable(found) => :separable(found)
       :tangled(tangles) => :tangled(tangles)
     }
 

@@ -53,6 +53,8 @@ pub fn Study.design(self) -> Design {
   }
 }
 
+pub fn Study.sizes(self) -> List<GroupSize> { @groups.map(group => group.size) }
+
 pub fn is_forbidden(bans: [Ban], cell: Cell) -> Bool {
   bans.any(ban => Factor.all.all(factor => {
     ban.of(factor) is none or ban.of(factor) == cell.of(factor)

@@ -3,7 +3,7 @@ import ./effects { Table }
 import ./evidence { Tangle, Weights, check_tangle, check_weights, confounds, separates }
 import ./study { Comparison }
 import ./tangles
-import ./weights
+import ./weights { Precision }
 
 pub type Verdict = separable(Weights) | tangled(List<Tangle>)
 
@@ -15,10 +15,10 @@ pub spec fn is_justified(table: Table, comparison: Comparison, verdict: Verdict)
   }
 }
 
-pub fn judge(table: Table, comparison: Comparison) -> Verdict {
+pub fn judge(table: Table, precision: Precision, comparison: Comparison) -> Verdict {
   claim is_justified(table, comparison, result)
 
-  if weights.on_basis(table, comparison) is some(found) {
+  if weights.most_precise(table, precision, comparison) is some(found) {
     if not check_weights(table.design, comparison, found) { panic("the weights cancel exactly") }
     return :separable(found)
   }

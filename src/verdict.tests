@@ -3,7 +3,8 @@ import ./study { Study }
 import ./study_file
 
 fn is_separable(plan: Study) -> Bool {
-  judge(Table(plan.design()), plan.questions[0].comparison) is :separable(_)
+  table = Table(plan.design())
+  judge(table, Precision(table, plan.sizes()), plan.questions[0].comparison) is :separable(_)
 }
 
 fn separates_b_from_a(groups: Str) -> Bool {

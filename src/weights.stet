@@ -1,10 +1,95 @@
 // Finds weights on the group averages for a comparison.
+import big { Integer }
 import ./effects { Table }
-import ./elimination
+import ./elimination { Echelon }
 import ./evidence { Weights }
-import ./fraction { whole }
-import ./study { Comparison }
-import ./vector { Vector }
+import ./fraction { Fraction, divide_exactly, divide_rounded, gcd, power_of_ten, whole }
+import ./study { Comparison, GroupSize }
+import ./vector { Entry, Vector }
+
+// The normal equations of least squares, with each group counted by its size. They're eliminated
+// once for all comparisons, with a column carried along for each treatment's coefficient.
+pub type Precision { sizes: List<GroupSize>, equations: Echelon }
+
+pub fn Precision.new(table: Table, take sizes: List<GroupSize>) -> Precision {
+  require sizes.size == table.design.cells.size
+
+  width = table.columns.width
+  var rows = List.filled(width, List<Entry>())
+  for group, cell in table.design.cells {
+    present = table.columns.row(cell).entries
+    for entry in present {
+      for other in present {
+        rows[entry.column].push(Entry { column: other.column, value: whole(sizes[group]) })
+      }
+    }
+  }
+
+  for treatment in 0..table.design.level_counts.treatment {
+    coefficient = Entry { column: width + treatment, value: whole(-1) }
+    rows[table.columns.column(:treatment, treatment)].push(coefficient)
+  }
+
+  var equations = Echelon(width)
+  for row in take rows { _ = equations.add(Vector(row)) }
+  Precision { sizes, equations }
+}
+
+// Of all the weights that cancel, returns those with the least variance, or none if none cancel.
+pub fn most_precise(table: Table, precision: Precision, comparison: Comparison) -> Weights? {
+  if not table.shortfall(comparison).is_zero() { return none }
+  found = least_squares(table, precision, comparison.numerators)
+  Weights { ..found, denominator: found.denominator.mul(comparison.denominator) }
+}
+
+fn least_squares(table: Table, precision: Precision, coefficients: [Integer]) -> Weights {
+  width = table.columns.width
+  given = Vector(List.filled_by(coefficients.size, treatment => {
+    Entry { column: width + treatment, value: coefficients[treatment] }
+  }))
+
+  solution = precision.equations.solve(given, width + coefficients.size)
+  numerators = List.filled_by(precision.sizes.size, group => {
+    var sum = whole(0)
+    for entry in table.columns.row(table.design.cells[group]).entries {
+      sum = sum.add(solution.numerators[entry.column])
+    }
+
+    sum.mul_int(precision.sizes[group])
+  })
+
+  in_lowest_terms(Weights { numerators, denominator: solution.denominator })
+}
+
+fn in_lowest_terms(weights: Weights) -> Weights {
+  var common = weights.denominator
+  for numerator in weights.numerators { common = gcd(numerator, common) }
+  Weights {
+    numerators: weights.numerators.map(numerator => divide_exactly(numerator, common)),
+    denominator: divide_exactly(weights.denominator, common),
+  }
+}
+
+// Variances are only compared and shown, so they're rounded, far below what any size could affect.
+const variance_places = 60
+
+// The variance of the weighted averages, times 10 ^ variance_places, if patients are independent
+// and each has a variance of 1.
+fn scaled_variance(weights: Weights, sizes: [GroupSize]) -> Integer {
+  scale = power_of_ten(variance_places)
+  var sum = whole(0)
+  for group, numerator in weights.numerators {
+    sum = sum.add(divide_rounded(numerator.mul(numerator).mul(scale), whole(sizes[group])))
+  }
+
+  divide_rounded(sum, weights.denominator.mul(weights.denominator))
+}
+
+// The result is approximate, and in units of one patient's standard deviation.
+pub fn standard_error(weights: Weights, sizes: [GroupSize]) -> Fraction {
+  root = scaled_variance(weights, sizes).magnitude.sqrt()
+  Fraction(root.to_integer(), power_of_ten(variance_places / 2))
+}
 
 // Returns the only weights that use just the groups of the basis, or none if no weights cancel.
 pub fn on_basis(table: Table, comparison: Comparison) -> Weights? {
