@@ -39,6 +39,15 @@ test "a separable comparison is printed with its weights" with scenarios {
   })
 }
 
+test "a weight without a decimal stays a fraction, and weights of 0 aren't listed" with scenarios {
+  input = "group N A 1 10\ngroup N A 1 20\ngroup N B 1 5\ngroup S B 1 5\ncompare B - A"
+  with_tool(() => {
+    output = run_command("-", input: input).stdout
+    expect output.contains("20  -2/3 (about -0.6667)\n")
+    expect output.contains("5  +1\n  Every other group has a weight of 0.\n")
+  })
+}
+
 test "a tangled comparison is printed with every effect in its way" with scenarios {
   input = "group North A 1 10\ngroup \"St Mary's\" B 2 30\ncompare B - A"
   expected = """

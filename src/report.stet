@@ -52,7 +52,7 @@ fn describe_weights(plan: Study, weights: Weights) -> Text {
   var rows: List<List<Text>> = [["line", "site", "treatment", "period", "size", "weight"]]
   for index, group in plan.groups {
     if weights.numerators[index].is_zero() { continue }
-    weight = signed(Fraction(weights.numerators[index], weights.denominator))
+    weight = weight_text(Fraction(weights.numerators[index], weights.denominator))
     rows.push(["{group.line}"] + cell_names(plan, group.cell) + ["{group.size}", weight])
   }
 
@@ -64,6 +64,11 @@ fn describe_weights(plan: Study, weights: Weights) -> Text {
 
   error = standard_error(weights, plan.sizes()).rounded_text(4)
   text + "Standard error: about {error} times one patient's standard deviation.\n"
+}
+
+fn weight_text(weight: Fraction) -> Text {
+  if weight.decimal_places() is not none { return signed(weight) }
+  "{signed(weight)} (about {weight.rounded_text(4)})"
 }
 
 fn describe_tangle(plan: Study, comparison: Comparison, tangle: Tangle) -> Text {

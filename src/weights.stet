@@ -35,11 +35,59 @@ pub fn Precision.new(table: Table, take sizes: List<GroupSize>) -> Precision {
   Precision { sizes, equations }
 }
 
-// Of all the weights that cancel, returns those with the least variance, or none if none cancel.
+// Returns short weights that cancel exactly, with a variance that's within 0.1% of the least
+// possible. Returns none if no weights cancel.
 pub fn most_precise(table: Table, precision: Precision, comparison: Comparison) -> Weights? {
   if not table.shortfall(comparison).is_zero() { return none }
-  found = least_squares(table, precision, comparison.numerators)
+  best = least_squares(table, precision, comparison.numerators)
+  found = shortened(table, precision.sizes, comparison, best)
   Weights { ..found, denominator: found.denominator.mul(comparison.denominator) }
+}
+
+// With uneven sizes, the very best weights are fractions of hundreds of digits. This tries ever
+// more decimal places until it loses almost nothing. Like `best`, its result is for the comparison
+// times its denominator.
+fn shortened(
+  table: Table,
+  sizes: [GroupSize],
+  comparison: Comparison,
+  take best: Weights,
+) -> Weights {
+  allowed = scaled_variance(best, sizes).mul_int(1001)
+  var scale = power_of_ten(4)
+  while best.denominator.compare(scale) > 0 {
+    candidate = rounded(table, comparison, best, scale)
+    if scaled_variance(candidate, sizes).mul_int(1000).compare(allowed) <= 0 { return candidate }
+    scale = scale.mul_int(100)
+  }
+
+  best
+}
+
+// Rounds the comparison's weights to multiples of 1 / scale. They then no longer cancel, so the
+// groups of the basis make up the difference exactly.
+fn rounded(table: Table, comparison: Comparison, best: Weights, scale: Integer) -> Weights {
+  divisor = best.denominator.mul(comparison.denominator)
+  numerators = best.numerators.map(numerator => {
+    divide_rounded(numerator.mul(scale), divisor).mul(comparison.denominator)
+  })
+
+  var missing = table.columns.target(comparison).entries
+    .map(entry => { Entry { ..entry, value: entry.value.mul(scale) } })
+
+  for group, cell in table.design.cells {
+    for entry in table.columns.row(cell).entries {
+      missing.push(Entry { ..entry, value: numerators[group].neg() })
+    }
+  }
+
+  repair = reach(table, Vector(missing)) else panic("the difference is a combination of rows")
+  Weights {
+    numerators: List.filled_by(numerators.size, group => {
+      numerators[group].mul(repair.denominator).add(repair.numerators[group])
+    }),
+    denominator: scale.mul(repair.denominator),
+  }
 }
 
 fn least_squares(table: Table, precision: Precision, coefficients: [Integer]) -> Weights {

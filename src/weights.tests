@@ -25,18 +25,43 @@ test "groups with the same combination are pooled by size, and a lone group gets
   ) == "-0.125 -0.375 0.5 0"
 }
 
-test "no weights on the basis are more precise" (sample: Sample) {
+test "no weights on the basis beat least squares, and shortening costs at most 0.1%" (
+  sample: Sample,
+) {
   plan = study_file.read(sample.text())
-  plain = on_basis(Table(plan.design()), plan.questions[0].comparison)
-  best = weights_in(plan)
-  expect (plain is none) == (best is none)
-  if (plain, best) is (some(other), some(chosen)) {
-    expect evidence.check_weights(plan.design(), plan.questions[0].comparison, other)
+  table = Table(plan.design())
+  comparison = plan.questions[0].comparison
+  plain = on_basis(table, comparison)
+  expect (plain is none) == (weights_in(plan) is none)
+  if (plain, weights_in(plan)) is (some(other), some(chosen)) {
+    expect evidence.check_weights(plan.design(), comparison, other)
+    best = least_squares(table, Precision(table, plan.sizes()), comparison.numerators)
+    least = scaled_variance(best, plan.sizes())
 
     // Each variance may be a unit out for each group, from rounding.
-    rival = scaled_variance(other, plan.sizes()).add_int(plan.groups.size)
-    expect scaled_variance(chosen, plan.sizes()).compare(rival) <= 0
+    expect least.compare(scaled_variance(other, plan.sizes()).add_int(plan.groups.size)) <= 0
+    expect scaled_variance(chosen, plan.sizes()).mul_int(1000).compare(least.mul_int(1001)) <= 0
   }
+}
+
+test "an uneven stepped wedge gets short weights that still cancel exactly" {
+  var text = each("compare B - A\n", "compare 1/3 B - 1/3 A\n")
+  for site in 0..20 {
+    for period in 0..6 {
+      treatment = if period > site % 5 { "B" } else { "A" }
+      text.add(
+        "group S{site} {treatment} P{period} {20 + (site * 37 + period * period * 11) % 53}\n"
+      )
+    }
+  }
+
+  plan = study_file.read(text)
+  table = Table(plan.design())
+  comparison = plan.questions[0].comparison
+  best = least_squares(table, Precision(table, plan.sizes()), comparison.numerators)
+  chosen = weights_in(plan) else panic("a stepped wedge is separable")
+  expect best.denominator.decimal().size > 30 and chosen.denominator.decimal().size <= 7
+  expect evidence.check_weights(plan.design(), comparison, chosen)
 }
 
 test "the standard error of two arms of 50 is 0.2" {
