@@ -20,7 +20,7 @@ pub fn Columns.new(counts: ByFactor<Size>, order: [Factor]) -> Columns {
 }
 
 // No two levels of a factor share a row, so the first factor is eliminated at almost no cost.
-pub fn largest_first(counts: ByFactor<Size>) -> Columns {
+fn largest_first(counts: ByFactor<Size>) -> Columns {
   Columns(counts, Factor.all.sorted_by(factor => -counts.of(factor)))
 }
 
@@ -59,18 +59,24 @@ pub type Table {
   pub readonly basis: List<Size>,
 }
 
-pub fn Table.new(take design: Design) -> Table {
-  columns = largest_first(design.level_counts)
-  with_columns(design, columns)
+pub fn Table.new(design: Design) -> Table {
+  with_columns(design, largest_first(design.level_counts))
 }
 
-pub fn with_columns(take design: Design, take columns: Columns) -> Table {
-  var echelon = Echelon(columns.width), basis = List<Size>()
-  for group, cell in design.cells {
-    if echelon.add(columns.row(cell)) is not none { basis.push(group) }
+pub fn with_columns(design: Design, take columns: Columns) -> Table {
+  empty = Design { level_counts: design.level_counts, cells: [] }
+  Table { design: empty, columns, echelon: Echelon(columns.width), basis: [] }.with_groups(
+    design.cells
+  )
+}
+
+pub fn Table.with_groups(take self, cells: [Cell]) -> Table {
+  for cell in cells {
+    if @echelon.add(@columns.row(cell)) is not none { @basis.push(@design.cells.size) }
+    @design.cells.push(cell)
   }
 
-  Table { design, columns, echelon, basis }
+  self
 }
 
 // A design with just the groups of the basis, which can separate the same comparisons.

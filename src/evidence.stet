@@ -1,7 +1,7 @@
 // The evidence behind a verdict, and the checks that it has to pass. Elimination only proposes
 // evidence. The checks share no code with it, so a slip there can't become a wrong verdict.
 import big { Integer }
-import ./study { ByFactor, Cell, Comparison, Design, Factor }
+import ./study { ByFactor, Cell, Comparison, Design, Factor, is_inside }
 
 // The average of group g gets the weight `numerators[g] / denominator`.
 pub data Weights { numerators: List<Integer>, denominator: Integer }
@@ -9,10 +9,6 @@ pub data Weights { numerators: List<Integer>, denominator: Integer }
 // A change to the effect of each level. It's evidence against a comparison if it would move the
 // comparison, and yet no group would show it.
 pub type Tangle = ByFactor<List<Integer>>
-
-pub spec fn is_inside(counts: ByFactor<Size>, cell: Cell) -> Bool {
-  cell.site < counts.site and cell.treatment < counts.treatment and cell.period < counts.period
-}
 
 // The sum of the numerators of the groups that have this level.
 pub spec fn weight_on(cells: [Cell], numerators: [Integer], factor: Factor, level: Int) -> Int {

@@ -64,6 +64,8 @@ test "a tangled comparison is printed with every effect in its way" with scenari
       Together these changes would move it by +1, yet no group's average would move:
         treatment  B            +1
         site       "St Mary's"  -1
+      Adding 1 group, of any size, would untangle it:
+        group North B 1 30
 
     Separable: 0 of 1 comparison.
 
@@ -84,6 +86,15 @@ test "the report notes a treatment that nobody gets, and a planned group that's 
     expect run.stdout.contains("TANGLED: New - Drug\n  No group has the treatment New.\n")
     expect run.stdout.contains("Note: the planned group on line 4 has a forbidden combination.\n")
     expect run.stdout.ends_with("Separable: 1 of 2 comparisons.\n")
+  })
+}
+
+test "a ban changes the suggestion, or leaves none" with scenarios {
+  tangled = "group N A 1 10\ngroup S B 1 10\ncompare B - A\nforbid N B *\n"
+  with_tool(() => {
+    expect run_command("-", input: tangled).stdout.contains("untangle it:\n    group S A 1 10\n\n")
+    stuck = run_command("-", input: tangled + "forbid S * *")
+    expect stuck.exit_code == 1 and stuck.stdout.contains("No allowed groups would untangle it.")
   })
 }
 

@@ -2,6 +2,7 @@
 import unicode
 import ./evidence { Tangle, Weights }
 import ./fraction { Fraction }
+import ./remedy { Remedy }
 import ./review { Finding, Review }
 import ./study { Cell, Comparison, Factor, Study, is_forbidden }
 import ./weights { standard_error }
@@ -41,9 +42,9 @@ fn describe(plan: Study, finding: Finding) -> Text {
   title = finding.question.title
   match finding.answer {
     :separable(weights) => "SEPARABLE: {title}\n" + indent(describe_weights(plan, weights))
-    :tangled(tangles) => {
+    :tangled(tangles, remedy) => {
       reasons = tangles.map(tangle => describe_tangle(plan, finding.question.comparison, tangle))
-      "TANGLED: {title}\n" + indent(reasons.join(""))
+      "TANGLED: {title}\n" + indent(reasons.join("") + describe_remedy(plan, remedy))
     }
   }
 }
@@ -86,6 +87,24 @@ fn describe_tangle(plan: Study, comparison: Comparison, tangle: Tangle) -> Text 
   movement = signed(Fraction(evidence.movement(tangle, comparison), comparison.denominator))
   "Together these changes would move it by {movement}, yet no group's average would move:\n"
     + indent(unicode.format_table(rows, []))
+}
+
+fn describe_remedy(plan: Study, remedy: Remedy) -> Text {
+  match remedy {
+    :add(addition) => {
+      count = addition.cells.size.with_noun("group", "groups")
+      "Adding {count}, of any size, would untangle it:\n"
+        + indent(group_lines(plan, addition.cells))
+    }
+    :hopeless(_) =>
+      "No allowed groups would untangle it. Try a spare site or period, or forbid less.\n"
+  }
+}
+
+// Lines to paste into the study. Each group is given the median of the planned sizes.
+fn group_lines(plan: Study, cells: [Cell]) -> Text {
+  size = plan.sizes().sorted()[plan.groups.size / 2]
+  cells.map(cell => "group {cell_names(plan, cell).join(" ")} {size}\n").join("")
 }
 
 fn cell_names(plan: Study, cell: Cell) -> List<Text> {

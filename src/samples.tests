@@ -40,6 +40,41 @@ pub fn Sample.text(self) -> Text {
   text + "\n"
 }
 
+pub data SampleBan { site: Level?, treatment: Level?, period: Level? }
+
+pub fn SampleBan.text(self) -> Text {
+  "forbid {pattern("S", @site)} {pattern("T", @treatment)} {pattern("P", @period)}\n"
+}
+
+fn pattern(letter: Str, level: Level?) -> Text {
+  if level is some(n) { "{letter}{n}" } else { "*" }
+}
+
+// Every combination that the bans leave, in the sample's own numbering.
+pub fn model_allowed(bans: [SampleBan]) -> List<Cell> {
+  all = List.filled_by(64, n => Cell { site: n / 16, treatment: n / 4 % 4, period: n % 4 })
+  all.filter(cell => {
+    not bans.any(ban => {
+      (ban.site else cell.site) == cell.site
+        and (ban.treatment else cell.treatment) == cell.treatment
+        and (ban.period else cell.period) == cell.period
+    })
+  })
+}
+
+// The reader numbers levels as it meets them. This goes back to the numbers in their names.
+pub fn sample_cell(plan: Study, cell: Cell) -> Cell {
+  Cell {
+    site: number_in(plan.names.site[cell.site]),
+    treatment: number_in(plan.names.treatment[cell.treatment]),
+    period: number_in(plan.names.period[cell.period]),
+  }
+}
+
+fn number_in(name: Str) -> Size {
+  name[1..].to_int() else panic("a name is a letter and a number")
+}
+
 // The textbook test: a comparison can be separated if adding it to the table doesn't raise the
 // table's rank. This table has a column for the overall mean and for every level.
 pub fn model_separates(cells: [Cell], contrast: [Int]) -> Bool {

@@ -42,6 +42,10 @@ pub data Study {
 // All that a verdict depends on: a cell for each group, with no names or sizes.
 pub data Design { level_counts: ByFactor<Size>, cells: List<Cell> }
 
+pub fn Design.with_groups(self, added: [Cell]) -> Design {
+  Design { level_counts: @level_counts, cells: @cells + added }
+}
+
 pub fn Study.design(self) -> Design {
   Design {
     level_counts: ByFactor {
@@ -56,9 +60,62 @@ pub fn Study.design(self) -> Design {
 pub fn Study.sizes(self) -> List<GroupSize> { @groups.map(group => group.size) }
 
 pub fn is_forbidden(bans: [Ban], cell: Cell) -> Bool {
-  bans.any(ban => Factor.all.all(factor => {
-    ban.of(factor) is none or ban.of(factor) == cell.of(factor)
-  }))
+  claim result == not avoids(bans, cell)
+
+  bans.any(ban => {
+    covers(ban.site, cell.site)
+      and covers(ban.treatment, cell.treatment)
+      and covers(ban.period, cell.period)
+  })
+}
+
+fn covers(named: Size?, level: Size) -> Bool { named is none or named == level }
+
+// The cell differs from each ban in something that the ban names.
+pub spec fn avoids(bans: [Ban], cell: Cell) -> Bool {
+  every ban in bans {
+    (ban.site is some(site) and site != cell.site)
+      or (ban.treatment is some(treatment) and treatment != cell.treatment)
+      or (ban.period is some(period) and period != cell.period)
+  }
+}
+
+pub spec fn is_inside(counts: ByFactor<Size>, cell: Cell) -> Bool {
+  cell.site < counts.site and cell.treatment < counts.treatment and cell.period < counts.period
+}
+
+pub fn allowed_cells(counts: ByFactor<Size>, bans: [Ban]) -> List<Cell> {
+  claim every cell: Cell {
+    if is_inside(counts, cell) and avoids(bans, cell) { result.has(cell) }
+  }
+
+  var cells = List<Cell>()
+  for site in 0..counts.site {
+    invariant every cell: Cell {
+      if is_inside(counts, cell) and avoids(bans, cell) and cell.site < site { cells.has(cell) }
+    }
+
+    for period in 0..counts.period {
+      invariant every cell: Cell {
+        is_done = cell.site < site or (cell.site == site and cell.period < period)
+        if is_inside(counts, cell) and avoids(bans, cell) and is_done { cells.has(cell) }
+      }
+
+      for treatment in 0..counts.treatment {
+        invariant every cell: Cell {
+          is_done = cell.site < site
+            or (cell.site == site
+              and (cell.period < period or (cell.period == period and cell.treatment < treatment)))
+          if is_inside(counts, cell) and avoids(bans, cell) and is_done { cells.has(cell) }
+        }
+
+        next = Cell { site, treatment, period }
+        if not is_forbidden(bans, next) { cells.push(next) }
+      }
+    }
+  }
+
+  cells
 }
 
 test "a ban covers a combination only if every level that it names matches" {

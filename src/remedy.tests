@@ -1,0 +1,60 @@
+import ./samples { Sample, SampleBan, model_allowed, model_separates, sample_cell, short_study }
+import ./study { Factor, Study }
+import ./study_file
+
+fn remedy_for(plan: Study) -> Remedy {
+  table = Table(plan.design())
+  suggest(table, plan.bans, search.allowed_moves(table, plan.bans), plan.questions[0].comparison)
+}
+
+// Writes the suggested groups as `short_study` reads them.
+fn suggestion(groups: Str, rest: Str) -> Text {
+  plan = short_study(groups, rest)
+  :add(addition) = remedy_for(plan) else return "hopeless"
+  names = addition.cells.map(
+    cell => Factor.all.map(factor => plan.names.of(factor)[cell.of(factor)]).join("")
+  )
+  names.join(" ")
+}
+
+test "bans push a suggestion to other sites, and then to spare ones" {
+  ask = "compare B - A\nforbid N B *\n"
+  expect suggestion("NA1 SB1", "compare B - A") == "NB1"
+  expect suggestion("NA1 SB1", ask) == "SA1"
+  expect suggestion("NA1 SB1", ask + "forbid S A *") == "hopeless"
+  expect suggestion("NA1 SB1", ask + "forbid S A *\nsites E") == "EA1 EB1"
+  expect suggestion("NA1 SB1", ask + "forbid S A *\ntreatments C") == "NC1 SC1"
+  expect suggestion("NA1 SB1", ask + "forbid * * *\nsites E") == "hopeless"
+}
+
+test "suggestions are allowed, enough and all needed, and none is missed" (
+  sample: Sample,
+  bans: List<SampleBan>,
+) {
+  contrast = sample.contrast()
+  if model_separates(sample.cells(), contrast) { return }
+  plan = study_file.read(sample.text() + bans.map(ban => ban.text()).join(""))
+  allowed = model_allowed(bans)
+  match remedy_for(plan) {
+    :hopeless(_) => expect not model_separates(sample.cells() + allowed, contrast)
+    :add(addition) => {
+      added = addition.cells.map(cell => sample_cell(plan, cell))
+      expect added.all(cell => allowed.has(cell))
+      expect model_separates(sample.cells() + added, contrast)
+      for left_out in added {
+        expect not model_separates(
+          sample.cells() + added.filter(cell => cell != left_out),
+          contrast,
+        )
+      }
+    }
+  }
+}
+
+test "the check refuses a tangle that an allowed group would show" {
+  plan = short_study("NA1 SB1", "compare B - A\nforbid N B *\nforbid S A *")
+  comparison = plan.questions[0].comparison
+  tangle = tangles.find(Table(plan.design()), comparison)[0]
+  expect check_hopeless(plan.design(), plan.bans, comparison, tangle)
+  expect not check_hopeless(plan.design(), plan.bans[..1], comparison, tangle)
+}
