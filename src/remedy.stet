@@ -4,13 +4,13 @@ import ./effects { Table }
 import ./evidence {
   Tangle, Weights, check_hidden, check_tangle, check_weights, confounds, is_hidden_from, separates,
 }
-import ./search { Move }
+import ./search { Move, Proposal }
 import ./study { Ban, Cell, Comparison, Design, allowed_cells, avoids, is_forbidden, is_inside }
 import ./tangles
 import ./weights
 
 // `weights` is for the planned groups followed by the added ones.
-pub data Addition { cells: List<Cell>, weights: Weights }
+pub data Addition { cells: List<Cell>, is_fewest: Bool, weights: Weights }
 
 // A hopeless comparison has a tangle that no allowed group would show.
 pub type Remedy = add(Addition) | hopeless(Tangle)
@@ -37,8 +37,8 @@ pub fn suggest(table: Table, bans: [Ban], moves: [Move], comparison: Comparison)
     :hopeless(tangle) => is_hopeless(table.design, bans, comparison, tangle)
   }
 
-  if search.enough(table.shortfall(comparison), moves, table.columns.width) is some(cells) {
-    return :add(checked_addition(table, bans, comparison, cells))
+  if search.fewest(table.shortfall(comparison), moves, table.columns.width) is some(proposal) {
+    return :add(checked_addition(table, bans, comparison, proposal))
   }
 
   with_everything = table.with_groups(moves.map(move => move.cell))
@@ -54,10 +54,11 @@ fn checked_addition(
   table: Table,
   bans: [Ban],
   comparison: Comparison,
-  take cells: List<Cell>,
+  proposal: Proposal,
 ) -> Addition {
-  claim result.cells == old cells and helps(table.design, bans, comparison, result)
+  claim helps(table.design, bans, comparison, result)
 
+  cells = proposal.cells
   if cells.any(cell => is_forbidden(bans, cell)) { panic("no move is forbidden") }
   found =
     weights.on_basis(table.with_groups(cells), comparison) else panic("the groups untangle it")
@@ -65,7 +66,7 @@ fn checked_addition(
     panic("the weights cancel exactly")
   }
 
-  Addition { cells, weights: found }
+  Addition { cells, is_fewest: proposal.is_fewest, weights: found }
 }
 
 fn check_hopeless(design: Design, bans: [Ban], comparison: Comparison, tangle: Tangle) -> Bool {

@@ -93,8 +93,15 @@ fn describe_remedy(plan: Study, remedy: Remedy) -> Text {
   match remedy {
     :add(addition) => {
       count = addition.cells.size.with_noun("group", "groups")
+      caveat = if addition.is_fewest {
+        ""
+      } else {
+        "Each of those is needed, but a shorter list may exist.\n"
+      }
+
       "Adding {count}, of any size, would untangle it:\n"
         + indent(group_lines(plan, addition.cells))
+        + caveat
     }
     :hopeless(_) =>
       "No allowed groups would untangle it. Try a spare site or period, or forbid less.\n"

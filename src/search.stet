@@ -8,21 +8,97 @@ import ./vector { Vector }
 
 pub data Move { cell: Cell, direction: Vector }
 
-// Of the groups that would bring the same information, only the first is kept. Spare levels are
-// numbered last, so that's one with a planned site if there is one.
+// `is_fewest` is false if the search gave up before it had ruled out every shorter list.
+pub data Proposal { cells: List<Cell>, is_fewest: Bool }
+
+// Finding the fewest groups is NP-hard in general. This is how many moves may be reduced, for each
+// comparison, in looking for lists of three or more. It takes about a second.
+pub const default_effort = 1_000_000
+
+type OutOfEffort {}
+
+// Spare levels are numbered last, so the moves begin with the planned sites.
 pub fn allowed_moves(table: Table, bans: [Ban]) -> List<Move> {
-  var moves = List<Move>(), seen = Set<Vector>()
-  for cell in allowed_cells(table.design.level_counts, bans) {
-    direction = table.echelon.reduce(table.columns.row(cell))
-    if not direction.is_zero() and seen.add(direction) { moves.push(Move { cell, direction }) }
+  distinct(allowed_cells(table.design.level_counts, bans).map(cell => {
+    Move { cell, direction: table.echelon.reduce(table.columns.row(cell)) }
+  }))
+}
+
+// Keeps the first of the moves that bring the same information, and none that bring nothing.
+fn distinct(take moves: List<Move>) -> List<Move> {
+  var seen = Set<Vector>()
+  moves.retain(move => not move.direction.is_zero() and seen.add(move.direction))
+  moves
+}
+
+// Returns none if all the moves together can't make up the shortfall.
+pub fn fewest(
+  shortfall: Vector,
+  moves: [Move],
+  width: Size,
+  effort: Int = default_effort,
+) -> Proposal? {
+  require not shortfall.is_zero()
+
+  if moves.first_where(move => move.direction == shortfall) is some(move) {
+    return Proposal { cells: [move.cell], is_fewest: true }
   }
 
-  moves
+  fallback = try enough(shortfall, moves, width)
+  var effort_left = effort
+  for count in 2..fallback.size {
+    found = exactly(count, shortfall, moves, edit effort_left) catch _ {
+      return Proposal { cells: fallback, is_fewest: false }
+    }
+
+    if found is some(cells) { return Proposal { cells, is_fewest: true } }
+  }
+
+  Proposal { cells: fallback, is_fewest: true }
+}
+
+// Looks for `count` moves that make up the shortfall, when it's known that fewer can't.
+fn exactly(count: Int, shortfall: Vector, moves: [Move], edit effort_left: Int) -> List<Cell>?
+    fails OutOfEffort {
+  if count == 2 { return pair(shortfall, moves) }
+
+  // One of the moves has to supply the shortfall's first column, so try each that does.
+  column = shortfall.entries[0].column
+  for index, chosen in moves {
+    if chosen.direction.get(column) is none { continue }
+    if effort_left < moves.size { fail OutOfEffort {} }
+    effort_left -= moves.size
+
+    untried = moves[..index].filter(move => move.direction.get(column) is none) + moves[index + 1..]
+    others = distinct(untried.map(move => Move {
+      ..move,
+      direction: move.direction.eliminate(chosen.direction),
+    }))
+
+    rest = (copy shortfall).eliminate(chosen.direction)
+    if exactly(count - 1, rest, others, edit effort_left) is some(cells) {
+      return [chosen.cell] + cells
+    }
+  }
+
+  none
+}
+
+// Two different moves make up the shortfall exactly when they differ only by a multiple of it.
+fn pair(shortfall: Vector, moves: [Move]) -> List<Cell>? {
+  var seen = Map<Vector, Cell>()
+  for move in moves {
+    rest = move.direction.eliminate(shortfall)
+    if seen.get(rest) is some(partner) { return [partner, move.cell] }
+    seen[rest] = move.cell
+  }
+
+  none
 }
 
 // Returns groups that make up the shortfall, or none if all the moves together can't. They're
 // independent of each other, so none can be left out.
-pub fn enough(shortfall: Vector, moves: [Move], width: Size) -> List<Cell>? {
+fn enough(shortfall: Vector, moves: [Move], width: Size) -> List<Cell>? {
   found = try elimination.express(shortfall, moves.map(move => move.direction), width)
   var cells = List<Cell>()
   for index, move in moves {
