@@ -98,6 +98,18 @@ test "a ban changes the suggestion, or leaves none" with scenarios {
   })
 }
 
+test "several suggestions become one list, which works when it's pasted in" with scenarios {
+  input =
+    "group N A 1 10\ngroup S B 1 10\ngroup E C 1 10\ncompare B - A\ncompare C - A\ncompare C - B\n"
+  added = "  group N B 1 10\n  group N C 1 10\n"
+  with_tool(() => {
+    expect run_command("-", input: input).stdout.ends_with(
+      "Adding 2 groups would untangle the 3 comparisons that have suggestions:\n{added}\nSeparable: 0 of 3 comparisons.\n"
+    )
+    expect run_command("-", input: input + added).exit_code == 0
+  })
+}
+
 fn refusal(message: Str) -> CommandResult {
   CommandResult { exit_code: 2, stderr: "cantell: {message}\n" }
 }

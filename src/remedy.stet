@@ -4,7 +4,7 @@ import ./effects { Table }
 import ./evidence {
   Tangle, Weights, check_hidden, check_tangle, check_weights, confounds, is_hidden_from, separates,
 }
-import ./search { Move, Proposal }
+import ./search { Move }
 import ./study { Ban, Cell, Comparison, Design, allowed_cells, avoids, is_forbidden, is_inside }
 import ./tangles
 import ./weights
@@ -15,9 +15,24 @@ pub data Addition { cells: List<Cell>, is_fewest: Bool, weights: Weights }
 // A hopeless comparison has a tangle that no allowed group would show.
 pub type Remedy = add(Addition) | hopeless(Tangle)
 
-pub spec fn helps(design: Design, bans: [Ban], comparison: Comparison, addition: Addition) -> Bool {
-  (every cell in addition.cells { avoids(bans, cell) })
-    and separates(design.with_groups(addition.cells), comparison, addition.weights)
+// One list of groups for several comparisons, with weights for each of them.
+pub data JointAddition { cells: List<Cell>, comparisons: List<Comparison>, weights: List<Weights> }
+
+pub spec fn helps(
+  design: Design,
+  bans: [Ban],
+  comparison: Comparison,
+  cells: [Cell],
+  found: Weights,
+) -> Bool {
+  (every cell in cells { avoids(bans, cell) })
+    and separates(design.with_groups(cells), comparison, found)
+}
+
+pub spec fn helps_all(design: Design, bans: [Ban], joint: JointAddition) -> Bool {
+  joint.weights.size == joint.comparisons.size and every index, comparison in joint.comparisons {
+    helps(design, bans, comparison, joint.cells, joint.weights[index])
+  }
 }
 
 pub spec fn is_hopeless(
@@ -33,12 +48,13 @@ pub spec fn is_hopeless(
 
 pub fn suggest(table: Table, bans: [Ban], moves: [Move], comparison: Comparison) -> Remedy {
   claim match result {
-    :add(addition) => helps(table.design, bans, comparison, addition)
+    :add(addition) => helps(table.design, bans, comparison, addition.cells, addition.weights)
     :hopeless(tangle) => is_hopeless(table.design, bans, comparison, tangle)
   }
 
   if search.fewest(table.shortfall(comparison), moves, table.columns.width) is some(proposal) {
-    return :add(checked_addition(table, bans, comparison, proposal))
+    found = checked_weights(table, bans, comparison, proposal.cells)
+    return :add(Addition { cells: proposal.cells, is_fewest: proposal.is_fewest, weights: found })
   }
 
   with_everything = table.with_groups(moves.map(move => move.cell))
@@ -50,15 +66,23 @@ pub fn suggest(table: Table, bans: [Ban], moves: [Move], comparison: Comparison)
   :hopeless(tangle)
 }
 
-fn checked_addition(
+// Cuts down `suggested`, which has the groups that were suggested for each of the comparisons.
+pub fn combine(
   table: Table,
   bans: [Ban],
-  comparison: Comparison,
-  proposal: Proposal,
-) -> Addition {
-  claim helps(table.design, bans, comparison, result)
+  comparisons: [Comparison],
+  suggested: [Cell],
+) -> JointAddition {
+  claim result.comparisons == comparisons and helps_all(table.design, bans, result)
 
-  cells = proposal.cells
+  cells = search.pruned(table, suggested, comparisons)
+  found = comparisons.map(comparison => checked_weights(table, bans, comparison, cells))
+  JointAddition { cells, comparisons, weights: found }
+}
+
+fn checked_weights(table: Table, bans: [Ban], comparison: Comparison, cells: [Cell]) -> Weights {
+  claim helps(table.design, bans, comparison, cells, result)
+
   if cells.any(cell => is_forbidden(bans, cell)) { panic("no move is forbidden") }
   found =
     weights.on_basis(table.with_groups(cells), comparison) else panic("the groups untangle it")
@@ -66,7 +90,7 @@ fn checked_addition(
     panic("the weights cancel exactly")
   }
 
-  Addition { cells, is_fewest: proposal.is_fewest, weights: found }
+  found
 }
 
 fn check_hopeless(design: Design, bans: [Ban], comparison: Comparison, tangle: Tangle) -> Bool {

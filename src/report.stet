@@ -2,7 +2,7 @@
 import unicode
 import ./evidence { Tangle, Weights }
 import ./fraction { Fraction }
-import ./remedy { Remedy }
+import ./remedy { JointAddition, Remedy }
 import ./review { Finding, Review }
 import ./study { Cell, Comparison, Factor, Study, is_forbidden }
 import ./weights { standard_error }
@@ -11,6 +11,7 @@ import ./words { quote }
 pub fn write(plan: Study, review: Review) -> Text {
   var sections: List<Text> = [overview(plan)]
   for finding in review.findings { sections.push(describe(plan, finding)) }
+  if review.joint is some(joint) { sections.push(describe_joint(plan, joint)) }
 
   separable = review.findings.size - review.tangled_count()
   sections.push(
@@ -106,6 +107,12 @@ fn describe_remedy(plan: Study, remedy: Remedy) -> Text {
     :hopeless(_) =>
       "No allowed groups would untangle it. Try a spare site or period, or forbid less.\n"
   }
+}
+
+fn describe_joint(plan: Study, joint: JointAddition) -> Text {
+  count = joint.cells.size.with_noun("group", "groups")
+  "Adding {count} would untangle the {joint.comparisons.size} comparisons that have suggestions:\n"
+    + indent(group_lines(plan, joint.cells))
 }
 
 // Lines to paste into the study. Each group is given the median of the planned sizes.

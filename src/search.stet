@@ -3,7 +3,7 @@
 // combine to give its shortfall.
 import ./effects { Table }
 import ./elimination
-import ./study { Ban, Cell, allowed_cells }
+import ./study { Ban, Cell, Comparison, allowed_cells }
 import ./vector { Vector }
 
 pub data Move { cell: Cell, direction: Vector }
@@ -106,4 +106,16 @@ fn enough(shortfall: Vector, moves: [Move], width: Size) -> List<Cell>? {
   }
 
   cells
+}
+
+// Leaves out each of `cells` that the comparisons can all do without.
+pub fn pruned(table: Table, cells: [Cell], comparisons: [Comparison]) -> List<Cell> {
+  var kept = Set.of(cells).keys()
+  for index in reverse 0..kept.size {
+    others = kept[..index] + kept[index + 1..]
+    trial = (copy table).with_groups(others)
+    if comparisons.all(comparison => trial.shortfall(comparison).is_zero()) { kept = others }
+  }
+
+  kept
 }

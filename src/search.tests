@@ -55,3 +55,11 @@ test "no subset of the moves is shorter than the proposal" (
     expect enough(shortfall, found.cells.map(cell => moves[cell.site]), 5) is not none
   }
 }
+
+test "pruning drops a repeated group, and one that the others make unnecessary" {
+  plan = short_study("NA1 SB1 EC1", "compare B - A\ncompare C - A")
+  cells =
+    [(0, 1), (0, 1), (1, 2), (0, 2)].map(((site, treatment)) => Cell { site, treatment, period: 0 })
+  comparisons = plan.questions.map(question => question.comparison)
+  expect pruned(Table(plan.design()), cells, comparisons) == [cells[0], cells[2]]
+}
