@@ -1,4 +1,4 @@
-// cantell FILE
+// cantell [--table] FILE
 //
 // Reads a planned study, and reports which of its comparisons can be separated.
 import cli
@@ -24,9 +24,12 @@ table Exit      | code: u8 {
 //   periods 2 3               spare periods for suggestions, and likewise sites and treatments
 //
 // Exits with 0 if every comparison can be separated, 1 if one can't, and 2 for a mistake in FILE.
-data Options { file: cli.FileOrDash }
+data Options {
+  file: cli.FileOrDash,
+  shows_table: Bool,  // print the design's table of effects too
+}
 
-Options is cli.Cli { file as "FILE" }
+Options is cli.Cli { file as "FILE", shows_table as "--table" }
 
 fn main() -> u8 {
   options = cli.read<Options>("cantell") catch e { return cli.report(e) }
@@ -41,7 +44,7 @@ fn main() -> u8 {
   }
 
   review = Review(plan)
-  io.with_stdout(add => add(report.write(plan, review))) catch e {
+  io.with_stdout(add => add(report.write(plan, review, options.shows_table))) catch e {
     return stop(:output_lost, "the report is incomplete: {e}")
   }
 

@@ -110,6 +110,23 @@ test "several suggestions become one list, which works when it's pasted in" with
   })
 }
 
+test "--table prints the table of effects" with scenarios {
+  expected = """
+    Table of effects, with a 1 for each effect that's part of a group's average:
+            site          treatment        period
+      line  North  South  Placebo    Drug  1       2
+         1  1      .      1          .     1       .
+         2  1      .      .          1     .       1
+         3  .      1      .          1     1       .
+         4  .      1      1          .     .       1
+
+    SEPARABLE
+    """
+  with_tool(() => {
+    expect run_command("--table crossover").stdout.contains(expected)
+  })
+}
+
 fn refusal(message: Str) -> CommandResult {
   CommandResult { exit_code: 2, stderr: "cantell: {message}\n" }
 }

@@ -8,8 +8,9 @@ import ./study { Cell, Comparison, Factor, Study, is_forbidden }
 import ./weights { standard_error }
 import ./words { quote }
 
-pub fn write(plan: Study, review: Review) -> Text {
+pub fn write(plan: Study, review: Review, shows_table: Bool = false) -> Text {
   var sections: List<Text> = [overview(plan)]
+  if shows_table { sections.push(table_of_effects(plan)) }
   for finding in review.findings { sections.push(describe(plan, finding)) }
   if review.joint is some(joint) { sections.push(describe_joint(plan, joint)) }
 
@@ -37,6 +38,23 @@ fn overview(plan: Study) -> Text {
   }
 
   text
+}
+
+fn table_of_effects(plan: Study) -> Text {
+  var factors: List<Text> = [""], names: List<Text> = ["line"]
+  var rows = plan.groups.map(group => List.filled(1, "{group.line}"))
+  for factor in Factor.all {
+    for level, name in plan.names.of(factor) {
+      factors.push(if level == 0 { factor.name } else { "" })
+      names.push(quote(name))
+      for index, group in plan.groups {
+        rows[index].push(if group.cell.of(factor) == level { "1" } else { "." })
+      }
+    }
+  }
+
+  "Table of effects, with a 1 for each effect that's part of a group's average:\n"
+    + indent(unicode.format_table([factors, names] + rows, [:right]))
 }
 
 fn describe(plan: Study, finding: Finding) -> Text {
