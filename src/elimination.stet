@@ -19,12 +19,20 @@ fn Echelon.row_at(self, column: Size) -> read Vector? {
 // Clears every pivot column of `start`, and returns the direction of what's left. That's zero
 // exactly when `start` is a combination of the rows.
 pub fn Echelon.reduce(self, take start: Vector) -> Vector {
-  var rest = start.direction(), at = 0
+  var rest = start, at = 0
   while rest.entries.get(at) is some(entry) {
-    if @row_at(entry.column) is some(row) { rest = rest.eliminate(row) } else { at += 1 }
+    row = @row_at(entry.column) else {
+      at += 1
+      continue
+    }
+
+    // Finding a common factor of long numbers is the slowest step. A short pivot adds few digits,
+    // so after one of those it can wait.
+    is_short = row.entries[0].value.to_int() is not none
+    rest = if is_short { rest.cleared(row) } else { rest.eliminate(row) }
   }
 
-  rest
+  rest.direction()
 }
 
 // Returns the new pivot, or none if the row follows from the others and so isn't kept.

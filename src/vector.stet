@@ -81,15 +81,18 @@ pub fn Vector.direction(take self) -> Vector {
   self
 }
 
-// Takes away the multiple of `row` that clears the column where `row` begins, and returns the
-// direction of what's left.
-pub fn Vector.eliminate(take self, row: Vector) -> Vector {
+// Clears the column where `row` begins. The result is a multiple of this vector less a multiple of
+// `row`.
+pub fn Vector.cleared(take self, row: Vector) -> Vector {
   require not row.is_zero()
 
   pivot = row.entries[0]
-  value = @get(pivot.column) else return @direction()
-  combine(pivot.value, self, value.neg(), row).direction()
+  value = @get(pivot.column) else return self
+  common = gcd(value, pivot.value)
+  combine(divide_exactly(pivot.value, common), self, divide_exactly(value, common).neg(), row)
 }
+
+pub fn Vector.eliminate(take self, row: Vector) -> Vector { @cleared(row).direction() }
 
 fn of(values: [Int]) -> Vector {
   Vector(List.filled_by(values.size, column => Entry { column, value: whole(values[column]) }))
