@@ -60,6 +60,8 @@ pub type Table {
 }
 
 pub fn Table.new(design: Design) -> Table {
+  claim result.design == design
+
   with_columns(design, largest_first(design.level_counts))
 }
 
@@ -71,7 +73,12 @@ pub fn with_columns(design: Design, take columns: Columns) -> Table {
 }
 
 pub fn Table.with_groups(take self, cells: [Cell]) -> Table {
-  for cell in cells {
+  claim result.design == (old @design).with_groups(cells)
+
+  for index, cell in cells {
+    invariant @design.level_counts == old @design.level_counts
+    invariant @design.cells == old @design.cells + cells[..index]
+
     if @echelon.add(@columns.row(cell)) is not none { @basis.push(@design.cells.size) }
     @design.cells.push(cell)
   }

@@ -46,11 +46,20 @@ pub spec fn is_hopeless(
   }
 }
 
-pub fn suggest(table: Table, bans: [Ban], moves: [Move], comparison: Comparison) -> Remedy {
-  claim match result {
-    :add(addition) => helps(table.design, bans, comparison, addition.cells, addition.weights)
-    :hopeless(tangle) => is_hopeless(table.design, bans, comparison, tangle)
+pub spec fn is_good_advice(
+  design: Design,
+  bans: [Ban],
+  comparison: Comparison,
+  remedy: Remedy,
+) -> Bool {
+  match remedy {
+    :add(addition) => helps(design, bans, comparison, addition.cells, addition.weights)
+    :hopeless(tangle) => is_hopeless(design, bans, comparison, tangle)
   }
+}
+
+pub fn suggest(table: Table, bans: [Ban], moves: [Move], comparison: Comparison) -> Remedy {
+  claim is_good_advice(table.design, bans, comparison, result)
 
   if search.fewest(table.shortfall(comparison), moves, table.columns.width) is some(proposal) {
     found = checked_weights(table, bans, comparison, proposal.cells)

@@ -1,10 +1,10 @@
 // Works out everything that there is to say about a study. It's put into words by the report.
 import ./effects { Table }
 import ./evidence { Tangle, Weights }
-import ./remedy { JointAddition, Remedy }
-import ./search
-import ./study { Ban, Cell, Comparison, Question, Study }
-import ./verdict { judge }
+import ./remedy { JointAddition, Remedy, helps_all, is_good_advice }
+import ./search { Move }
+import ./study { Ban, Cell, Comparison, Design, Question, Study }
+import ./verdict { is_justified, judge }
 import ./weights { Precision }
 
 pub type Answer = separable(Weights) | tangled(List<Tangle>, Remedy)
@@ -13,7 +13,24 @@ pub data Finding { question: Question, answer: Answer }
 // There's a `joint` addition if several comparisons have suggestions.
 pub data Review { findings: List<Finding>, joint: JointAddition? }
 
+pub spec fn is_sound(design: Design, bans: [Ban], finding: Finding) -> Bool {
+  comparison = finding.question.comparison
+  match finding.answer {
+    :separable(found) => is_justified(design, comparison, :separable(found))
+    :tangled(tangles, advice) => is_justified(design, comparison, :tangled(tangles))
+      and is_good_advice(design, bans, comparison, advice)
+  }
+}
+
 pub fn Review.new(plan: Study) -> Review {
+  // Every question gets a sound answer, for the study's own groups and bans.
+  claim result.findings.size == plan.questions.size
+  claim every index, finding in result.findings {
+    finding.question == plan.questions[index] and is_sound(plan.design(), plan.bans, finding)
+  }
+
+  claim if result.joint is some(joint) { helps_all(plan.design(), plan.bans, joint) }
+
   table = Table(plan.design())
   precision = Precision(table, plan.sizes())
 
@@ -21,20 +38,30 @@ pub fn Review.new(plan: Study) -> Review {
   needs_help = plan.questions.any(question => not table.shortfall(question.comparison).is_zero())
   moves = if needs_help { search.allowed_moves(table, plan.bans) } else { [] }
 
-  findings = plan.questions.map(question => {
-    answer: Answer = match judge(table, precision, question.comparison) {
-      :separable(found) => :separable(found)
-      :tangled(tangles) =>
-        :tangled(tangles, remedy.suggest(table, plan.bans, moves, question.comparison))
-    }
-
-    Finding { question, answer }
-  })
-
+  findings = plan.questions.map(question => examine(table, precision, plan.bans, moves, question))
   Review { findings, joint: joint_addition(table, plan.bans, findings) }
 }
 
+fn examine(
+  table: Table,
+  precision: Precision,
+  bans: [Ban],
+  moves: [Move],
+  question: Question,
+) -> Finding {
+  claim result.question == question and is_sound(table.design, bans, result)
+
+  answer: Answer = match judge(table, precision, question.comparison) {
+    :separable(found) => :separable(found)
+    :tangled(tangles) => :tangled(tangles, remedy.suggest(table, bans, moves, question.comparison))
+  }
+
+  Finding { question, answer }
+}
+
 fn joint_addition(table: Table, bans: [Ban], findings: [Finding]) -> JointAddition? {
+  claim if result is some(joint) { helps_all(table.design, bans, joint) }
+
   var comparisons = List<Comparison>(), suggested = List<Cell>()
   for finding in findings {
     if finding.answer is :tangled(_, :add(addition)) {
