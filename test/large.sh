@@ -1,0 +1,40 @@
+#!/bin/sh
+# Runs the built program on studies of 200 sites and 24 periods, with uneven sizes.
+set -eu
+
+# Prints a study in which the awk expression $1 says whether site s gets the drug in period p.
+study() {
+  awk "BEGIN {
+    for (s = 0; s < 200; s++) for (p = 0; p < 24; p++)
+      print \"group\", \"S\" s, (($1) ? \"Drug\" : \"Placebo\"), \"P\" p, 5 + (s * 37 + p * p * 11) % 389
+  }"
+  echo 'compare Drug - Placebo'
+}
+
+# A stepped wedge. Its weights are short decimals, so awk can add them up exactly, in millionths.
+study 'p > s % 23' > wedge
+"$PROGRAM" wedge > report
+awk '
+  $1 ~ /^[0-9]+$/ {
+    split($6, parts, ".")
+    if (length(parts[2]) > 6 || $6 ~ /\//) { print "a long weight: " $0; wrong = 1 }
+    millionths = sprintf("%.0f", $6 * 1000000)
+    total[$2] += millionths; total[$3] += millionths; total[$4] += millionths
+  }
+  END {
+    total["Drug"] -= 1000000; total["Placebo"] += 1000000
+    for (name in total) if (total[name] != 0) { print name " is out by " total[name]; wrong = 1 }
+    exit wrong
+  }
+' report
+
+# Each site keeps to one treatment, and only the last may change.
+study 's % 2' > clusters
+awk 'BEGIN { for (s = 0; s < 199; s++) print "forbid", "S" s, "*", "*" }' >> clusters
+code=0
+"$PROGRAM" clusters > report || code=$?
+[ "$code" = 1 ]
+grep '^ *group ' report > suggested
+grep -q '^ *group S199 Placebo ' suggested
+[ "$(wc -l < suggested)" -eq 1 ]
+cat clusters suggested | "$PROGRAM" - > report
