@@ -5,8 +5,8 @@ import ./study { Comparison }
 import ./words { Word }
 
 pub table FormulaError | message: Str {
-  malformed            | "expected a comparison such as: compare 1/2 Low + 1/2 High - Placebo"
-  bad_coefficient      | "expected + or - between treatments, or a number such as 2, 0.5 or 1/3 before one"
+  malformed            | "expected spaces around each sign, as in: compare 1/2 Low + 1/2 High - Placebo"
+  bad_coefficient      | "expected a sign with spaces around it, or a number such as 2, 0.5 or 1/3"
   unbalanced           | "a comparison's coefficients have to add up to 0, as in: compare Drug - Placebo"
   empty                | "every treatment in this comparison cancels out"
 }
@@ -20,6 +20,7 @@ pub fn read<E>(
   treatment_count: Size,
   find: fn(Word) -> Size fails E,
 ) -> Comparison {
+  if formula.size < 2 { fail FormulaError.malformed }
   var terms = List<Term>(), rest = formula
   loop {
     var sign = 1

@@ -19,9 +19,9 @@ test "reads signs, coefficients and names that look like either" {
 
 test "refuses what isn't a comparison" {
   expect coefficients(
-    each("", "-", "A -", "A - - 20", "2 * A - 2 20", `"1" A - 20`)
+    each("", "-", "A", "A -", "A - - 20", "2 * A - 2 20", `"1" A - 20`)
   ) fails :malformed
   expect coefficients(each("A 20", "1/0 A - 20")) fails :bad_coefficient
-  expect coefficients(each("A", "A + 20", "0.33 A + 0.66 20 - 5-FU")) fails :unbalanced
+  expect coefficients(each("2 A", "A + 20", "0.33 A + 0.66 20 - 5-FU")) fails :unbalanced
   expect coefficients(each("A - A", "0 A")) fails :empty
 }

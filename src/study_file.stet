@@ -20,7 +20,7 @@ data Line { number: Int, keyword: Keyword, words: List<Word> }
 
 fn Line.mistake(self, message: Str) -> Mistake { Mistake { line: @number, message } }
 
-// `levels` finds a level by its factor and the `name_key` of its name.
+// `levels` finds a level by its factor and the look of its name.
 type Reader { study: Study, levels: Map<(Factor, Text), Size> = Map() }
 
 pub fn read(text: Str) -> Study {
@@ -136,7 +136,7 @@ fn Reader.add_level(edit self, line: Line, factor: Factor, word: Word) -> Size {
   if @find_level(line, factor, word) is some(known) { return known }
   level = @study.names.of(factor).size
   @study.names.of(factor).push(word.text)
-  @levels[(factor, unicode.name_key(word.text))] = level
+  @levels[(factor, look_of(word.text))] = level
   level
 }
 
@@ -152,11 +152,21 @@ fn Reader.known_level(self, line: Line, factor: Factor, word: Word) -> Size {
 
 // North and north could be one site or two, and the verdicts depend on which, so we don't guess.
 fn Reader.find_level(self, line: Line, factor: Factor, word: Word) -> Size? {
-  level = try @levels.get((factor, unicode.name_key(word.text)))
+  level = try @levels.get((factor, look_of(word.text)))
   known = @study.names.of(factor)[level]
   if known != word.text {
     fail line.mistake("the {factor.name} {quote(word.text)} is written as {quote(known)} elsewhere")
   }
 
   level
+}
+
+// Names look the same if they differ only in case, in spacing or in characters that don't show.
+fn look_of(name: Str) -> Text {
+  var visible = ""
+  for c in name.chars {
+    if not unicode.is_default_ignorable(c) { visible.push_char(c) }
+  }
+
+  unicode.name_key(unicode.words(visible).join(" "))
 }

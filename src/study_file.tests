@@ -56,3 +56,15 @@ test "a comparison is read with its title, and a study needs one" {
     .starts_with("3: a comparison's coefficients have to add up to 0")
   expect mistake_in("compare A - C").starts_with("3: no group has the treatment C")
 }
+
+test "a ban can't be missed because of a character that doesn't show" {
+  expect mistake_in("group Nor\u{200b}th B 1 10").ends_with("is written as North elsewhere")
+  expect mistake_in("sites \"St Mary\" \"St\u{a0}Mary\"")
+    .ends_with("is written as \"St Mary\" elsewhere")
+  expect mistake_in("# Closed{each("\r", "\u{2028}")}forbid North * *")
+    .starts_with("3: a line has to end")
+}
+
+test "a sign without spaces isn't taken for a misspelled treatment" {
+  expect mistake_in(each("compare B-A", "compare B -A", "compare B- A")).contains("spaces around")
+}

@@ -7,6 +7,7 @@ pub data Word { text: Text, is_quoted: Bool = false }
 pub table WordError | message: Str {
   open_quote        | "a quote isn't closed"
   stray_quote       | "quotes go around a whole name, with a space on each side"
+  stray_line_break  | "a line has to end with LF or CR LF, and this one holds another line break"
   blank_name        | "a name can't be blank"
   control_character | "a name can't hold a control character"
 }
@@ -15,6 +16,11 @@ pub fn Word.is_symbol(self, symbol: Str) -> Bool { not @is_quoted and @text == s
 
 // A # at the start of a word begins a comment.
 pub fn split(line: Str) -> List<Word> {
+  // An editor would show what follows as a new line, so a comment mustn't swallow it.
+  if line.chars.any(c => c is '\r' | '\u{b}' | '\u{c}' | '\u{85}' | '\u{2028}' | '\u{2029}') {
+    fail WordError.stray_line_break
+  }
+
   var scanner = scan.new(line), words = List<Word>()
   loop {
     _ = scanner.eat_chars_while(c => c.is_space())
