@@ -20,3 +20,16 @@
    only if no allowed groups would.
 5. Renaming or reordering the sites and treatments never changes a verdict.
 6. A line that can't be understood stops the check. It's never skipped or guessed at.
+
+## Other rules that a user would notice
+- Two names of one kind that differ only in case, spacing or invisible characters are refused, since
+  they could be one site or two.
+- Two groups may have the same site, treatment and period. Each gets its own weight.
+- A comparison that names a spare treatment is tangled, and gets suggestions like any other.
+- A suggested group is printed with the median planned size, the larger if there are two.
+- A suggestion may give a site a second treatment in one period, or use a period in which it has no
+  group, unless that's forbidden. Periods have no order.
+- Which of several equally short suggestions is printed, how a tangle is worded, and the last digits
+  of shortened weights can depend on the order of the lines.
+- The file is UTF-8, and its lines end with LF or CR LF. A name can't hold a double quote or a control
+  character. Only the first mistake is reported.
