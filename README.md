@@ -79,7 +79,7 @@ A name in `compare` or `forbid` has to appear in a group or as a spare, so a mis
   comparisons there's also one list for them all, which has no needless group but may not be the shortest.
 
 A study of 100 sites and 12 periods takes a twentieth of a second, and one of 500 sites and 50 periods
-about 4 seconds. It takes minutes if sites, periods and treatments all number a hundred or more.
+about 4 seconds. One with 400 sites, 100 periods and 100 treatments takes over a minute.
 
 ## How sure it is
 

@@ -75,10 +75,7 @@ pub fn with_columns(design: Design, take columns: Columns) -> Table {
 pub fn Table.with_groups(take self, cells: [Cell]) -> Table {
   claim result.design == (old @design).with_groups(cells)
 
-  for index, cell in cells {
-    invariant @design.level_counts == old @design.level_counts
-    invariant @design.cells == old @design.cells + cells[..index]
-
+  for cell in cells {
     if @echelon.add(@columns.row(cell)) is not none { @basis.push(@design.cells.size) }
     @design.cells.push(cell)
   }

@@ -133,10 +133,6 @@ pub fn movement(tangle: Tangle, comparison: Comparison) -> Integer {
 
   var sum = Integer.from_int(0)
   for treatment, numerator in comparison.numerators {
-    invariant sum.value() == range_list(0, treatment).sum(done => {
-      comparison.numerators[done].value() * tangle.treatment[done].value()
-    })
-
     sum = sum.add(numerator.mul(tangle.treatment[treatment]))
   }
 

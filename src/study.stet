@@ -91,16 +91,7 @@ pub fn allowed_cells(counts: ByFactor<Size>, bans: [Ban]) -> List<Cell> {
 
   var cells = List<Cell>()
   for site in 0..counts.site {
-    invariant every cell: Cell {
-      if is_inside(counts, cell) and avoids(bans, cell) and cell.site < site { cells.has(cell) }
-    }
-
     for period in 0..counts.period {
-      invariant every cell: Cell {
-        is_done = cell.site < site or (cell.site == site and cell.period < period)
-        if is_inside(counts, cell) and avoids(bans, cell) and is_done { cells.has(cell) }
-      }
-
       for treatment in 0..counts.treatment {
         invariant every cell: Cell {
           is_done = cell.site < site
