@@ -30,9 +30,12 @@ pub spec fn helps(
 }
 
 pub spec fn helps_all(design: Design, bans: [Ban], joint: JointAddition) -> Bool {
-  joint.weights.size == joint.comparisons.size and every index, comparison in joint.comparisons {
-    helps(design, bans, comparison, joint.cells, joint.weights[index])
-  }
+  (every cell in joint.cells { avoids(bans, cell) })
+    and joint.comparisons.size > 0
+    and joint.weights.size == joint.comparisons.size
+    and every index, comparison in joint.comparisons {
+      helps(design, bans, comparison, joint.cells, joint.weights[index])
+    }
 }
 
 pub spec fn is_hopeless(
@@ -82,6 +85,8 @@ pub fn combine(
   comparisons: [Comparison],
   suggested: [Cell],
 ) -> JointAddition {
+  require not comparisons.is_empty()
+
   claim result.comparisons == comparisons and helps_all(table.design, bans, result)
 
   cells = search.pruned(table, suggested, comparisons)

@@ -22,6 +22,27 @@ pub spec fn is_sound(design: Design, bans: [Ban], finding: Finding) -> Bool {
   }
 }
 
+pub spec fn comparisons_with_suggestions(findings: [Finding]) -> [Comparison] {
+  findings
+    .filter(finding => finding.answer is :tangled(_, :add(_)))
+    .map(finding => finding.question.comparison)
+}
+
+// There's one list exactly when several comparisons have suggestions. It's for just those, it
+// untangles each of them, and none of its groups is forbidden.
+pub spec fn is_sound_joint(
+  design: Design,
+  bans: [Ban],
+  findings: [Finding],
+  joint: JointAddition?,
+) -> Bool {
+  wanted = comparisons_with_suggestions(findings)
+  match joint {
+    none => wanted.size < 2
+    some(list) => wanted.size >= 2 and list.comparisons == wanted and helps_all(design, bans, list)
+  }
+}
+
 pub fn Review.new(plan: Study) -> Review {
   // Every question gets a sound answer, for the study's own groups and bans.
   claim result.findings.size == plan.questions.size
@@ -29,7 +50,7 @@ pub fn Review.new(plan: Study) -> Review {
     finding.question == plan.questions[index] and is_sound(plan.design(), plan.bans, finding)
   }
 
-  claim if result.joint is some(joint) { helps_all(plan.design(), plan.bans, joint) }
+  claim is_sound_joint(plan.design(), plan.bans, result.findings, result.joint)
 
   table = Table(plan.design())
   precision = Precision(table, plan.sizes())
@@ -60,10 +81,12 @@ fn examine(
 }
 
 fn joint_addition(table: Table, bans: [Ban], findings: [Finding]) -> JointAddition? {
-  claim if result is some(joint) { helps_all(table.design, bans, joint) }
+  claim is_sound_joint(table.design, bans, findings, result)
 
   var comparisons = List<Comparison>(), suggested = List<Cell>()
-  for finding in findings {
+  for index, finding in findings {
+    invariant comparisons == comparisons_with_suggestions(findings[..index])
+
     if finding.answer is :tangled(_, :add(addition)) {
       comparisons.push(finding.question.comparison)
       suggested.extend(addition.cells)
