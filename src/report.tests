@@ -1,7 +1,9 @@
 // The proofs stop at the review, so these tests read the printed report as the statistician would.
 import big { Integer }
 import ./fraction { divide_exactly, lcm, whole }
-import ./samples { Sample, SampleBan, model_allowed, sample_cell }
+import ./samples {
+  Sample, SampleBan, Trial, model_allowed, model_separates, number_in, sample_cell, sixtieths,
+}
 import ./study_file
 
 fn report_on(text: Str) -> Text {
@@ -9,26 +11,26 @@ fn report_on(text: Str) -> Text {
   write(plan, Review(plan))
 }
 
-data PrintedWeight { names: List<Text>, weight: Fraction }
+data PrintedWeight { line: Int, names: List<Text>, size: Text, weight: Fraction }
 
 // A row of weights is the only kind of line that begins with a number.
 fn printed_weights(report: Str) -> List<PrintedWeight> {
   report.lines().filter_map(line => {
     cells = line.words().list()
-    _ = try (try cells.first()).to_int()
+    number = try (try cells.first()).to_int()
     weight = fraction.parse(cells[5]) else panic("a weight is a number")
-    PrintedWeight { names: cells[1..4].map(name => "{name}"), weight }
+    PrintedWeight { line: number, names: cells[1..4].map(name => "{name}"), size: cells[4], weight }
   })
 }
 
-fn adds_up_to(weights: [Fraction], expected: Int) -> Bool {
+fn adds_up_to(weights: [Fraction], expected: Int, divisor: Int = 1) -> Bool {
   var denominator: Integer = whole(1), sum = whole(0)
   for weight in weights { denominator = lcm(denominator, weight.denominator) }
   for weight in weights {
     sum = sum.add(weight.numerator.mul(divide_exactly(denominator, weight.denominator)))
   }
 
-  sum == denominator.mul_int(expected)
+  sum.mul_int(divisor) == denominator.mul_int(expected)
 }
 
 test "pasting the suggested groups gives printed weights that cancel exactly" (
@@ -53,6 +55,113 @@ test "pasting the suggested groups gives printed weights that cancel exactly" (
   for level, coefficient in sample.contrast() {
     for (name, expected) in [("S{level}", 0), ("P{level}", 0), ("T{level}", coefficient)] {
       expect adds_up_to(rows.filter(row => row.names.has(name)).map(row => row.weight), expected)
+    }
+  }
+}
+
+// The parts of a report that stand between the overview and the last line.
+fn sections_of(report: Str) -> List<Text> {
+  all = report.split_text("\n\n").map(section => "{section}")
+  all[1..all.size - 1]
+}
+
+fn pasteable_lines(section: Str) -> List<Text> {
+  section.lines().filter(line => line.trim().starts_with("group ")).map(line => "{line}\n")
+}
+
+// The suggested groups, in the trial's own numbering.
+fn printed_groups(section: Str) -> List<Cell> {
+  pasteable_lines(section).map(line => {
+    [_, site, treatment, period, _] = line.words().list() else panic("a group has five words")
+    Cell { site: number_in(site), treatment: number_in(treatment), period: number_in(period) }
+  })
+}
+
+// Each row has to be a different line of the file, and the weights have to leave just `contrast`.
+fn expect_exact_weights(file: Str, section: Str, contrast: [Int]) {
+  expect section.starts_with("SEPARABLE: ")
+  rows = printed_weights(section)
+  expect Set.of(rows.map(row => row.line)).size == rows.size
+  for row in rows {
+    expect file.lines()[row.line - 1].trim() == "group {row.names.join(" ")} {row.size}"
+  }
+
+  for level, coefficient in contrast {
+    for (name, expected) in [("S{level}", 0), ("P{level}", 0), ("T{level}", coefficient)] {
+      weights = rows.filter(row => row.names.has(name)).map(row => row.weight)
+      expect adds_up_to(weights, expected, sixtieths)
+    }
+  }
+}
+
+// The groups are allowed, they untangle every contrast, and each is needed for one of them.
+fn expect_useful_groups(trial: Trial, added: [Cell], contrasts: [List<Int>]) {
+  allowed = model_allowed(trial.bans())
+  expect added.all(cell => allowed.has(cell))
+  expect contrasts.all(contrast => model_separates(trial.cells() + added, contrast))
+  for left_out in 0..added.size {
+    others = trial.cells() + added[..left_out] + added[left_out + 1..]
+    expect not contrasts.all(contrast => model_separates(others, contrast))
+  }
+}
+
+fn group_count_text(count: Int) -> Text {
+  if count == 1 { "1 group" } else { "{count} groups" }
+}
+
+test "each of several comparisons gets the model's verdict, with exact weights or useful groups" (
+  trial: Trial,
+) {
+  sections = sections_of(report_on(trial.text()))
+  with_everything = trial.cells() + model_allowed(trial.bans())
+  for index, comparison in trial.comparisons() {
+    section = sections[index]
+    contrast = comparison.contrast()
+    if model_separates(trial.cells(), contrast) {
+      expect section.starts_with("SEPARABLE: {comparison.text()}\n")
+      expect_exact_weights(trial.text(), section, contrast)
+      continue
+    }
+
+    expect section.starts_with("TANGLED: {comparison.text()}\n")
+    added = printed_groups(section)
+    if model_separates(with_everything, contrast) {
+      expect section.contains("\n  Adding {group_count_text(added.size)}, of any size, would")
+      expect_useful_groups(trial, added, [contrast])
+    } else {
+      expect added.is_empty() and section.contains("\n  No allowed groups would untangle it.")
+    }
+  }
+}
+
+test "the one list is allowed, and pasting it in separates every comparison that can be helped" (
+  trial: Trial,
+) {
+  sections = sections_of(report_on(trial.text()))
+  with_everything = trial.cells() + model_allowed(trial.bans())
+  contrasts = trial.comparisons().map(comparison => comparison.contrast())
+  helped = contrasts.filter(contrast => {
+    not model_separates(trial.cells(), contrast) and model_separates(with_everything, contrast)
+  })
+
+  if helped.size < 2 {
+    expect sections.size == contrasts.size
+    return
+  }
+
+  [list] = sections[contrasts.size..] else panic("there's one list")
+  added = printed_groups(list)
+  expect list.starts_with(
+    "Adding {group_count_text(added.size)} would untangle the {helped.size} comparisons that"
+  )
+  expect_useful_groups(trial, added, helped)
+
+  amended = trial.text() + pasteable_lines(list).join("")
+  amended_sections = sections_of(report_on(amended))
+  expect amended_sections.size == contrasts.size
+  for index, contrast in contrasts {
+    if model_separates(with_everything, contrast) {
+      expect_exact_weights(amended, amended_sections[index], contrast)
     }
   }
 }

@@ -13,29 +13,31 @@ pub type Level = Int where 0 <= it <= 3
 pub type Coefficient = Int where -2 <= it <= 2
 pub data SampleGroup { site: Level, treatment: Level, period: Level, size: u8 }
 
+pub fn SampleGroup.cell(self) -> Cell {
+  Cell { site: @site, treatment: @treatment, period: @period }
+}
+
+pub fn SampleGroup.patients(self) -> Int { Int(@size) + 1 }
+
+// Level 2 of each factor is called S2, T2 or P2.
+pub fn SampleGroup.text(self) -> Text { "group S{@site} T{@treatment} P{@period} {@patients()}\n" }
+
+const all_levels = "sites S0 S1 S2 S3\ntreatments T0 T1 T2 T3\nperiods P0 P1 P2 P3\n"
+
 // The comparison is of treatments 0 to 2, with these coefficients, against treatment 3.
 pub data Sample { first: SampleGroup, others: List<SampleGroup>, coefficients: [Coefficient; 3] }
 
 pub fn Sample.groups(self) -> List<SampleGroup> { [@first] + @others.first_items(12) }
 
-pub fn Sample.cells(self) -> List<Cell> {
-  @groups()
-    .map(group => Cell { site: group.site, treatment: group.treatment, period: group.period })
-}
+pub fn Sample.cells(self) -> List<Cell> { @groups().map(group => group.cell()) }
 
 pub fn Sample.contrast(self) -> List<Int> {
   if @coefficients.all(coefficient => coefficient == 0) { return [1, -1, 0, 0] }
   @coefficients.map(coefficient => Int(coefficient)) + [-@coefficients.sum()]
 }
 
-// The study's file, in which level 2 of each factor is called S2, T2 or P2.
 pub fn Sample.text(self) -> Text {
-  var text = ""
-  for group in @groups() {
-    text.add("group S{group.site} T{group.treatment} P{group.period} {Int(group.size) + 1}\n")
-  }
-
-  text.add("sites S0 S1 S2 S3\ntreatments T0 T1 T2 T3\nperiods P0 P1 P2 P3\ncompare")
+  var text = @groups().map(group => group.text()).join("") + all_levels + "compare"
   for treatment, coefficient in @contrast() { text.add(" + {coefficient} T{treatment}") }
   text + "\n"
 }
@@ -71,7 +73,7 @@ pub fn sample_cell(plan: Study, cell: Cell) -> Cell {
   }
 }
 
-fn number_in(name: Str) -> Size {
+pub fn number_in(name: Str) -> Size {
   name[1..].to_int() else panic("a name is a letter and a number")
 }
 
@@ -99,4 +101,75 @@ fn rank(take rows: List<List<Int>>) -> Int {
   }
 
   found
+}
+
+// Every generated fraction is a whole number of sixtieths.
+pub const sixtieths = 60
+
+pub type Denominator = Int where 1 <= it <= 6
+
+// Treatments 0 to 2 have these fractions, and treatment 3 has what's left to balance them.
+pub data SampleComparison { fractions: [(Coefficient, Denominator); 3], uses_decimals: Bool }
+
+// Each treatment's coefficient, in sixtieths.
+pub fn SampleComparison.contrast(self) -> List<Int> {
+  shares: List<Int> = @fractions.map(((above, below)) => above * sixtieths / below)
+  if shares.all(share => share == 0) { return [0, 20, -20, 0] }
+  shares + [-shares.sum()]
+}
+
+// A formula such as "- 1/3 T0 + T1 - 2/3 T3".
+pub fn SampleComparison.text(self) -> Text {
+  var terms = List<Text>()
+  for treatment, share in @contrast() {
+    if share == 0 { continue }
+    sign = if share < 0 { "-" } else { "+" }
+    terms.push("{sign} {written_coefficient(share.abs(), @uses_decimals)}T{treatment}")
+  }
+
+  terms.join(" ").trim_prefix("+ ")
+}
+
+fn written_coefficient(share: Int, uses_decimals: Bool) -> Text {
+  if share == sixtieths { return "" }
+  hundredths = share * 100 / sixtieths
+  if uses_decimals and share % 3 == 0 {
+    return "{hundredths / 100}.{(hundredths % 100).zero_pad(2)} "
+  }
+
+  common = share.gcd(sixtieths)
+  "{share / common}/{sixtieths / common} "
+}
+
+// A study with several comparisons and a few bans. Its lists are arrays, since a generated List is
+// so often empty.
+pub data Trial {
+  all_groups: [SampleGroup; 12],
+  group_count: GroupCount,
+  all_comparisons: [SampleComparison; 4],
+  comparison_count: ComparisonCount,
+  all_bans: [SampleBan; 5],
+  begins_with_spares: Bool,
+}
+
+pub type GroupCount = Int where 1 <= it <= 12
+pub type ComparisonCount = Int where 2 <= it <= 4
+
+pub fn Trial.groups(self) -> [SampleGroup] { @all_groups[..@group_count] }
+
+pub fn Trial.cells(self) -> List<Cell> { @groups().map(group => group.cell()) }
+
+pub fn Trial.comparisons(self) -> [SampleComparison] { @all_comparisons[..@comparison_count] }
+
+// A ban on everything would leave no suggestions to check. Tests that draw a List of bans try it.
+pub fn Trial.bans(self) -> List<SampleBan> {
+  @all_bans.filter(ban => ban != SampleBan { site: none, treatment: none, period: none })
+}
+
+pub fn Trial.text(self) -> Text {
+  groups = @groups().map(group => group.text()).join("")
+  levels = if @begins_with_spares { all_levels + groups } else { groups + all_levels }
+  levels
+    + @comparisons().map(comparison => "compare {comparison.text()}\n").join("")
+    + @bans().map(ban => ban.text()).join("")
 }
