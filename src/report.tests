@@ -166,6 +166,58 @@ test "the one list is allowed, and pasting it in separates every comparison that
   }
 }
 
+// `changes` has the change to each effect that's named. "No group has …" stands for raising that
+// treatment by 1, and gives no movement.
+data PrintedTangle { changes: Map<Text, Int>, movement: Fraction? }
+
+fn printed_tangles(section: Str) -> List<PrintedTangle> {
+  var found = List<PrintedTangle>()
+  for line in section.lines()[1..] {
+    if line.strip_prefix("  No group has the treatment ") is some(name) {
+      changes = Map.of_pairs([("{name.trim_suffix(".")}", 1)])
+      found.push(PrintedTangle { changes, movement: none })
+    } else if line.strip_prefix("  Together these changes would move it by ") is some(rest) {
+      movement = fraction.parse(rest.cut(',').0) else panic("a movement is a number")
+      found.push(PrintedTangle { changes: Map(), movement })
+    } else if line.starts_with("    ") {
+      [factor, name, amount] = line.words().list() else panic("a change has three words")
+      expect name.starts_with(factor[..1].upper_ascii())
+      change = amount.to_int() else panic("a change is a whole number")
+      expect change != 0 and found[found.size - 1].changes.put(name, change) is none
+    } else {
+      break
+    }
+  }
+
+  found
+}
+
+fn PrintedTangle.change_to(self, name: Str) -> Int { @changes.get(name) else 0 }
+
+test "a printed tangle moves no group's average, and raises the comparison by what it says" (
+  trial: Trial,
+) {
+  sections = sections_of(report_on(trial.text()))
+  for index, comparison in trial.comparisons() {
+    contrast = comparison.contrast()
+    if model_separates(trial.cells(), contrast) { continue }
+    tangles = printed_tangles(sections[index])
+    expect not tangles.is_empty()
+    for tangle in tangles {
+      for group in trial.groups() {
+        names = ["S{group.site}", "T{group.treatment}", "P{group.period}"]
+        expect names.sum(name => tangle.change_to(name)) == 0
+      }
+
+      moved = List.filled_by(4, level => contrast[level] * tangle.change_to("T{level}")).sum()
+      match tangle.movement {
+        some(stated) => expect moved > 0 and adds_up_to([stated], moved, sixtieths)
+        none => expect moved != 0
+      }
+    }
+  }
+}
+
 test "a suggestion that may not be the shortest says so" {
   plan = study_file.read("group N A 1 10\ngroup S B 1 10\ncompare B - A")
   :tangled(_, :add(addition)) = Review(plan).findings[0].answer else panic("one group would do")
