@@ -32,6 +32,32 @@ data Options {
 Options is cli.Cli { file as "FILE", shows_table as "--table" }
 
 fn main() -> u8 {
+  // The study that's reviewed and reported is the one in the input.
+  claim before Review.new(plan) {
+    any study_file.read(text) returned read {
+      read == plan and any io.Reader.read_all(_, _) returned bytes { bytes == text.bytes }
+    }
+  }
+
+  claim before report.write(plan, written, _) {
+    any Review.new(reviewed) returned review { reviewed == plan and review == written }
+  }
+
+  // With a report, the exit code is 0 if every verdict in it is separable, and otherwise 1.
+  claim every report.write(_, review, _) returned text {
+    is_all_separable = every finding in review.findings { finding.answer is :separable(_) }
+    if io.with_stdout failed _ {
+      result == 3
+    } else {
+      io.printed() == text.bytes and result == if is_all_separable { 0 } else { 1 }
+    }
+  }
+
+  // A study that can be read gets a report. Without one the code is 2, unless it's left to the
+  // command-line library, as it is for --help.
+  claim report.write returned _ or study_file.read never returned _
+  claim report.write returned _ or result == 2 or cli.read<Options> failed _
+
   options = cli.read<Options>("cantell") catch e { return cli.report(e) }
   bytes = io.reader_or_stdin(options.file.path()).read_all() catch e {
     return stop(:bad_input, "{e}")

@@ -1,5 +1,6 @@
 // These tests run the real main on a simulated machine.
 import server/scenarios { CommandResult, run_command, write_file }
+import ./samples { Trial, model_separates }
 
 const crossover = """
   group North Placebo 1 20
@@ -141,6 +142,20 @@ test "bad input gets a message and no verdicts" with scenarios {
     expect run_command("-", input: "")
       == refusal("there are no groups. Add a line such as: group North Drug 1 40")
     expect run_command("").exit_code == 2
+  })
+}
+
+test "the exit code and the last line agree with the model's verdicts" (trial: Trial)
+    with scenarios {
+  total = trial.comparisons().size
+  separable =
+    trial.comparisons().count(comparison => model_separates(trial.cells(), comparison.contrast()))
+  with_tool(() => {
+    run = run_command("-", input: trial.text())
+    expect run.exit_code == if separable == total { 0 } else { 1 }
+    expect run.stdout.ends_with("\n\nSeparable: {separable} of {total} comparisons.\n")
+    expect run.stdout.count("\nSEPARABLE: ") == separable
+    expect run.stdout.count("\nTANGLED: ") == total - separable
   })
 }
 

@@ -3,12 +3,32 @@ import unicode
 import ./evidence { Tangle, Weights }
 import ./fraction { Fraction }
 import ./remedy { JointAddition, Remedy }
-import ./review { Finding, Review }
+import ./review { Finding, Review, separable_count }
 import ./study { Cell, Comparison, Factor, Study, is_forbidden }
 import ./weights { standard_error }
 import ./words { quote }
 
+spec fn heading(finding: Finding) -> [u8] {
+  verdict = if finding.answer is :separable(_) { "SEPARABLE: " } else { "TANGLED: " }
+  verdict + finding.question.title + "\n"
+}
+
+// Counts the comparisons that have weights, and all of them.
+spec fn last_line(findings: [Finding]) -> [u8] {
+  noun = if findings.size == 1 { "comparison" } else { "comparisons" }
+  "\nSeparable: "
+    + signed_decimal(separable_count(findings))
+    + " of "
+    + decimal_with_commas(findings.size)
+    + " "
+    + noun
+    + ".\n"
+}
+
 pub fn write(plan: Study, review: Review, shows_table: Bool = false) -> Text {
+  claim every finding in review.findings { result.contains(heading(finding)) }
+  claim result.ends_with(last_line(review.findings))
+
   var sections: List<Text> = [overview(plan)]
   if shows_table { sections.push(table_of_effects(plan)) }
   for finding in review.findings { sections.push(describe(plan, finding)) }
@@ -58,6 +78,8 @@ fn table_of_effects(plan: Study) -> Text {
 }
 
 fn describe(plan: Study, finding: Finding) -> Text {
+  claim result.starts_with(heading(finding))
+
   title = finding.question.title
   match finding.answer {
     :separable(weights) => "SEPARABLE: {title}\n" + indent(describe_weights(plan, weights))

@@ -97,6 +97,13 @@ fn joint_addition(table: Table, bans: [Ban], findings: [Finding]) -> JointAdditi
   remedy.combine(table, bans, comparisons, suggested)
 }
 
+pub spec fn separable_count(findings: [Finding]) -> Int {
+  findings.count(finding => finding.answer is :separable(_))
+}
+
 pub fn Review.tangled_count(self) -> Size {
+  claim result == @findings.size - separable_count(@findings)
+  claim (result == 0) == every finding in @findings { finding.answer is :separable(_) }
+
   @findings.count(finding => finding.answer is :tangled(_, _))
 }
