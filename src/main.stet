@@ -46,7 +46,7 @@ fn main() -> u8 {
   // With a report, the exit code is 0 if every verdict in it is separable, and otherwise 1.
   claim every report.write(_, review, _) returned text {
     is_all_separable = every finding in review.findings { finding.answer is :separable(_) }
-    if io.with_stdout failed _ {
+    if io.write_stdout failed _ {
       result == 3
     } else {
       io.printed() == text.bytes and result == if is_all_separable { 0 } else { 1 }
@@ -70,7 +70,9 @@ fn main() -> u8 {
   }
 
   review = Review(plan)
-  io.with_stdout(add => add(report.write(plan, review, options.shows_table))) catch e {
+
+  // Other ways of printing would choose their own exit code if the reader has gone.
+  io.write_stdout(report.write(plan, review, options.shows_table)) catch e {
     return stop(:output_lost, "the report is incomplete: {e}")
   }
 

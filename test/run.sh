@@ -34,5 +34,13 @@ if [ -w /dev/full ]; then
   expect_exit 3 sh -c '"$PROGRAM" study > /dev/full'
 fi
 
+# Nor is one whose reader has gone, as after | head.
+mkfifo pipe
+: < pipe &
+exec 3> pipe
+wait
+expect_exit 3 sh -c '"$PROGRAM" study >&3'
+expect_text err 'the report is incomplete'
+
 expect_exit 0 "$PROGRAM" --help
 expect_text out usage
