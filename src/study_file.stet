@@ -2,12 +2,16 @@
 import unicode
 import ./formula
 import ./study { Ban, ByFactor, Cell, Factor, Group, GroupSize, Question, Study }
+import ./transcription {
+  Names, are_distinct, are_the_bans, are_the_groups, are_the_names, declares, is_called,
+  is_called_or_any, is_the_ban, is_the_group, transcribes,
+}
 import ./words { Word, quote }
 
 // `line` is none for a mistake in the file as a whole.
 pub data Mistake { line: Int?, message: Text }
 
-table Keyword {
+pub table Keyword {
   group
   compare
   forbid
@@ -16,21 +20,35 @@ table Keyword {
   periods
 }
 
-data Line { number: Int, keyword: Keyword, words: List<Word> }
+pub data Line { number: Int, keyword: Keyword, words: List<Word> }
 
 fn Line.mistake(self, message: Str) -> Mistake { Mistake { line: @number, message } }
 
 // `levels` finds a level by its factor and the look of its name.
-type Reader { study: Study, levels: Map<(Factor, Text), Size> = Map() }
+type Reader { names: Names, levels: Map<(Factor, Text), Size> = Map() }
+  claim every level, name in @names.site { @levels.get((:site, look_of(name))) == level }
+  claim every level, name in @names.treatment { @levels.get((:treatment, look_of(name))) == level }
+  claim every level, name in @names.period { @levels.get((:period, look_of(name))) == level }
 
 pub fn read(text: Str) -> Study {
-  lines = split_lines(text)
-  var reader = Reader { study: Study { names: ByFactor { site: [], treatment: [], period: [] } } }
+  claim if succeeds { transcribes(result, split_lines(text)) }
+
+  read_lines(split_lines(text))
+}
+
+fn read_lines(lines: [Line]) -> Study {
+  claim if succeeds { transcribes(result, lines) }
+
+  var reader = Reader { names: ByFactor { site: [], treatment: [], period: [] } }
+  var groups = List<Group>(), bans = List<Ban>(), questions = List<Question>()
 
   // Names are gathered first, so that the lines can come in any order.
-  for line in lines {
+  for index, line in lines {
+    invariant are_the_names(reader.names, lines[..index])
+    invariant are_the_groups(reader.names, groups, lines[..index])
+
     match line.keyword {
-      :group => reader.read_group(line)
+      :group => groups.push(reader.read_group(line))
       :sites => reader.read_names(line, :site)
       :treatments => reader.read_names(line, :treatment)
       :periods => reader.read_names(line, :period)
@@ -38,26 +56,28 @@ pub fn read(text: Str) -> Study {
     }
   }
 
-  if reader.study.groups.is_empty() {
+  if groups.is_empty() {
     fail Mistake {
       line: none,
       message: "there are no groups. Add a line such as: group North Drug 1 40",
     }
   }
 
-  for line in lines {
-    if line.keyword is :compare { reader.read_question(line) }
-    if line.keyword is :forbid { reader.read_ban(line) }
+  for index, line in lines {
+    invariant are_the_bans(reader.names, bans, lines[..index])
+
+    if line.keyword is :compare { questions.push(reader.read_question(line)) }
+    if line.keyword is :forbid { bans.push(reader.read_ban(line)) }
   }
 
-  if reader.study.questions.is_empty() {
+  if questions.is_empty() {
     fail Mistake {
       line: none,
       message: "there are no comparisons. Add a line such as: compare Drug - Placebo",
     }
   }
 
-  reader.study
+  Study { names: reader.names, groups, bans, questions }
 }
 
 fn split_lines(text: Str) -> List<Line> {
@@ -77,7 +97,19 @@ fn split_lines(text: Str) -> List<Line> {
   lines
 }
 
-fn Reader.read_group(edit self, line: Line) {
+// The names are the earlier ones, under the same numbers, and those that the line declares.
+spec fn adds_names_of(line: Line, earlier: Names, now: Names) -> Bool {
+  every factor: Factor {
+    earlier.of(factor).is_prefix_of(now.of(factor)) and every name: Text {
+      now.of(factor).has(name) == (earlier.of(factor).has(name) or declares(line, factor, name))
+    }
+  }
+}
+
+fn Reader.read_group(edit self, line: Line) -> Group {
+  claim if succeeds { is_the_group(@names, result, line) }
+  claim if succeeds and line.keyword is :group { adds_names_of(line, old @names, @names) }
+
   [site, treatment, period, size_word] = line.words else fail line.mistake(
     "expected: group SITE TREATMENT PERIOD SIZE, with quotes around a name that has spaces"
   )
@@ -90,18 +122,30 @@ fn Reader.read_group(edit self, line: Line) {
     period: @add_level(line, :period, period),
   }
 
-  @study.groups.push(Group { cell, size, line: line.number })
+  Group { cell, size, line: line.number }
 }
 
 fn parse_size(text: Str) -> GroupSize? { GroupSize.of(try text.to_int()) }
 
 fn Reader.read_names(edit self, line: Line, factor: Factor) {
+  claim every other: Factor {
+    if other != factor { @names.of(other) == (old @names).of(other) }
+  }
+
+  claim (old @names).of(factor).is_prefix_of(@names.of(factor))
+  claim if succeeds {
+    every name: Text {
+      @names.of(factor).has(name)
+        == ((old @names).of(factor).has(name) or any word in line.words { word.text == name })
+    }
+  }
+
   if line.words.is_empty() { fail line.mistake("expected: {factor.plural} NAME NAME ...") }
   for word in line.words { _ = @add_level(line, factor, word) }
 }
 
-fn Reader.read_question(edit self, line: Line) {
-  comparison = formula.read(line.words, @study.names.treatment.size, word => {
+fn Reader.read_question(self, line: Line) -> Question {
+  comparison = formula.read(line.words, @names.treatment.size, word => {
     @known_level(line, :treatment, word)
   }) catch formula.FormulaError(e) {
     fail line.mistake(e.message)
@@ -109,19 +153,19 @@ fn Reader.read_question(edit self, line: Line) {
 
   title =
     line.words.map(word => if word.is_quoted { quote(word.text) } else { word.text }).join(" ")
-  @study.questions.push(Question { title, comparison })
+  Question { title, comparison }
 }
 
-fn Reader.read_ban(edit self, line: Line) {
+fn Reader.read_ban(self, line: Line) -> Ban {
+  claim if succeeds { is_the_ban(@names, result, line) }
+
   [site, treatment, period] =
     line.words else fail line.mistake("expected: forbid SITE TREATMENT PERIOD, with * for any")
-  ban = Ban {
+  Ban {
     site: @level_or_any(line, :site, site),
     treatment: @level_or_any(line, :treatment, treatment),
     period: @level_or_any(line, :period, period),
   }
-
-  @study.bans.push(ban)
 }
 
 fn Reader.level_or_any(self, line: Line, factor: Factor, word: Word) -> Size? {
@@ -129,13 +173,21 @@ fn Reader.level_or_any(self, line: Line, factor: Factor, word: Word) -> Size? {
 }
 
 fn Reader.add_level(edit self, line: Line, factor: Factor, word: Word) -> Size {
+  claim if succeeds { is_called(@names.of(factor), result, word) }
+  claim every other: Factor {
+    if other != factor { @names.of(other) == (old @names).of(other) }
+  }
+
+  claim @names.of(factor) == (old @names).of(factor)
+    or @names.of(factor) == (old @names).of(factor) + [word.text]
+
   if word.is_symbol("*") {
     fail line.mistake("* stands for any {factor.name} only after forbid")
   }
 
   if @find_level(line, factor, word) is some(known) { return known }
-  level = @study.names.of(factor).size
-  @study.names.of(factor).push(word.text)
+  level = @names.of(factor).size
+  @names.of(factor).push(word.text)
   @levels[(factor, look_of(word.text))] = level
   level
 }
@@ -153,7 +205,7 @@ fn Reader.known_level(self, line: Line, factor: Factor, word: Word) -> Size {
 // North and north could be one site or two, and the verdicts depend on which, so we don't guess.
 fn Reader.find_level(self, line: Line, factor: Factor, word: Word) -> Size? {
   level = try @levels.get((factor, look_of(word.text)))
-  known = @study.names.of(factor)[level]
+  known = @names.of(factor)[level]
   if known != word.text {
     fail line.mistake("the {factor.name} {quote(word.text)} is written as {quote(known)} elsewhere")
   }
