@@ -2,7 +2,7 @@ const treatments: List<Text> = ["A", "5-FU", "20", "-"]
 
 // Returns the coefficient of each treatment above.
 fn coefficients(text: Str) -> Text {
-  comparison = read(words.split(text), treatments.size, word => {
+  comparison = read(words.split(text), treatments, word => {
     treatments.find(word.text) else panic("the tests only name these treatments")
   })
 

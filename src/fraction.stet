@@ -6,9 +6,18 @@ pub fn whole(n: Int) -> Integer { Integer.from_int(n) }
 // The result is never negative.
 pub fn gcd(a: Integer, b: Integer) -> Integer { a.magnitude.gcd(b.magnitude).to_integer() }
 
-pub fn lcm(a: Integer, b: Integer) -> Integer { divide_exactly(a, gcd(a, b)).mul(b).abs() }
+pub fn lcm(a: Integer, b: Integer) -> Integer {
+  claim if a.value() != 0 and b.value() != 0 { result.value() > 0 }
+
+  divide_exactly(a, gcd(a, b)).mul(b).abs()
+}
 
 pub fn divide_exactly(n: Integer, divisor: Integer) -> Integer {
+  claim result.value() * divisor.value() == n.value()
+  claim divisor.value() != 0
+    and result.value() == n.value() / divisor.value()
+    and n.value() % divisor.value() == 0
+
   division = n.div_rem_truncated(divisor) else panic("the divisor isn't zero")
   if not division.remainder.is_zero() { panic("the divisor is a factor") }
   division.quotient
@@ -22,9 +31,13 @@ pub fn power_of_ten(exponent: Size) -> Integer { whole(10).pow(exponent) }
 
 // A fraction in lowest terms, with a positive denominator.
 pub type Fraction { pub readonly numerator: Integer, pub readonly denominator: Integer }
+  claim @denominator.value() > 0
 
 pub fn Fraction.new(numerator: Integer, denominator: Integer) -> Fraction {
   require not denominator.is_zero()
+
+  claim result.numerator.value() * denominator.value()
+    == numerator.value() * result.denominator.value()
 
   common = gcd(numerator, denominator).mul_int(denominator.sign())
   Fraction {
@@ -32,6 +45,10 @@ pub fn Fraction.new(numerator: Integer, denominator: Integer) -> Fraction {
     denominator: divide_exactly(denominator, common),
   }
 }
+
+pub fn one() -> Fraction { Fraction { numerator: whole(1), denominator: whole(1) } }
+
+pub fn Fraction.negated(self) -> Fraction { Fraction { ..self, numerator: @numerator.neg() } }
 
 // Reads a number such as 2, -0.25 or 1/3.
 pub fn parse(text: Str) -> Fraction? {

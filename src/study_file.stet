@@ -3,8 +3,8 @@ import unicode
 import ./formula
 import ./study { Ban, ByFactor, Cell, Factor, Group, GroupSize, Question, Study }
 import ./transcription {
-  Names, are_distinct, are_the_bans, are_the_groups, are_the_names, declares, is_called,
-  is_called_or_any, is_the_ban, is_the_group, transcribes,
+  Names, are_distinct, are_the_bans, are_the_groups, are_the_names, are_the_questions,
+  is_the_question, declares, is_called, is_called_or_any, is_the_ban, is_the_group, transcribes,
 }
 import ./words { Word, quote }
 
@@ -65,6 +65,7 @@ fn read_lines(lines: [Line]) -> Study {
 
   for index, line in lines {
     invariant are_the_bans(reader.names, bans, lines[..index])
+    invariant are_the_questions(reader.names, questions, lines[..index])
 
     if line.keyword is :compare { questions.push(reader.read_question(line)) }
     if line.keyword is :forbid { bans.push(reader.read_ban(line)) }
@@ -145,7 +146,10 @@ fn Reader.read_names(edit self, line: Line, factor: Factor) {
 }
 
 fn Reader.read_question(self, line: Line) -> Question {
-  comparison = formula.read(line.words, @names.treatment.size, word => {
+  claim if succeeds { is_the_question(@names, result, line) }
+
+  prove are_distinct(@names)
+  comparison = formula.read(line.words, @names.treatment, word => {
     @known_level(line, :treatment, word)
   }) catch formula.FormulaError(e) {
     fail line.mistake(e.message)
@@ -194,6 +198,8 @@ fn Reader.add_level(edit self, line: Line, factor: Factor, word: Word) -> Size {
 
 // An unknown name is refused, since a misspelled ban would forbid nothing.
 fn Reader.known_level(self, line: Line, factor: Factor, word: Word) -> Size {
+  claim if succeeds { is_called(@names.of(factor), result, word) }
+
   @find_level(line, factor, word) else {
     name = quote(word.text)
     fail line.mistake(

@@ -2,7 +2,8 @@
 //
 // The reader turns names into numbers. These rules turn each number back into a name, and compare
 // that with the word that was written.
-import ./study { Ban, ByFactor, Factor, Group, Study }
+import ./fraction
+import ./study { Ban, ByFactor, Comparison, Factor, Group, Question, Study }
 import ./study_file { Keyword, Line }
 import ./words { Word }
 
@@ -13,14 +14,17 @@ pub spec fn transcribes(plan: Study, lines: [Line]) -> Bool {
     and are_the_names(plan.names, lines)
     and are_the_groups(plan.names, plan.groups, lines)
     and are_the_bans(plan.names, plan.bans, lines)
+    and are_the_questions(plan.names, plan.questions, lines)
 }
 
 // No name has two numbers.
 pub spec fn are_distinct(names: Names) -> Bool {
-  every factor: Factor {
-    every level, name in names.of(factor) {
-      every other in 0..level { names.of(factor)[other] != name }
-    }
+  has_no_repeats(names.site) and has_no_repeats(names.treatment) and has_no_repeats(names.period)
+}
+
+pub spec fn has_no_repeats(names: [Text]) -> Bool {
+  every level, name in names {
+    every other in 0..level { names[other] != name }
   }
 }
 
@@ -90,4 +94,95 @@ pub spec fn is_the_ban(names: Names, ban: Ban, line: Line) -> Bool {
 pub spec fn are_the_bans(names: Names, bans: [Ban], lines: [Line]) -> Bool {
   written = lines_of(:forbid, lines)
   bans.size == written.size and every index, ban in bans { is_the_ban(names, ban, written[index]) }
+}
+
+// One term of a formula: `numerator / denominator` times the treatment with this name.
+pub spec data WrittenTerm { name: Text, numerator: Int, denominator: Int }
+
+pub spec fn is_sign_at(formula: [Word], at: Int) -> Bool {
+  0 <= at < formula.size and not formula[at].is_quoted and formula[at].text is "+" | "-"
+}
+
+// A name or a number.
+pub spec fn is_operand_at(formula: [Word], at: Int) -> Bool {
+  0 <= at < formula.size and not is_sign_at(formula, at)
+}
+
+// A treatment's name is the last word before a sign, or before the end.
+pub spec fn is_name_at(formula: [Word], at: Int) -> Bool {
+  is_operand_at(formula, at) and not is_operand_at(formula, at + 1)
+}
+
+pub spec fn sign_at(formula: [Word], at: Int) -> Int {
+  if is_sign_at(formula, at) and formula[at].text == "-" { -1 } else { 1 }
+}
+
+// Reads back from a name, to any number and then any sign. A number that can't be read gives a
+// denominator of 0, which no comparison matches.
+pub spec fn term_at(formula: [Word], at: Int) -> WrittenTerm {
+  name: Text = if 0 <= at < formula.size { formula[at].text } else { "" }
+  if not is_operand_at(formula, at - 1) {
+    return WrittenTerm { name, numerator: sign_at(formula, at - 1), denominator: 1 }
+  }
+
+  number = fraction.parse(formula[at - 1].text)
+    else return WrittenTerm { name, numerator: 0, denominator: 0 }
+  WrittenTerm {
+    name,
+    numerator: sign_at(formula, at - 2) * number.numerator.value(),
+    denominator: number.denominator.value(),
+  }
+}
+
+// The terms whose names come before `end`.
+pub spec fn terms_before(formula: [Word], end: Int) -> [WrittenTerm] {
+  if end <= 0 { return [] }
+  earlier = terms_before(formula, end - 1)
+  if is_name_at(formula, end - 1) { earlier + [term_at(formula, end - 1)] } else { earlier }
+}
+
+pub spec fn terms_of(formula: [Word]) -> [WrittenTerm] { terms_before(formula, formula.size) }
+
+// The word is a name, the number just before a name, or the sign just before either.
+pub spec fn is_in_a_term(formula: [Word], at: Int) -> Bool {
+  if is_sign_at(formula, at) {
+    is_operand_at(formula, at + 1)
+  } else {
+    is_name_at(formula, at) or is_name_at(formula, at + 1)
+  }
+}
+
+// The sum of the coefficients that are written for one name, times `scale`.
+pub spec fn scaled_total(terms: [WrittenTerm], name: Str, scale: Int) -> Int {
+  terms.sum(term => {
+    if term.name == name and term.denominator > 0 {
+      term.numerator * (scale / term.denominator)
+    } else {
+      0
+    }
+  })
+}
+
+// Each treatment's coefficient is exactly the sum of those that are written beside its name.
+pub spec fn adds_up(terms: [WrittenTerm], treatments: [Text], comparison: Comparison) -> Bool {
+  scale = comparison.denominator.value()
+  scale > 0
+    and (every term in terms {
+      treatments.has(term.name) and term.denominator > 0 and scale % term.denominator == 0
+    })
+    and comparison.numerators.size == treatments.size
+    and every level, name in treatments {
+      comparison.numerators[level].value() == scaled_total(terms, name, scale)
+    }
+}
+
+pub spec fn is_the_question(names: Names, question: Question, line: Line) -> Bool {
+  (every at in 0..line.words.size { is_in_a_term(line.words, at) })
+    and adds_up(terms_of(line.words), names.treatment, question.comparison)
+}
+
+pub spec fn are_the_questions(names: Names, questions: [Question], lines: [Line]) -> Bool {
+  written = lines_of(:compare, lines)
+  questions.size == written.size
+    and every index, question in questions { is_the_question(names, question, written[index]) }
 }
