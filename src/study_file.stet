@@ -3,8 +3,9 @@ import unicode
 import ./formula
 import ./study { Ban, ByFactor, Cell, Factor, Group, GroupSize, Question, Study }
 import ./transcription {
-  Names, are_distinct, are_the_bans, are_the_groups, are_the_names, are_the_questions,
-  is_the_question, declares, is_called, is_called_or_any, is_the_ban, is_the_group, transcribes,
+  Names, are_distinct, are_the_bans, are_the_groups, are_the_lines, are_the_names,
+  are_the_questions, is_the_question, declares, is_called, is_called_or_any, is_the_ban,
+  is_the_group, transcribes,
 }
 import ./words { Word, quote }
 
@@ -31,7 +32,10 @@ type Reader { names: Names, levels: Map<(Factor, Text), Size> = Map() }
   claim every level, name in @names.period { @levels.get((:period, look_of(name))) == level }
 
 pub fn read(text: Str) -> Study {
-  claim if succeeds { transcribes(result, split_lines(text)) }
+  claim if succeeds {
+    lines = split_lines(text)
+    are_the_lines(lines, text.lines()) and transcribes(result, lines)
+  }
 
   read_lines(split_lines(text))
 }
@@ -82,8 +86,12 @@ fn read_lines(lines: [Line]) -> Study {
 }
 
 fn split_lines(text: Str) -> List<Line> {
+  claim if succeeds { are_the_lines(result, text.lines()) }
+
   var lines = List<Line>()
   for index, line in text.lines() {
+    invariant are_the_lines(lines, text.lines()[..index])
+
     number = index + 1
     all = words.split(line) catch e { fail Mistake { line: number, message: e.message } }
     first = all.first() else continue

@@ -17,6 +17,26 @@ pub spec fn transcribes(plan: Study, lines: [Line]) -> Bool {
     and are_the_questions(plan.names, plan.questions, lines)
 }
 
+// Each line of the file that has any words is one of `lines`, in order, with its number and all of
+// those words.
+pub spec fn are_the_lines(lines: [Line], file: [Str]) -> Bool {
+  (every index in 1..lines.size { lines[index - 1].number < lines[index].number })
+    and (every line in lines {
+      1 <= line.number <= file.size and is_the_line(line, file[line.number - 1])
+    })
+    and every index, text in file {
+      (words.split(text) returns all and all.is_empty())
+        or any line in lines { line.number == index + 1 }
+    }
+}
+
+spec fn is_the_line(line: Line, text: Str) -> Bool {
+  words.split(text) returns all
+    and all.size > 0
+    and all[0].text == line.keyword.name
+    and all[1..] == line.words
+}
+
 // No name has two numbers.
 pub spec fn are_distinct(names: Names) -> Bool {
   has_no_repeats(names.site) and has_no_repeats(names.treatment) and has_no_repeats(names.period)
