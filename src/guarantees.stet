@@ -1,7 +1,12 @@
 // What the evidence behind a verdict means for the statistician. Nothing here runs.
 import big { Integer }
 import ./evidence { Tangle, Weights, confounds, separates, weight_on }
-import ./study { ByFactor, Cell, Comparison, Design, Factor }
+import ./remedy { helps, is_hopeless }
+import ./study { Ban, ByFactor, Cell, Comparison, Design, Factor, Study }
+import ./study_file { Line }
+import ./transcription { is_the_ban, is_wildcard, lines_of, transcribes }
+import ./verdict { Verdict, is_justified }
+import ./words { Word }
 
 // The true effect of each level, in any unit.
 pub type Effects = ByFactor<List<Integer>>
@@ -161,4 +166,70 @@ pub proof fn a_tangle_rules_out_weights(
     prove estimate(design.cells, weights, tangle) == 0
     prove truth(comparison, tangle.treatment) == evidence.movement_of(tangle, comparison)
   }
+}
+
+// Once the suggested groups are added, no justified verdict calls the comparison tangled.
+pub proof fn a_suggestion_settles_the_verdict(
+  design: Design,
+  bans: [Ban],
+  comparison: Comparison,
+  added: [Cell],
+  weights: Weights,
+  amended: Design,
+  verdict: Verdict,
+) {
+  require helps(design, bans, comparison, added, weights), amended == design.with_groups(added)
+  require is_justified(amended, comparison, verdict)
+
+  claim verdict is :separable(_)
+
+  if verdict is :tangled(tangles) {
+    a_tangle_rules_out_weights(amended, comparison, tangles[0], weights)
+  }
+}
+
+// If a comparison is called hopeless, no list of allowed groups would help, however long it is.
+pub proof fn hopeless_rules_out_every_list(
+  design: Design,
+  bans: [Ban],
+  comparison: Comparison,
+  tangle: Tangle,
+  added: [Cell],
+  weights: Weights,
+) {
+  require is_hopeless(design, bans, comparison, tangle)
+
+  claim not helps(design, bans, comparison, added, weights)
+
+  if helps(design, bans, comparison, added, weights) {
+    a_tangle_rules_out_weights(design.with_groups(added), comparison, tangle, weights)
+  }
+}
+
+// The word is a name, and it isn't the name of this level.
+pub spec fn names_another(word: Word, names: [Text], level: Int) -> Bool {
+  not is_wildcard(word) and 0 <= level < names.size and names[level] != word.text
+}
+
+// Going by names and not numbers, no suggested group matches a `forbid` line of the file.
+pub proof fn no_suggestion_matches_a_forbid_line(
+  plan: Study,
+  lines: [Line],
+  comparison: Comparison,
+  added: [Cell],
+  weights: Weights,
+  cell: Cell,
+  line: Line,
+) {
+  require transcribes(plan, lines), helps(plan.design(), plan.bans, comparison, added, weights)
+  require added.has(cell), lines.has(line), line.keyword is :forbid
+
+  claim line.words is [site, treatment, period]
+    and (names_another(site, plan.names.site, cell.site)
+      or names_another(treatment, plan.names.treatment, cell.treatment)
+      or names_another(period, plan.names.period, cell.period))
+
+  spec written = lines_of(:forbid, lines)
+  prove written.has(line)
+  if written.find(line) is some(index) { prove is_the_ban(plan.names, plan.bans[index], line) }
 }

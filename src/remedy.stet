@@ -25,7 +25,7 @@ pub spec fn helps(
   cells: [Cell],
   found: Weights,
 ) -> Bool {
-  (every cell in cells { avoids(bans, cell) })
+  (every cell in cells { is_inside(design.level_counts, cell) and avoids(bans, cell) })
     and separates(design.with_groups(cells), comparison, found)
 }
 
