@@ -85,7 +85,7 @@ fn read_lines(lines: [Line]) -> Study {
   Study { names: reader.names, groups, bans, questions }
 }
 
-fn split_lines(text: Str) -> List<Line> {
+pub fn split_lines(text: Str) -> List<Line> {
   claim if succeeds { are_the_lines(result, text.lines()) }
 
   var lines = List<Line>()

@@ -172,15 +172,14 @@ pub spec fn is_in_a_term(formula: [Word], at: Int) -> Bool {
   }
 }
 
+// The term's coefficient times `scale`, which has to be a multiple of its denominator.
+pub spec fn scaled_share(term: WrittenTerm, scale: Int) -> Int {
+  if term.denominator > 0 { term.numerator * (scale / term.denominator) } else { 0 }
+}
+
 // The sum of the coefficients that are written for one name, times `scale`.
 pub spec fn scaled_total(terms: [WrittenTerm], name: Str, scale: Int) -> Int {
-  terms.sum(term => {
-    if term.name == name and term.denominator > 0 {
-      term.numerator * (scale / term.denominator)
-    } else {
-      0
-    }
-  })
+  terms.sum(term => if term.name == name { scaled_share(term, scale) } else { 0 })
 }
 
 // Each treatment's coefficient is exactly the sum of those that are written beside its name.
