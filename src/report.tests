@@ -2,7 +2,8 @@
 import big { Integer }
 import ./fraction { divide_exactly, lcm, whole }
 import ./samples {
-  Sample, SampleBan, Trial, model_allowed, model_separates, number_in, sample_cell, sixtieths,
+  Sample, SampleBan, Trial, model_allowed, model_least_variance, model_separates, number_in,
+  sample_cell, sixtieths,
 }
 import ./study_file
 
@@ -162,6 +163,44 @@ test "the one list is allowed, and pasting it in separates every comparison that
   for index, contrast in contrasts {
     if model_separates(with_everything, contrast) {
       expect_exact_weights(amended, amended_sections[index], contrast)
+    }
+  }
+}
+
+test "printed weights have nearly the least variance, and the standard error is theirs" (
+  trial: Trial,
+) {
+  sections = sections_of(report_on(trial.text()))
+  for index, comparison in trial.comparisons() {
+    if not model_separates(trial.cells(), comparison.contrast()) { continue }
+    var variance = 0.0
+    for row in printed_weights(sections[index]) {
+      weight = row.weight.numerator.divide_to_float(row.weight.denominator) else panic("it's small")
+      variance += weight * weight / float_in(row.size)
+    }
+
+    // Each limit allows 1e-9 for rounding in the floats.
+    least = model_least_variance(trial.groups(), comparison.contrast())
+    expect 1.0 - 1e-9 <= variance / least <= 1.001 + 1e-9
+    (_, some(stated)) =
+      sections[index].cut_text("Standard error: about ") else panic("it's printed")
+    expect (float_in(stated.cut(' ').0) - variance.sqrt()).abs() <= 0.00005 + 1e-9
+  }
+}
+
+fn float_in(text: Str) -> F64 { text.to_float() else panic("it's a number") }
+
+test "a suggestion has the median size, and several groups only if no single one would do" (
+  trial: Trial,
+) {
+  sizes = trial.groups().map(group => group.patients()).sorted()
+  allowed = model_allowed(trial.bans())
+  sections = sections_of(report_on(trial.text()))
+  for index, comparison in trial.comparisons() {
+    lines = pasteable_lines(sections[index])
+    expect lines.all(line => line.ends_with(" {sizes[sizes.size / 2]}\n"))
+    if lines.size > 1 {
+      expect not allowed.any(cell => model_separates(trial.cells() + [cell], comparison.contrast()))
     }
   }
 }

@@ -173,3 +173,30 @@ pub fn Trial.text(self) -> Text {
     + @comparisons().map(comparison => "compare {comparison.text()}\n").join("")
     + @bans().map(ban => ban.text()).join("")
 }
+
+// The textbook formula for the least variance of an estimate of a contrast c that can be separated,
+// c' (X' N X)⁻ c, in floats. X is the table of effects, and N has the groups' sizes.
+pub fn model_least_variance(groups: [SampleGroup], contrast: [Int]) -> F64 {
+  var matrix = List.filled(12, List.filled(12, 0.0))
+  for group in groups {
+    columns = [group.site, 4 + group.period, 8 + group.treatment]
+    for row in columns {
+      for column in columns { matrix[row][column] += F64(group.patients()) }
+    }
+  }
+
+  var rest = List.filled(8, 0.0) + contrast.map(share => F64(share) / F64(sixtieths))
+  var variance = 0.0
+  for pivot in 0..12 {
+    diagonal = matrix[pivot][pivot]
+    if diagonal < 1e-7 { continue }  // This effect follows from the earlier ones.
+    variance += rest[pivot] * rest[pivot] / diagonal
+    for row in pivot + 1..12 {
+      multiple = matrix[row][pivot] / diagonal
+      rest[row] -= multiple * rest[pivot]
+      for column in 0..12 { matrix[row][column] -= multiple * matrix[pivot][column] }
+    }
+  }
+
+  variance
+}

@@ -44,8 +44,8 @@ test "no weights on the basis beat least squares, and shortening costs at most 0
   }
 }
 
-test "an uneven stepped wedge gets short weights that still cancel exactly" {
-  var text = each("compare B - A\n", "compare 1/3 B - 1/3 A\n")
+fn uneven_wedge(formula: Str) -> Study {
+  var text = "compare {formula}\n"
   for site in 0..20 {
     for period in 0..6 {
       treatment = if period > site % 5 { "B" } else { "A" }
@@ -55,13 +55,31 @@ test "an uneven stepped wedge gets short weights that still cancel exactly" {
     }
   }
 
-  plan = study_file.read(text)
+  study_file.read(text)
+}
+
+test "an uneven stepped wedge gets short weights that still cancel exactly" {
+  plan = uneven_wedge(each("B - A", "1/3 B - 1/3 A"))
   table = Table(plan.design())
   comparison = plan.questions[0].comparison
   best = least_squares(table, Precision(table, plan.sizes()), comparison.numerators)
   chosen = weights_in(plan) else panic("a stepped wedge is separable")
   expect best.denominator.decimal().size > 30 and chosen.denominator.decimal().size <= 7
   expect evidence.check_weights(plan.design(), comparison, chosen)
+}
+
+test "small coefficients get more decimal places, so that shortening still costs at most 0.1%" {
+  plain = uneven_wedge("B - A")
+  table = Table(plain.design())
+  best =
+    least_squares(table, Precision(table, plain.sizes()), plain.questions[0].comparison.numerators)
+  small = weights_in(uneven_wedge("0.001 B - 0.001 A")) else panic("a stepped wedge is separable")
+  expect small.denominator.decimal().size <= 10
+
+  enlarged = Weights { ..small, numerators: small.numerators.map(n => n.mul_int(1000)) }
+  expect evidence.check_weights(plain.design(), plain.questions[0].comparison, enlarged)
+  least = scaled_variance(best, plain.sizes())
+  expect scaled_variance(enlarged, plain.sizes()).mul_int(1000).compare(least.mul_int(1001)) <= 0
 }
 
 test "the standard error of two arms of 50 is 0.2" {
