@@ -22,5 +22,19 @@ test "what's written reads back as the same number" (numerator: Int, denominator
   expect number.numerator.mul_int(denominator) == number.denominator.mul_int(numerator)
 }
 
+test "a decimal or a fraction is read as exactly what it says" (
+  above: u32,
+  below: u16,
+  is_negative: Bool,
+) {
+  sign = if is_negative { "-" } else { "" }
+  signed = whole(if is_negative { -Int(above) } else { above })
+  decimal = "{sign}{above / 1000}.{Int(above % 1000).zero_pad(3)}"
+  for (text, divisor) in [(decimal, 1000), ("{sign}{above}/{Int(below) + 1}", Int(below) + 1)] {
+    number = parse(text) else panic("it's a number")
+    expect number.numerator.mul_int(divisor) == number.denominator.mul(signed)
+  }
+}
+
 expect Fraction(whole(-2), whole(3)).rounded_text(4) == "-0.6667"
 expect Fraction(whole(2999), whole(300)).rounded_text(2) == "10.00"

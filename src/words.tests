@@ -18,3 +18,20 @@ test "a quoted name reads back as that name, and not as a symbol" {
   [word] = split(quote(name)) else panic("it's one word")
   expect word.text == name and not ["*", "+", "-"].any(symbol => word.is_symbol(symbol))
 }
+
+// A name is made of these, so that most names look like something else.
+const pieces: List<Text> = ["a", "1", "*", "+", "-", "#", " ", "\u{a0}", "é", "'", "\\"]
+
+type Piece = Int where 0 <= it <= 10
+
+test "any names can be written on one line, and read back" (
+  spellings: List<List<Piece>>,
+  has_comment: Bool,
+) {
+  names = spellings
+    .map(spelling => spelling.map(piece => pieces[piece]).join(""))
+    .filter(name => not name.chars.all(c => c.is_space()))
+  line = names.map(name => quote(name)).join(" ") + if has_comment { " # a \"note" } else { "" }
+  expect texts(line) == names
+  expect not split(line).any(word => ["*", "+", "-"].any(symbol => word.is_symbol(symbol)))
+}
