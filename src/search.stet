@@ -17,7 +17,7 @@ pub const default_effort = 1_000_000
 
 type OutOfEffort {}
 
-// Spare levels are numbered last, so the moves begin with the planned sites.
+// The moves begin with the site that the file names first, which is usually a planned one.
 pub fn allowed_moves(table: Table, bans: [Ban]) -> List<Move> {
   distinct(allowed_cells(table.design.level_counts, bans).map(cell => {
     Move { cell, direction: table.echelon.reduce(table.columns.row(cell)) }

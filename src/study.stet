@@ -47,6 +47,11 @@ pub fn Design.with_groups(self, added: [Cell]) -> Design {
 }
 
 pub fn Study.design(self) -> Design {
+  // The claims about a review go by this design, so it mustn't lose a group or a spare level.
+  claim result.cells.size == @groups.size
+  claim every index, group in @groups { result.cells[index] == group.cell }
+  claim every factor: Factor { result.level_counts.of(factor) == @names.of(factor).size }
+
   Design {
     level_counts: ByFactor {
       site: @names.site.size,
