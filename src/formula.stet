@@ -42,10 +42,6 @@ fn split_terms(formula: [Word]) -> List<Term> {
   if formula.size < 2 { fail FormulaError.malformed }
   var terms = List<Term>(), start = 0
   while start < formula.size {
-    invariant 0 <= start <= formula.size and (start == 0 or not is_operand_at(formula, start))
-    invariant terms.map(term => term.written()) == terms_before(formula, start)
-    invariant every at in 0..start { is_in_a_term(formula, at) }
-
     (term, end) = read_term(formula, start)
     terms.push(term)
     start = end
@@ -72,9 +68,6 @@ fn read_term(formula: [Word], start: Size) -> (Term, Size) {
   number = read_coefficient(formula[first..end])
   coefficient = if formula[start].is_symbol("-") { number.negated() } else { number }
   term = Term { name: formula[end - 1], coefficient }
-  prove every at in first..end { is_operand_at(formula, at) }
-  prove not is_operand_at(formula, end) and not is_operand_at(formula, first - 1)
-  prove term.written() == term_at(formula, end - 1)
   prove terms_before(formula, end - 1) == terms_before(formula, start)
   (term, end)
 }

@@ -4,7 +4,7 @@ import ./evidence { Tangle, Weights, confounds, separates, weight_on }
 import ./remedy { helps, is_hopeless }
 import ./study { Ban, ByFactor, Cell, Comparison, Design, Factor, Study }
 import ./study_file { Line }
-import ./transcription { is_the_ban, is_wildcard, lines_of, transcribes }
+import ./transcription { is_wildcard, lines_of, transcribes }
 import ./verdict { Verdict, is_justified }
 import ./words { Word }
 
@@ -229,7 +229,5 @@ pub proof fn no_suggestion_matches_a_forbid_line(
       or names_another(treatment, plan.names.treatment, cell.treatment)
       or names_another(period, plan.names.period, cell.period))
 
-  spec written = lines_of(:forbid, lines)
-  prove written.has(line)
-  if written.find(line) is some(index) { prove is_the_ban(plan.names, plan.bans[index], line) }
+  prove lines_of(:forbid, lines).has(line)
 }

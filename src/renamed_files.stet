@@ -179,13 +179,8 @@ proof fn carry_back(
   prove every index, group in from.groups { is_hidden_from(original, group.cell) } by {
     if to_groups.find_where(other => is_renamed_group(names, from_groups[index], other))
         is some(at) {
-      prove is_the_group(from.names, group, from_groups[index])
       prove is_the_group(to.names, to.groups[at], to_groups[at])
       prove is_hidden_from(tangle, to.design().cells[at])
-      prove level_of(to.names.site, to_groups[at].words[0].text) == to.groups[at].cell.site
-      prove level_of(to.names.treatment, to_groups[at].words[1].text)
-        == to.groups[at].cell.treatment
-      prove level_of(to.names.period, to_groups[at].words[2].text) == to.groups[at].cell.period
     }
   }
 
@@ -206,6 +201,8 @@ proof fn carry_back(
     tangle.treatment,
     scale * new_scale,
   )
+
+  // The two comparisons move by the same fraction, so the first moves too.
   prove movement_of(original, comparison) * new_scale == movement_of(tangle, new_comparison) * scale
   a_tangle_rules_out_weights(from.design(), comparison, original, weights)
 }
@@ -262,10 +259,6 @@ proof fn renaming_keeps_terms(
   spec original = by_old_name(treatments, names.treatment, new_treatments, changes)
   claim by_terms(terms, scale, treatments, original)
     == by_terms(new_terms, scale, new_treatments, changes)
-
-  permutation_sum(renamed_terms(names, terms), new_terms, term => {
-    scaled_share(term, scale) * value_at(changes, level_of(new_treatments, term.name))
-  })
 
   prove by_terms(terms, scale, treatments, original)
     == by_terms(renamed_terms(names, terms), scale, new_treatments, changes)

@@ -156,7 +156,6 @@ fn Reader.read_names(edit self, line: Line, factor: Factor) {
 fn Reader.read_question(self, line: Line) -> Question {
   claim if succeeds { is_the_question(@names, result, line) }
 
-  prove are_distinct(@names)
   comparison = formula.read(line.words, @names.treatment, word => {
     @known_level(line, :treatment, word)
   }) catch formula.FormulaError(e) {
