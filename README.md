@@ -90,14 +90,46 @@ that for an answer that passes:
 - An approved comparison's weights add up to 0 in every site and period. Whatever the true effects
   are, the weighted averages then estimate exactly that comparison.
 - No weights at all could separate a comparison that's called tangled.
-- No suggested group has a forbidden combination, and with the suggested groups there are weights
-  that cancel.
-- When it says that no allowed groups would help, there's a tangle that no planned or allowed group
-  would show.
-- Two studies that differ only in how their sites, treatments and periods are numbered, and in the
-  order of their groups, get the same verdict.
+- No suggested group matches a `forbid` line, and with the suggested groups there are weights that
+  cancel.
+- There's one list for several comparisons exactly when two or more have suggestions. It's for just
+  those, it has no forbidden group, and with it each of them has weights that cancel.
+- When it says that no allowed groups would help, no list of them would, however long. That covers
+  the sites, treatments and periods that the file names.
+- Two files that differ only in what they call their sites, treatments and periods, and in the order
+  of their lines or of a comparison's terms, get the same verdict. Sizes, spare levels, bans and other
+  comparisons don't change it either.
 
-**Only tested.** Reading the file (including numbering its names), printing the report, that the checks
-never stop the program, that the weights are precise, the standard error, and that suggestions are the
-fewest. The tests compare generated studies with a textbook rank test, rename and shuffle them, and add
-up the weights as they're printed.
+These proofs are about the answers before they're put into words. That the checks never stop the
+program is only tested.
+
+**Proved of reading a file that's accepted.**
+
+- No line that has words is skipped. Each `group`, `forbid` and `compare` line becomes one group, ban
+  or comparison, in order, and there are no others.
+- Each group and ban keeps the names that were written, and each group its size and line number. The
+  study's names are just those in its groups and spare lines, and no name is taken for two levels.
+- Each treatment's coefficient is exactly the sum of those that are written beside its name, and no
+  word of a comparison is passed over.
+
+These proofs start from a line's words and a number's value. Splitting a line into words, with its
+quotes and comment, and reading a number such as 0.25 or 1/3, are only tested. So are which files are
+accepted, and the messages for those that aren't.
+
+**Proved of the report and the exit code.**
+
+- A study that's accepted is the one that's reviewed, and its report is all that's printed.
+- The report has a heading with each comparison's verdict, and its last line counts the separable
+  comparisons and all of them.
+- The exit code is then 0 if every verdict is separable, 1 if one isn't, and 3 if the write failed.
+  It's 2 for a file that can't be read or accepted. The code for a wrong command line is only tested.
+
+**Only tested.** The rest of the report's text, including the weights, tangles and groups as they're
+printed, and the comparison that a heading quotes. Also that the weights are precise, the standard
+error, that suggestions are the fewest, and that the one list has no needless group.
+
+The tests generate studies with up to four comparisons, fractions for coefficients, and bans, and then
+read the report back. They compare its verdicts with a textbook rank test and its variances with a
+textbook formula, add up its weights, apply its tangles to the groups, and paste in its suggestions.
+These studies have four levels of each kind and about a dozen groups at most. Larger ones, up to 200
+sites and 24 periods, are only tried as fixed examples.
