@@ -3,9 +3,8 @@ import unicode
 import ./formula
 import ./study { Ban, ByFactor, Cell, Factor, Group, GroupSize, Question, Study }
 import ./transcription {
-  Names, are_distinct, are_the_bans, are_the_groups, are_the_lines, are_the_names,
-  are_the_questions, is_the_question, declares, is_called, is_called_or_any, is_the_ban,
-  is_the_group, transcribes,
+  Names, are_the_bans, are_the_groups, are_the_lines, are_the_names, are_the_questions, declares,
+  is_called, is_called_or_any, is_the_ban, is_the_group, is_the_question, transcribes,
 }
 import ./words { Word, quote }
 
@@ -25,7 +24,8 @@ pub data Line { number: Int, keyword: Keyword, words: List<Word> }
 
 fn Line.mistake(self, message: Str) -> Mistake { Mistake { line: @number, message } }
 
-// `levels` finds a level by its factor and the look of its name.
+// `levels` finds a level by its factor and the look of its name. Every name is found at its own
+// position, so none can be added twice.
 type Reader { names: Names, levels: Map<(Factor, Text), Size> = Map() }
   claim every level, name in @names.site { @levels.get((:site, look_of(name))) == level }
   claim every level, name in @names.treatment { @levels.get((:treatment, look_of(name))) == level }
