@@ -68,3 +68,11 @@ test "a ban can't be missed because of a character that doesn't show" {
 test "a sign without spaces isn't taken for a misspelled treatment" {
   expect mistake_in(each("compare B-A", "compare B -A", "compare B- A")).contains("spaces around")
 }
+
+test "a ban can't be missed because of a missing space or a word processor's punctuation" {
+  expect mistake_in("treatments \"10 mg\" 10mg")
+    == "3: the treatment 10mg is written as \"10 mg\" elsewhere"
+  expect mistake_in("sites \"St Mary's\" \"St Mary’s\"")
+    .ends_with("is written as \"St Mary's\" elsewhere")
+  expect mistake_in("treatments 5-FU 5\u{2011}FU").ends_with("is written as 5-FU elsewhere")
+}
