@@ -76,3 +76,37 @@ test "a ban can't be missed because of a missing space or a word processor's pun
     .ends_with("is written as \"St Mary's\" elsewhere")
   expect mistake_in("treatments 5-FU 5\u{2011}FU").ends_with("is written as 5-FU elsewhere")
 }
+
+// Each row has the ways to write one character of a name.
+const spellings: List<List<Text>> = [
+  ["a", "A"],
+  ["é", "É", "e\u{301}"],
+  ["1"],
+  ["+"],
+  ["'", "‘", "’", "\u{2bc}"],
+  ["-", "\u{2010}", "\u{2011}", "\u{2012}", "\u{2013}", "\u{2014}", "\u{2212}"],
+]
+
+// What can follow a character without changing what the name says.
+const gaps: List<Text> = ["", " ", "  ", "\u{a0}", "\u{200b}", "\u{ad}"]
+
+type Choice = Int where 0 <= it <= 5
+data Writing { spelling: u8, gap: Choice }
+
+fn written(character: Choice, writing: Writing) -> Text {
+  row = spellings[character]
+  row[Int(writing.spelling) % row.size] + gaps[writing.gap]
+}
+
+test "a name is one level however it's typed, and one more character makes another" (
+  factor: Factor,
+  characters: [(Choice, Writing, Writing); 3],
+  extra: Choice,
+) {
+  first = characters.map(((character, writing, _)) => written(character, writing)).join("")
+  second = characters.map(((character, _, writing)) => written(character, writing)).join("")
+  start = "compare B - A\n{factor.plural} \"{first}\" "
+  outcome = mistake_in(start + "\"{second}\"")
+  expect if first == second { outcome == "no mistake" } else { outcome.ends_with(" elsewhere") }
+  expect mistake_in(start + "\"{second}{spellings[extra][0]}\"") == "no mistake"
+}
