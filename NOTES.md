@@ -22,8 +22,8 @@
 6. A line that can't be understood stops the check. It's never skipped or guessed at.
 
 ## Other rules that a user would notice
-- Two names of one kind that differ only in case, spacing or invisible characters are refused, since
-  they could be one site or two.
+- Two names of one kind that differ only in case, spacing, invisible characters or the style of an
+  apostrophe or dash are refused, since they could be one site or two.
 - Two groups may have the same site, treatment and period. Each gets its own weight.
 - A comparison that names a spare treatment is tangled, and gets suggestions like any other.
 - A suggested group is printed with the median planned size, the larger if there are two.

@@ -226,12 +226,17 @@ fn Reader.find_level(self, line: Line, factor: Factor, word: Word) -> Size? {
   level
 }
 
-// Names look the same if they differ only in case, in spacing or in characters that don't show.
+// Names look the same if they differ only in case, in spacing, in characters that don't show, or in
+// the style of an apostrophe or a dash, which a word processor changes unasked.
 fn look_of(name: Str) -> Text {
-  var visible = ""
+  var plain = ""
   for c in name.chars {
-    if not unicode.is_default_ignorable(c) { visible.push_char(c) }
+    match c {
+      '‘' | '’' | '\u{2bc}' => plain.push('\'')
+      '\u{2010}'..='\u{2014}' | '\u{2212}' => plain.push('-')
+      else => if words.is_visible(c) { plain.push_char(c) }
+    }
   }
 
-  unicode.name_key(unicode.words(visible).join(" "))
+  unicode.name_key(plain)
 }

@@ -1,5 +1,6 @@
 // Splits a line of a study file into words, and writes a name so that it reads back as one.
 import scan
+import unicode
 
 // A word in quotes is always a name, even if it looks like a sign or a wildcard.
 pub data Word { text: Text, is_quoted: Bool = false }
@@ -13,6 +14,8 @@ pub table WordError | message: Str {
 }
 
 pub fn Word.is_symbol(self, symbol: Str) -> Bool { not @is_quoted and @text == symbol }
+
+pub fn is_visible(c: Char) -> Bool { not c.is_space() and not unicode.is_default_ignorable(c) }
 
 // A # at the start of a word begins a comment.
 pub fn split(line: Str) -> List<Word> {
