@@ -110,3 +110,7 @@ test "a name is one level however it's typed, and one more character makes anoth
   expect if first == second { outcome == "no mistake" } else { outcome.ends_with(" elsewhere") }
   expect mistake_in(start + "\"{second}{spellings[extra][0]}\"") == "no mistake"
 }
+
+test "a character that doesn't show isn't a spare site" {
+  expect mistake_in("sites East \u{200b}") == "3: a name can't be blank"
+}
