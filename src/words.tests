@@ -35,3 +35,14 @@ test "any names can be written on one line, and read back" (
   expect texts(line) == names
   expect not split(line).any(word => ["*", "+", "-"].any(symbol => word.is_symbol(symbol)))
 }
+
+const unseen: List<Text> = [" ", "\u{a0}", "\u{ad}", "\u{200b}", "\u{2060}", "\u{3164}", "\u{feff}"]
+
+type Unseen = Int where 0 <= it <= 6
+
+test "a name is blank unless something in it shows" (before: List<Unseen>, after: List<Unseen>) {
+  start = before.map(index => unseen[index]).join("")
+  end = after.map(index => unseen[index]).join("")
+  expect split("\"{start}{end}\"") fails :blank_name
+  expect texts("\"{start}a{end}\"") == ["{start}a{end}"]
+}
