@@ -37,7 +37,7 @@ fn read_word(edit scanner: scan.Scanner) -> Word {
   text: Text = scanner.eat_chars_while(c => c != '"' and (is_quoted or not c.is_space()))
   if is_quoted and not scanner.eat(`"`) { fail WordError.open_quote }
   if scanner.peek() is some(next) and not next.is_space() { fail WordError.stray_quote }
-  if text.chars.all(c => c.is_space()) { fail WordError.blank_name }
+  if not text.chars.any(is_visible) { fail WordError.blank_name }
   if text.chars.any(c => c.is_unsafe_to_print()) { fail WordError.control_character }
   Word { text, is_quoted }
 }
