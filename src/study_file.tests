@@ -114,3 +114,9 @@ test "a name is one level however it's typed, and one more character makes anoth
 test "a character that doesn't show isn't a spare site" {
   expect mistake_in("sites East \u{200b}") == "3: a name can't be blank"
 }
+
+test "a comma, a comment without its space or curly quotes don't invent spare levels" {
+  expect mistake_in(
+    each("sites North, East", "periods 1; 2", "sites East# opens in May", "sites “St Mary”")
+  ).starts_with("3: expected only spaces between names")
+}
