@@ -120,3 +120,36 @@ test "a comma, a comment without its space or curly quotes don't invent spare le
     each("sites North, East", "periods 1; 2", "sites East# opens in May", "sites “St Mary”")
   ).starts_with("3: expected only spaces between names")
 }
+
+// The ways that someone might end an item of a list, quote it, or begin a comment.
+const separators: List<Text> = [" ", "\t", ", ", ",", " , ", "; "]
+const quotes: List<(Text, Text)> = [("", ""), ("\"", "\""), ("“", "”"), ("„", "“")]
+const comments: List<Text> = ["", " # not yet", " #not yet", "# not yet", "#not yet", ","]
+
+test "a list of spare levels gives just the levels that were meant, or is refused" (
+  factor: Factor,
+  separator: Choice,
+  comment: Choice,
+  quote_style: u8,
+) {
+  (open, close) = quotes[Int(quote_style) % quotes.size]
+  list = ["X", "Y"].map(name => "{open}{name}{close}").join(separators[separator])
+  plan = read(
+    "{factor.plural} {list}{comments[comment]}\ngroup A A A 5\ngroup B B B 5\ncompare A - B"
+  ) catch e {
+    is_as_documented = separator <= 1 and comment <= 2 and open is "" | "\""
+    expect e.line == 1 and not is_as_documented
+    return
+  }
+
+  expect plan.names.of(factor) == ["X", "Y", "A", "B"]
+}
+
+test "a name with punctuation can be in a group, and the line that's offered makes it a spare" {
+  name = each("ward#2", "2,4-D", "a;b", "“x”")
+  expect mistake_in("compare B - A\ngroup {name} A 1 5") == "no mistake"
+  ban = "compare B - A\nforbid {name} * *\n"
+  message = mistake_in(ban)
+  (_, some(offered)) = message.cut_text("add the line: ") else panic("the site is unknown")
+  expect mistake_in(ban + offered) == "no mistake"
+}
