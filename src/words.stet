@@ -42,7 +42,12 @@ fn read_word(edit scanner: scan.Scanner) -> Word {
   Word { text, is_quoted }
 }
 
+// The text has a mark that could have been meant to begin a comment, end a name or quote one.
+pub fn has_punctuation(text: Str) -> Bool {
+  text.chars.any(c => c is '#' | ',' | ';' | '“' | '”' | '„')
+}
+
 pub fn quote(name: Str) -> Text {
-  is_special = name is "*" | "+" | "-" or name.starts_with("#")
+  is_special = name is "*" | "+" | "-" or has_punctuation(name)
   if is_special or name.chars.any(c => c.is_space()) { "\"{name}\"" } else { name }
 }
