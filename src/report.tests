@@ -265,3 +265,9 @@ test "a suggestion that may not be the shortest says so" {
   expect describe_remedy(plan, :add(remedy.Addition { ..addition, is_fewest: false }))
     .contains(caveat)
 }
+
+test "a slope for each microgram doesn't get a standard error of zero" {
+  report = report_on("group N Low 1 50\ngroup N High 1 50\ncompare 1/30000 High - 1/30000 Low")
+  expect report.contains("-1/30000 (about -0.0000333)\n")
+  expect report.contains("Standard error: about 0.00000667 times")
+}
