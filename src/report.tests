@@ -271,3 +271,27 @@ test "a slope for each microgram doesn't get a standard error of zero" {
   expect report.contains("-1/30000 (about -0.0000333)\n")
   expect report.contains("Standard error: about 0.00000667 times")
 }
+
+type Exponent = Int where -50 <= it <= 50
+
+test "a number that's printed as approximate is within 0.5%, at any scale" (
+  above: u8,
+  exponent: Exponent,
+  first_size: study.GroupSize,
+  second_size: study.GroupSize,
+) {
+  // A denominator of 257 never cancels, so the weights have no exact decimal.
+  zeros = "0".repeat(exponent.abs())
+  written = if exponent < 0 { "{Int(above) + 1}/257{zeros}" } else { "{Int(above) + 1}{zeros}/257" }
+  coefficient = F64(Int(above) + 1) / 257.0 * 10.0.pow(F64(exponent))
+  error = coefficient * (1.0 / F64(first_size) + 1.0 / F64(second_size)).sqrt()
+  report = report_on(
+    "group N A 1 {first_size}\ngroup N B 1 {second_size}\ncompare {written} B - {written} A"
+  )
+
+  stated = report.split_text("about ").map(rest => "{rest.cut(' ').0.cut(')').0}")[1..]
+  expect stated.size == 3
+  for index, exact in [-coefficient, coefficient, error] {
+    expect (float_in(stated[index]) / exact - 1.0).abs() <= 0.005 + 1e-9
+  }
+}
