@@ -26,6 +26,7 @@
   apostrophe or dash are refused, since they could be one site or two.
 - Two groups may have the same site, treatment and period. Each gets its own weight.
 - A comparison that names a spare treatment is tangled, and gets suggestions like any other.
+- A number after "about" has four decimal places, or three significant digits if that takes more.
 - A suggested group is printed with the median planned size, the larger if there are two.
 - A suggestion may give a site a second treatment in one period, or use a period in which it has no
   group, unless that's forbidden. Periods have no order.

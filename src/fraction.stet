@@ -88,7 +88,13 @@ pub fn Fraction.exact_text(self) -> Text {
   @rounded_text(places)
 }
 
-pub fn Fraction.rounded_text(self, places: Size) -> Text {
+// Rounds to four decimal places, or to three significant digits if that takes more.
+pub fn Fraction.approximate_text(self) -> Text {
+  reciprocal = @denominator.div_rem_truncated(@numerator.abs()) else return "0"
+  @rounded_text(max(4, reciprocal.quotient.decimal().size + 2))
+}
+
+fn Fraction.rounded_text(self, places: Size) -> Text {
   scaled = divide_rounded(@numerator.mul(power_of_ten(places)), @denominator)
   if places == 0 { return "{scaled}" }
   digits = scaled.abs().decimal().pad_start(places + 1, '0')

@@ -104,13 +104,13 @@ fn describe_weights(plan: Study, weights: Weights) -> Text {
     text.add("Every other group has a weight of 0.\n")
   }
 
-  error = standard_error(weights, plan.sizes()).rounded_text(4)
+  error = standard_error(weights, plan.sizes()).approximate_text()
   text + "Standard error: about {error} times one patient's standard deviation.\n"
 }
 
 fn weight_text(weight: Fraction) -> Text {
   if weight.decimal_places() is not none { return signed(weight) }
-  "{signed(weight)} (about {weight.rounded_text(4)})"
+  "{signed(weight)} (about {weight.approximate_text()})"
 }
 
 fn describe_tangle(plan: Study, comparison: Comparison, tangle: Tangle) -> Text {

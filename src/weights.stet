@@ -124,19 +124,24 @@ const variance_places = 60
 // The variance of the weighted averages, times 10 ^ variance_places, if patients are independent
 // and each has a variance of 1.
 fn scaled_variance(weights: Weights, sizes: [GroupSize]) -> Integer {
+  divide_rounded(scaled_squares(weights, sizes), weights.denominator.mul(weights.denominator))
+}
+
+// The same for the numerators alone, which keeps its digits however small the weights are.
+fn scaled_squares(weights: Weights, sizes: [GroupSize]) -> Integer {
   scale = power_of_ten(variance_places)
   var sum = whole(0)
   for group, numerator in weights.numerators {
     sum = sum.add(divide_rounded(numerator.mul(numerator).mul(scale), whole(sizes[group])))
   }
 
-  divide_rounded(sum, weights.denominator.mul(weights.denominator))
+  sum
 }
 
 // The result is approximate, and in units of one patient's standard deviation.
 pub fn standard_error(weights: Weights, sizes: [GroupSize]) -> Fraction {
-  root = scaled_variance(weights, sizes).magnitude.sqrt()
-  Fraction(root.to_integer(), power_of_ten(variance_places / 2))
+  root = scaled_squares(weights, sizes).magnitude.sqrt()
+  Fraction(root.to_integer(), power_of_ten(variance_places / 2).mul(weights.denominator))
 }
 
 // Returns the only weights that use just the groups of the basis, or none if no weights cancel.
