@@ -295,3 +295,11 @@ test "a number that's printed as approximate is within 0.5%, at any scale" (
     expect (float_in(stated[index]) / exact - 1.0).abs() <= 0.005 + 1e-9
   }
 }
+
+test "counts of a thousand or more all have commas" {
+  report = report_on(
+    "group N A 1 5\ngroup N B 1 5\ngroup S C 1 5\n" + "compare B - A\ncompare C - A\n".repeat(1000)
+  )
+  expect report.ends_with("\nSeparable: 1,000 of 2,000 comparisons.\n")
+  expect report.contains("would untangle the 1,000 comparisons that have suggestions:\n")
+}
