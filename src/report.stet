@@ -17,7 +17,7 @@ spec fn heading(finding: Finding) -> [u8] {
 spec fn last_line(findings: [Finding]) -> [u8] {
   noun = if findings.size == 1 { "comparison" } else { "comparisons" }
   "\nSeparable: "
-    + signed_decimal(separable_count(findings))
+    + decimal_with_commas(separable_count(findings))
     + " of "
     + decimal_with_commas(findings.size)
     + " "
@@ -36,7 +36,7 @@ pub fn write(plan: Study, review: Review, shows_table: Bool = false) -> Text {
 
   separable = review.findings.size - review.tangled_count()
   sections.push(
-    "Separable: {separable} of {review.findings.size.with_noun("comparison", "comparisons")}.\n"
+    "Separable: {separable.with_commas()} of {review.findings.size.with_noun("comparison", "comparisons")}.\n"
   )
   sections.join("\n")
 }
@@ -151,7 +151,7 @@ fn describe_remedy(plan: Study, remedy: Remedy) -> Text {
 
 fn describe_joint(plan: Study, joint: JointAddition) -> Text {
   count = joint.cells.size.with_noun("group", "groups")
-  "Adding {count} would untangle the {joint.comparisons.size} comparisons that have suggestions:\n"
+  "Adding {count} would untangle the {joint.comparisons.size.with_commas()} comparisons that have suggestions:\n"
     + indent(group_lines(plan, joint.cells))
 }
 
