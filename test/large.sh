@@ -1,5 +1,5 @@
 #!/bin/sh
-# Runs the built program on studies of 200 sites and 24 periods, with uneven sizes.
+# Runs the built program on large studies. The first two have 200 sites, 24 periods and uneven sizes.
 set -eu
 
 # Prints a study in which the awk expression $1 says whether site s gets the drug in period p.
@@ -38,3 +38,17 @@ grep '^ *group ' report > suggested
 grep -q '^ *group S199 Placebo ' suggested
 [ "$(wc -l < suggested)" -eq 1 ]
 cat clusters suggested | "$PROGRAM" - > report
+
+# Expects one suggested group for the study $1, in far less time than it takes to list every
+# combination of its levels.
+expect_one_group_quickly() {
+  code=0
+  timeout 10 "$PROGRAM" "$1" > report || code=$?
+  [ "$code" = 1 ] || { echo "$1: expected exit code 1, but got $code"; exit 1; }
+  [ "$(grep -c '^ *group ' report)" -eq 1 ]
+}
+
+# Each of 4,000 clinics has one group, in one of 20 arms, on one of 365 days.
+awk 'BEGIN { for (s = 0; s < 4000; s++) print "group", "S" s, "T" s % 20, "P" s % 365, 20 }' > clinics
+echo 'compare T1 - T0' >> clinics
+expect_one_group_quickly clinics
