@@ -52,3 +52,13 @@ expect_one_group_quickly() {
 awk 'BEGIN { for (s = 0; s < 4000; s++) print "group", "S" s, "T" s % 20, "P" s % 365, 20 }' > clinics
 echo 'compare T1 - T0' >> clinics
 expect_one_group_quickly clinics
+
+# Nor do spare levels that aren't needed slow it down, whichever kinds there are most of.
+for counts in '300 300 300' '5000 5000 1' '5000 1 5000' '1 5000 5000'; do
+  printf 'group N A 1 10\ngroup S B 1 10\ncompare B - A\n' > spares
+  echo "$counts" | awk '{
+    split("sites treatments periods", keywords)
+    for (kind = 1; kind <= 3; kind++) for (n = 0; n < $kind; n++) print keywords[kind], "X" n
+  }' >> spares
+  expect_one_group_quickly spares
+done
