@@ -4,7 +4,8 @@ import ./study_file
 
 fn remedy_for(plan: Study) -> Remedy {
   table = Table(plan.design())
-  suggest(table, plan.bans, search.allowed_moves(table, plan.bans), plan.questions[0].comparison)
+  comparison = plan.questions[0].comparison
+  suggest(table, plan.bans, search.allowed_moves(table, plan.bans, [comparison]), comparison)
 }
 
 // Writes the suggested groups as `short_study` reads them.

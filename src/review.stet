@@ -54,10 +54,8 @@ pub fn Review.new(plan: Study) -> Review {
 
   table = Table(plan.design())
   precision = Precision(table, plan.sizes())
-
-  // Listing the moves takes time, so it's skipped if nothing is tangled.
-  needs_help = plan.questions.any(question => not table.shortfall(question.comparison).is_zero())
-  moves = if needs_help { search.allowed_moves(table, plan.bans) } else { [] }
+  comparisons = plan.questions.map(question => question.comparison)
+  moves = search.allowed_moves(table, plan.bans, comparisons)
 
   findings = plan.questions.map(question => examine(table, precision, plan.bans, moves, question))
   Review { findings, joint: joint_addition(table, plan.bans, findings) }

@@ -3,7 +3,7 @@
 // combine to give its shortfall.
 import ./effects { Table }
 import ./elimination
-import ./study { Ban, Cell, Comparison, allowed_cells }
+import ./study { Ban, Cell, Comparison, is_forbidden }
 import ./vector { Vector }
 
 pub data Move { cell: Cell, direction: Vector }
@@ -17,11 +17,30 @@ pub const default_effort = 1_000_000
 
 type OutOfEffort {}
 
-// The moves begin with the site that the file names first, which is usually a planned one.
-pub fn allowed_moves(table: Table, bans: [Ban]) -> List<Move> {
-  distinct(allowed_cells(table.design.level_counts, bans).map(cell => {
-    Move { cell, direction: table.echelon.reduce(table.columns.row(cell)) }
-  }))
+// Lists the distinct moves, beginning with the site that the file names first, which is usually a
+// planned one. There can be millions, so it stops once each tangled comparison has a move that's
+// enough by itself. The list is therefore only good for these comparisons.
+pub fn allowed_moves(table: Table, bans: [Ban], comparisons: [Comparison]) -> List<Move> {
+  shortfalls = comparisons.map(comparison => table.shortfall(comparison))
+  var unmet = Set.of(shortfalls.filter(shortfall => not shortfall.is_zero()))
+  var moves = List<Move>(), seen = Set<Vector>()
+  counts = table.design.level_counts
+  for site in 0..counts.site {
+    for period in 0..counts.period {
+      for treatment in 0..counts.treatment {
+        if unmet.is_empty() { return moves }
+        cell = Cell { site, treatment, period }
+        if is_forbidden(bans, cell) { continue }
+
+        direction = table.echelon.reduce(table.columns.row(cell))
+        if direction.is_zero() or not seen.add(direction) { continue }
+        _ = unmet.swap_remove(direction)
+        moves.push(Move { cell, direction })
+      }
+    }
+  }
+
+  moves
 }
 
 // Keeps the first of the moves that bring the same information, and none that bring nothing.

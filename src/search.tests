@@ -4,8 +4,9 @@ import ./study { Study }
 
 fn propose(plan: Study, effort: Int) -> Proposal? {
   table = Table(plan.design())
-  shortfall = table.shortfall(plan.questions[0].comparison)
-  fewest(shortfall, allowed_moves(table, plan.bans), table.columns.width, effort)
+  comparison = plan.questions[0].comparison
+  moves = allowed_moves(table, plan.bans, [comparison])
+  fewest(table.shortfall(comparison), moves, table.columns.width, effort)
 }
 
 // The first site has nothing to do with the comparison, and going through it takes an extra group.

@@ -53,7 +53,7 @@ awk 'BEGIN { for (s = 0; s < 4000; s++) print "group", "S" s, "T" s % 20, "P" s 
 echo 'compare T1 - T0' >> clinics
 expect_one_group_quickly clinics
 
-# Nor do spare levels that aren't needed slow it down, whichever kinds there are most of.
+# A planned site can take the group, so spare levels don't slow it down, however many there are.
 for counts in '300 300 300' '5000 5000 1' '5000 1 5000' '1 5000 5000'; do
   printf 'group N A 1 10\ngroup S B 1 10\ncompare B - A\n' > spares
   echo "$counts" | awk '{
