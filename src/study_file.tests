@@ -123,7 +123,16 @@ test "a comma, a comment without its space or curly quotes don't invent spare le
 
 // The ways that someone might end an item of a list, quote it, or begin a comment.
 const separators: List<Text> = [" ", "\t", ", ", ",", " , ", "; "]
-const quotes: List<(Text, Text)> = [("", ""), ("\"", "\""), ("“", "”"), ("„", "“")]
+
+const quotes: List<(Text, Text)> = [
+  ("", ""),
+  ("\"", "\""),
+  ("“", "”"),
+  ("„", "“"),
+  ("'", "'"),
+  ("‘", "’"),
+]
+
 const comments: List<Text> = ["", " # not yet", " #not yet", "# not yet", "#not yet", ","]
 
 test "a list of spare levels gives just the levels that were meant, or is refused" (
@@ -146,7 +155,7 @@ test "a list of spare levels gives just the levels that were meant, or is refuse
 }
 
 test "a name with punctuation can be in a group, and the line that's offered makes it a spare" {
-  name = each("ward#2", "2,4-D", "a;b", "“x”")
+  name = each("ward#2", "2,4-D", "a;b", "“x”", "'s-Gravenhage")
   expect mistake_in("compare B - A\ngroup {name} A 1 5") == "no mistake"
   ban = "compare B - A\nforbid {name} * *\n"
   message = mistake_in(ban)
