@@ -68,7 +68,8 @@ suggested line into the file, or forbid it to see another.
 | `sites East West` | Spare sites, which have no group yet but may be suggested. `treatments` and `periods` do the same. |
 
 Lines can come in any order, and a `#` at the start of a word begins a comment. Put a name that has
-spaces in double quotes, and a spare's name too if it has a comma, a semicolon, a `#` or curly quotes.
+spaces in straight double quotes. A spare's name needs them too if it has a comma, a semicolon, a `#`
+or curly double quotes, or begins with a single quote.
 A name in `compare` or `forbid` has to appear in a group or as a spare, so a misspelling is caught.
 
 ## Reading the report

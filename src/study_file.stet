@@ -154,7 +154,7 @@ fn Reader.read_names(edit self, line: Line, factor: Factor) {
   // Any word here becomes a level, so `sites North, East` would get around a ban on North.
   if line.words.any(word => not word.is_quoted and words.has_punctuation(word.text)) {
     fail line.mistake(
-      "expected only spaces between names and before a comment, and straight quotes around a name that has punctuation"
+      "expected only spaces between names and before a comment, and straight double quotes around a name that has punctuation"
     )
   }
 

@@ -44,7 +44,8 @@ fn read_word(edit scanner: scan.Scanner) -> Word {
 
 // The text has a mark that could have been meant to begin a comment, end a name or quote one.
 pub fn has_punctuation(text: Str) -> Bool {
-  text.chars.any(c => c is '#' | ',' | ';' | '“' | '”' | '„')
+  is_in_single_quotes = text.starts_with("'") or text.starts_with("‘")
+  is_in_single_quotes or text.chars.any(c => c is '#' | ',' | ';' | '“' | '”' | '„')
 }
 
 pub fn quote(name: Str) -> Text {
