@@ -10,6 +10,10 @@
 - **May a planned group be forbidden?** We allow it and print a note, so that `forbid North * *`
   can mean "North can take no more groups".
 - **May a suggestion open a new site or period?** Only one that the file names. We never invent one.
+- **Should every name have to be declared?** A misspelling in a `group` or spare line, such as Nroth,
+  or a Cyrillic о in North, makes a new level that a ban on North doesn't cover. We only refuse names
+  that look the same by the rule below. Requiring a list of all names would catch those in groups.
+- **How large can a study be?** The spec gives no size, so we set no limit. README.md has the times.
 
 ## Rules that must always hold
 1. A comparison is approved only with weights that cancel every site and period effect exactly,
@@ -31,6 +35,7 @@
 - A suggestion may give a site a second treatment in one period, or use a period in which it has no
   group, unless that's forbidden. Periods have no order.
 - Which of several equally short suggestions is printed, how a tangle is worded, and the last digits
-  of shortened weights can depend on the order of the lines.
+  of shortened weights can depend on the order of the lines. So can the length of a list that may not
+  be the shortest.
 - The file is UTF-8, and its lines end with LF or CR LF. A name can't hold a double quote or a control
   character. Only the first mistake is reported.

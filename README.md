@@ -12,7 +12,8 @@ It doesn't model interactions or carry-over, and it isn't a power calculation.
     tmp/cantell --table examples/doses.txt    # with the design's table of effects
 
 It exits with 0 if every comparison can be separated, 1 if one can't, 2 for a mistake in the input,
-and 3 if the report couldn't be written. In place of a file, `-` reads standard input.
+and 3 if the report couldn't be written. Any other code, such as 101 for a failed check or 102 for
+running out of memory, means that there's no verdict. In place of a file, `-` reads standard input.
 
 ## An example
 
@@ -82,6 +83,9 @@ A name in `compare` or `forbid` has to appear in a group or as a spare, so a mis
 
 A study of 100 sites and 12 periods takes a twentieth of a second, and one of 500 sites and 50 periods
 about 4 seconds. One with 400 sites, 100 periods and 100 treatments takes over a minute.
+A tangled comparison can take a look at every combination of site, treatment and period, above all if
+no single group would untangle it. Then 6 million combinations take about 8 seconds and 500 MB, and
+30 million can take over 40 seconds and 5 GB.
 
 ## How sure it is
 
@@ -98,9 +102,9 @@ that for an answer that passes:
   those, it has no forbidden group, and with it each of them has weights that cancel.
 - When it says that no allowed groups would help, no list of them would, however long. That covers
   the sites, treatments and periods that the file names.
-- Two files that differ only in what they call their sites, treatments and periods, and in the order
-  of their lines or of a comparison's terms, get the same verdict. Sizes, spare levels, bans and other
-  comparisons don't change it either.
+- Two accepted files that differ only in what they call their sites, treatments and periods, and in
+  the order of their lines or of a comparison's terms, get the same verdict. Sizes, spare levels, bans
+  and other comparisons don't change it either.
 
 These proofs are about the answers before they're put into words. That the checks never stop the
 program is only tested.
@@ -116,7 +120,9 @@ program is only tested.
 
 These proofs start from a line's words and a number's value. Splitting a line into words, with its
 quotes and comment, and reading a number such as 0.25 or 1/3, are only tested. So are which files are
-accepted, and the messages for those that aren't.
+accepted, and the messages for those that aren't. The proofs compare names exactly as they're typed,
+so refusing two spellings of one name is only tested, and a misspelling in a `group` or spare line
+makes a new level. The report begins by listing every name, so that you can look for one.
 
 **Proved of the report and the exit code.**
 
@@ -133,5 +139,5 @@ error, that suggestions are the fewest, and that the one list has no needless gr
 The tests generate studies with up to four comparisons, fractions for coefficients, and bans, and then
 read the report back. They compare its verdicts with a textbook rank test and its variances with a
 textbook formula, add up its weights, apply its tangles to the groups, and paste in its suggestions.
-These studies have four levels of each kind and about a dozen groups at most. Larger ones, up to 200
-sites and 24 periods, are only tried as fixed examples.
+These studies have four levels of each kind and about a dozen groups at most. Larger ones, with up to
+4,800 groups, are only tried as fixed examples.

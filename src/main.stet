@@ -23,7 +23,8 @@ table Exit      | code: u8 {
 //   forbid North Drug *       a site, treatment and period never to suggest, with * for any
 //   periods 2 3               spare periods for suggestions, and likewise sites and treatments
 //
-// Exits with 0 if every comparison can be separated, 1 if one can't, and 2 for a mistake in FILE.
+// Exits with 0 if every comparison can be separated, 1 if one can't, 2 for a mistake in FILE, and 3
+// if the report couldn't be written.
 data Options {
   file: cli.FileOrDash,
   shows_table: Bool,  // print the design's table of effects too
