@@ -1,19 +1,10 @@
 # Notes
 
 ## Open questions about the spec
-- **Which effects are unwanted?** The spec says "differences between sites or periods". We take a
-  group's expected average to be its site's effect plus its period's plus its treatment's. A time
-  trend that differs by site, a treatment that works differently by site, and carry-over from an
-  earlier period aren't modeled, and every report says so.
-- **What is a group's size for?** It can't change what's separable. We use it to choose, among all
-  the weights that cancel, those with the least variance.
-- **May a planned group be forbidden?** We allow it and print a note, so that `forbid North * *`
-  can mean "North can take no more groups".
-- **May a suggestion open a new site or period?** Only one that the file names. We never invent one.
-- **Should every name have to be declared?** A misspelling in a `group` or spare line, such as Nroth,
-  or a Cyrillic о in North, makes a new level that a ban on North doesn't cover. We only refuse names
-  that look the same by the rule below. Requiring a list of all names would catch those in groups.
-- **How large can a study be?** The spec gives no size, so we set no limit. README.md has the times.
+- **Does the cap of 100,000 "for targets" cut an untangling group under a tangled target?** We say no,
+  since a target is otherwise treated just as `compare` is. It only applies to verdicts and the plan.
+- **Do caps count other suggestions?** We take each printed list as an alternative, which keeps to the
+  caps when it's pasted in by itself. Pasting the plan and an untangling group too could pass a cap.
 
 ## Rules that must always hold
 1. A comparison is approved only with weights that cancel every site and period effect exactly,
@@ -24,18 +15,39 @@
    only if no allowed groups would.
 5. Renaming or reordering the sites and treatments never changes a verdict.
 6. A line that can't be understood stops the check. It's never skipped or guessed at.
+7. No suggestion of any kind takes a combination above its cap, counting the patients already planned.
+8. If I paste in the plan, every missed target is met, and no cap or ban is broken.
+9. A target is called met only if the printed weights meet it, and out of reach only if no groups
+   within the caps and bans could.
+10. Renaming or reordering never changes a target's verdict.
 
 ## Other rules that a user would notice
+- A group's expected average is its site's effect plus its period's plus its treatment's. A time trend
+  that differs by site, a treatment that works differently by site, and carry-over aren't modeled.
+- Sizes never change what's separable. They choose the weights with the least variance among those
+  that cancel, and so they decide whether a target is met.
+- A planned group may be forbidden, and gets a note. So `forbid North * *` can mean "North can take no
+  more groups". One at or over its cap is simply full, and gets no note.
+- A suggestion or a plan only uses sites, treatments and periods that the file names.
+- Names needn't be declared. A misspelling in a `group` or spare line, such as Nroth, makes a new
+  level, which a ban or a cap on North doesn't cover.
+- There's no limit on a study's size.
 - Two names of one kind that differ only in case, spacing, invisible characters or the style of an
   apostrophe or dash are refused, since they could be one site or two.
 - Two groups may have the same site, treatment and period. Each gets its own weight.
 - A comparison that names a spare treatment is tangled, and gets suggestions like any other.
 - A number after "about" has four decimal places, or three significant digits if that takes more.
-- A suggested group is printed with the median planned size, the larger if there are two.
+- An untangling group is printed with the median planned size, the larger if there are two, or with
+  its cap if that's less.
+- A target's number is read as a coefficient is, so it can't be in quotes. A cap may be above 100,000.
+- A target that isn't met is missed if filling every allowed combination to its cap would meet it.
+- No patient could be left out of the plan, and its total is at most 10% above the fewest possible,
+  plus one for each line. If one group would do with no more patients, the plan is the smallest such
+  group, and on a tie the first by site, treatment and period.
 - A suggestion may give a site a second treatment in one period, or use a period in which it has no
   group, unless that's forbidden. Periods have no order.
 - Which of several equally short suggestions is printed, how a tangle is worded, and the last digits
   of shortened weights can depend on the order of the lines. So can the length of a list that may not
-  be the shortest.
+  be the shortest, and the plan.
 - The file is UTF-8, and its lines end with LF or CR LF. A name can't hold a double quote or a control
   character. Only the first mistake is reported.
