@@ -21,6 +21,7 @@ table Exit      | code: u8 {
 //   group North Drug 1 40     a planned group's site, treatment, period and size
 //   compare Drug - Placebo    a comparison, which may have coefficients, as in 1/2 Low
 //   forbid North Drug *       a site, treatment and period never to suggest, with * for any
+//   cap North * * 60          the most patients that a suggestion may bring each combination to
 //   periods 2 3               spare periods for suggestions, and likewise sites and treatments
 //
 // Exits with 0 if every comparison can be separated, 1 if one can't, 2 for a mistake in FILE, and 3

@@ -171,3 +171,38 @@ test "a damaged file gets a report or a message, and never a crash" (position: u
 
   expect report.write(plan, Review(plan)).contains("Separable: ")
 }
+
+fn expect_report(input: Str, exit_code: u8, report: Str) {
+  with_tool(() => {
+    write_file("study.txt", input)
+    expect run_command("study.txt") == CommandResult { exit_code, stdout: report }
+  })
+}
+
+test "an untangling group is cut to its cap" with scenarios {
+  input = """
+    group North Placebo spring 40
+    group South High spring 40
+    compare High - Placebo
+    forbid North High *
+    cap South * * 12
+    """
+  expected = """
+    A study of 2 groups
+      sites       North South
+      treatments  Placebo High
+      periods     spring
+      Effects are taken to add up, with no interaction or carry-over.
+
+    TANGLED: High - Placebo
+      Together these changes would move it by +1, yet no group's average would move:
+        treatment  High   +1
+        site       South  -1
+      Adding 1 group, of any size, would untangle it:
+        group South Placebo spring 12
+
+    Separable: 0 of 1 comparison.
+
+    """
+  expect_report(input, 1, expected)
+}

@@ -4,7 +4,7 @@ import ./evidence { Tangle, Weights }
 import ./fraction { Fraction }
 import ./remedy { JointAddition, Remedy }
 import ./review { Finding, Review, separable_count }
-import ./study { Cell, Comparison, Factor, Study, is_forbidden }
+import ./study { Cell, Comparison, Factor, Study, cap_on, is_forbidden }
 import ./weights { standard_error }
 import ./words { quote }
 
@@ -155,10 +155,17 @@ fn describe_joint(plan: Study, joint: JointAddition) -> Text {
     + indent(group_lines(plan, joint.cells))
 }
 
-// Lines to paste into the study. Each group is given the median of the planned sizes.
+// Lines to paste into the study. Each group is given the median of the planned sizes, cut to its
+// cap. A group only untangles if its combination is new, so none of that cap is used yet.
 fn group_lines(plan: Study, cells: [Cell]) -> Text {
-  size = plan.sizes().sorted()[plan.groups.size / 2]
-  cells.map(cell => "group {cell_names(plan, cell).join(" ")} {size}\n").join("")
+  median = plan.sizes().sorted()[plan.groups.size / 2]
+  cells
+    .map(cell => group_line(plan, cell, min(median, cap_on(plan.caps, cell) else median)))
+    .join("")
+}
+
+fn group_line(plan: Study, cell: Cell, size: Int) -> Text {
+  "group {cell_names(plan, cell).join(" ")} {size}\n"
 }
 
 fn cell_names(plan: Study, cell: Cell) -> List<Text> {

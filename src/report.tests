@@ -2,8 +2,8 @@
 import big { Integer }
 import ./fraction { divide_exactly, lcm, whole }
 import ./samples {
-  Sample, SampleBan, Trial, model_allowed, model_least_variance, model_separates, number_in,
-  sample_cell, sixtieths,
+  Sample, SampleBan, SampleCap, Trial, model_allowed, model_cap, model_least_variance,
+  model_separates, number_in, sample_cell, sixtieths,
 }
 import ./study_file
 
@@ -203,6 +203,21 @@ test "a suggestion has the median size, and several groups only if no single one
       expect not allowed.any(cell => model_separates(trial.cells() + [cell], comparison.contrast()))
     }
   }
+}
+
+test "caps cut the sizes of untangling groups, and change nothing else" (
+  trial: Trial,
+  caps: [SampleCap; 3],
+) {
+  expected = report_on(trial.text()).lines().map(line => {
+    [cell] = printed_groups(line) else return "{line}\n"
+    expect not trial.cells().has(cell)
+    (start, some(digits)) = line.cut_last(' ') else panic("a group ends with its size")
+    median = digits.to_int() else panic("a size is a number")
+    "{start} {min(median, model_cap(caps, cell) else median)}\n"
+  })
+
+  expect report_on(trial.text() + caps.map(cap => cap.text()).join("")) == expected.join("")
 }
 
 // `changes` has the change to each effect that's named. "No group has …" stands for raising that

@@ -48,6 +48,19 @@ pub fn SampleBan.text(self) -> Text {
   "forbid {pattern("S", @site)} {pattern("T", @treatment)} {pattern("P", @period)}\n"
 }
 
+pub data SampleCap { pattern: SampleBan, size: u8 }
+
+pub fn SampleCap.patients(self) -> Int { Int(@size) + 1 }
+
+pub fn SampleCap.text(self) -> Text {
+  "cap {@pattern.text().trim_prefix("forbid ").trim()} {@patients()}\n"
+}
+
+// The smallest cap on a combination, in the sample's own numbering.
+pub fn model_cap(caps: [SampleCap], cell: Cell) -> Int? {
+  caps.filter(cap => not model_allowed([cap.pattern]).has(cell)).map(cap => cap.patients()).min()
+}
+
 fn pattern(letter: Str, level: Level?) -> Text {
   if level is some(n) { "{letter}{n}" } else { "*" }
 }

@@ -21,12 +21,17 @@ pub fn ByFactor.of(self, factor: Factor) -> edit T {
 // A combination of one site, one treatment and one period.
 pub type Cell = ByFactor<Size>
 
-// The combinations that are marked as forbidden by one line. A factor that's none matches any
-// level.
-pub type Ban = ByFactor<Size?>
+// The combinations that one line names. A factor that's none matches any level.
+pub type Pattern = ByFactor<Size?>
+
+// The combinations that are marked as forbidden by one line.
+pub type Ban = Pattern
 
 pub type GroupSize = Int where it >= 1
 pub data Group { cell: Cell, size: GroupSize, line: Int }
+
+// No suggestion may take a combination that matches above `size` patients.
+pub data Cap { pattern: Pattern, size: GroupSize }
 
 // A sum of treatment effects, in which treatment t counts `numerators[t] / denominator` times.
 pub data Comparison { numerators: List<Integer>, denominator: Integer }
@@ -36,6 +41,7 @@ pub data Study {
   names: ByFactor<List<Text>>,
   groups: List<Group> = [],
   bans: List<Ban> = [],
+  caps: List<Cap> = [],
   questions: List<Question> = [],
 }
 
@@ -67,11 +73,28 @@ pub fn Study.sizes(self) -> List<GroupSize> { @groups.map(group => group.size) }
 pub fn is_forbidden(bans: [Ban], cell: Cell) -> Bool {
   claim result == not avoids(bans, cell)
 
-  bans.any(ban => {
-    covers(ban.site, cell.site)
-      and covers(ban.treatment, cell.treatment)
-      and covers(ban.period, cell.period)
-  })
+  bans.any(ban => matches(ban, cell))
+}
+
+// Returns the smallest cap that matches, or none if none does.
+pub fn cap_on(caps: [Cap], cell: Cell) -> GroupSize? {
+  claim every cap in caps {
+    if applies(cap, cell) { result is some(least) and least <= cap.size }
+  }
+
+  claim if result is some(least) {
+    any cap in caps { applies(cap, cell) and cap.size == least }
+  }
+
+  caps.filter(cap => matches(cap.pattern, cell)).map(cap => cap.size).min()
+}
+
+pub spec fn applies(cap: Cap, cell: Cell) -> Bool { not avoids([cap.pattern], cell) }
+
+fn matches(pattern: Pattern, cell: Cell) -> Bool {
+  covers(pattern.site, cell.site)
+    and covers(pattern.treatment, cell.treatment)
+    and covers(pattern.period, cell.period)
 }
 
 fn covers(named: Size?, level: Size) -> Bool { named is none or named == level }

@@ -1,10 +1,11 @@
 // Reads the text of a study file. README.md describes the format.
 import unicode
 import ./formula
-import ./study { Ban, ByFactor, Cell, Factor, Group, GroupSize, Question, Study }
+import ./study { Ban, ByFactor, Cap, Cell, Factor, Group, GroupSize, Pattern, Question, Study }
 import ./transcription {
-  Names, are_the_bans, are_the_groups, are_the_lines, are_the_names, are_the_questions, declares,
-  is_called, is_called_or_any, is_the_ban, is_the_group, is_the_question, transcribes,
+  Names, are_the_bans, are_the_caps, are_the_groups, are_the_lines, are_the_names,
+  are_the_questions, declares, is_called, is_called_or_any, is_the_ban, is_the_cap, is_the_group,
+  is_the_question, transcribes,
 }
 import ./words { Word, quote }
 
@@ -18,6 +19,7 @@ pub table Keyword {
   sites
   treatments
   periods
+  cap
 }
 
 pub data Line { number: Int, keyword: Keyword, words: List<Word> }
@@ -44,7 +46,8 @@ fn read_lines(lines: [Line]) -> Study {
   claim if succeeds { transcribes(result, lines) }
 
   var reader = Reader { names: ByFactor { site: [], treatment: [], period: [] } }
-  var groups = List<Group>(), bans = List<Ban>(), questions = List<Question>()
+  var groups = List<Group>(), bans = List<Ban>(), caps = List<Cap>()
+  var questions = List<Question>()
 
   // Names are gathered first, so that the lines can come in any order.
   for index, line in lines {
@@ -56,7 +59,7 @@ fn read_lines(lines: [Line]) -> Study {
       :sites => reader.read_names(line, :site)
       :treatments => reader.read_names(line, :treatment)
       :periods => reader.read_names(line, :period)
-      :compare | :forbid => {}
+      :compare | :forbid | :cap => {}
     }
   }
 
@@ -69,10 +72,12 @@ fn read_lines(lines: [Line]) -> Study {
 
   for index, line in lines {
     invariant are_the_bans(reader.names, bans, lines[..index])
+    invariant are_the_caps(reader.names, caps, lines[..index])
     invariant are_the_questions(reader.names, questions, lines[..index])
 
     if line.keyword is :compare { questions.push(reader.read_question(line)) }
     if line.keyword is :forbid { bans.push(reader.read_ban(line)) }
+    if line.keyword is :cap { caps.push(reader.read_cap(line)) }
   }
 
   if questions.is_empty() {
@@ -82,7 +87,7 @@ fn read_lines(lines: [Line]) -> Study {
     }
   }
 
-  Study { names: reader.names, groups, bans, questions }
+  Study { names: reader.names, groups, bans, caps, questions }
 }
 
 pub fn split_lines(text: Str) -> List<Line> {
@@ -123,8 +128,7 @@ fn Reader.read_group(edit self, line: Line) -> Group {
     "expected: group SITE TREATMENT PERIOD SIZE, with quotes around a name that has spaces"
   )
 
-  size = parse_size(size_word.text)
-    else fail line.mistake("a size is a whole number from 1 to {Int.max_value()}")
+  size = read_size(line, size_word)
   cell = Cell {
     site: @add_level(line, :site, site),
     treatment: @add_level(line, :treatment, treatment),
@@ -132,6 +136,11 @@ fn Reader.read_group(edit self, line: Line) -> Group {
   }
 
   Group { cell, size, line: line.number }
+}
+
+fn read_size(line: Line, word: Word) -> GroupSize {
+  parse_size(word.text)
+    else fail line.mistake("a size is a whole number from 1 to {Int.max_value()}")
 }
 
 fn parse_size(text: Str) -> GroupSize? { GroupSize.of(try text.to_int()) }
@@ -180,7 +189,19 @@ fn Reader.read_ban(self, line: Line) -> Ban {
 
   [site, treatment, period] =
     line.words else fail line.mistake("expected: forbid SITE TREATMENT PERIOD, with * for any")
-  Ban {
+  @read_pattern(line, site, treatment, period)
+}
+
+fn Reader.read_cap(self, line: Line) -> Cap {
+  claim if succeeds { is_the_cap(@names, result, line) }
+
+  [site, treatment, period, size] = line.words
+    else fail line.mistake("expected: cap SITE TREATMENT PERIOD SIZE, with * for any name")
+  Cap { pattern: @read_pattern(line, site, treatment, period), size: read_size(line, size) }
+}
+
+fn Reader.read_pattern(self, line: Line, site: Word, treatment: Word, period: Word) -> Pattern {
+  Pattern {
     site: @level_or_any(line, :site, site),
     treatment: @level_or_any(line, :treatment, treatment),
     period: @level_or_any(line, :period, period),
@@ -201,7 +222,7 @@ fn Reader.add_level(edit self, line: Line, factor: Factor, word: Word) -> Size {
     or @names.of(factor) == (old @names).of(factor) + [word.text]
 
   if word.is_symbol("*") {
-    fail line.mistake("* stands for any {factor.name} only after forbid")
+    fail line.mistake("* stands for any {factor.name} only after forbid or cap")
   }
 
   if @find_level(line, factor, word) is some(known) { return known }

@@ -29,9 +29,18 @@ test "a line that can't be understood is refused" {
   expect mistake_in("group St Mary A 1 10").starts_with("3: expected: group SITE")
   expect mistake_in("forbid North A") == "3: expected: forbid SITE TREATMENT PERIOD, with * for any"
   expect mistake_in("periods") == "3: expected: periods NAME NAME ..."
-  expect mistake_in("group * A 1 10") == "3: * stands for any site only after forbid"
+  expect mistake_in("group * A 1 10") == "3: * stands for any site only after forbid or cap"
   expect mistake_in("\nsites \"East") == "4: a quote isn't closed"
   expect read("# empty") fails Mistake { line: none, .. }
+}
+
+test "a cap has a ban's names and a group's size" {
+  plan = read("cap * B 1 25\ngroup N A 1 5\ngroup N B 1 5\ncompare B - A")
+  expect plan.caps == [Cap { pattern: Pattern { site: none, treatment: 1, period: 0 }, size: 25 }]
+  expect mistake_in(each("cap North A 1", "cap North A 1 5 5")).starts_with("3: expected: cap SITE")
+  expect mistake_in("cap * * * {each("0", "-3", "2.5", "*")}").starts_with("3: a size is a whole")
+  expect mistake_in("cap Nroth * * 50").starts_with("3: no group has the site Nroth.")
+  expect mistake_in("cap north * * 50") == "3: the site north is written as North elsewhere"
 }
 
 test "a group has at least one patient" {

@@ -3,7 +3,7 @@
 // The reader turns names into numbers. These rules turn each number back into a name, and compare
 // that with the word that was written.
 import ./fraction
-import ./study { Ban, ByFactor, Comparison, Factor, Group, Question, Study }
+import ./study { Ban, ByFactor, Cap, Comparison, Factor, Group, Pattern, Question, Study }
 import ./study_file { Keyword, Line }
 import ./words { Word }
 
@@ -14,6 +14,7 @@ pub spec fn transcribes(plan: Study, lines: [Line]) -> Bool {
     and are_the_names(plan.names, lines)
     and are_the_groups(plan.names, plan.groups, lines)
     and are_the_bans(plan.names, plan.bans, lines)
+    and are_the_caps(plan.names, plan.caps, lines)
     and are_the_questions(plan.names, plan.questions, lines)
 }
 
@@ -104,16 +105,31 @@ pub spec fn is_called_or_any(names: [Text], level: Size?, word: Word) -> Bool {
   }
 }
 
+spec fn begins_with_pattern(names: Names, pattern: Pattern, line: Line) -> Bool {
+  line.words.size >= 3
+    and is_called_or_any(names.site, pattern.site, line.words[0])
+    and is_called_or_any(names.treatment, pattern.treatment, line.words[1])
+    and is_called_or_any(names.period, pattern.period, line.words[2])
+}
+
 pub spec fn is_the_ban(names: Names, ban: Ban, line: Line) -> Bool {
-  line.words.size == 3
-    and is_called_or_any(names.site, ban.site, line.words[0])
-    and is_called_or_any(names.treatment, ban.treatment, line.words[1])
-    and is_called_or_any(names.period, ban.period, line.words[2])
+  line.words.size == 3 and begins_with_pattern(names, ban, line)
 }
 
 pub spec fn are_the_bans(names: Names, bans: [Ban], lines: [Line]) -> Bool {
   written = lines_of(:forbid, lines)
   bans.size == written.size and every index, ban in bans { is_the_ban(names, ban, written[index]) }
+}
+
+pub spec fn is_the_cap(names: Names, cap: Cap, line: Line) -> Bool {
+  line.words.size == 4
+    and begins_with_pattern(names, cap.pattern, line)
+    and line.words[3].text.to_int() == cap.size
+}
+
+pub spec fn are_the_caps(names: Names, caps: [Cap], lines: [Line]) -> Bool {
+  written = lines_of(:cap, lines)
+  caps.size == written.size and every index, cap in caps { is_the_cap(names, cap, written[index]) }
 }
 
 // One term of a formula: `numerator / denominator` times the treatment with this name.
