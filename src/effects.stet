@@ -7,7 +7,11 @@ import ./fraction { whole }
 import ./study { ByFactor, Cell, Comparison, Design, Factor }
 import ./vector { Entry, Vector }
 
-pub type Columns { starts: ByFactor<Size>, counts: ByFactor<Size>, pub readonly width: Size }
+pub type Columns {
+  starts: ByFactor<Size>,
+  pub readonly counts: ByFactor<Size>,
+  pub readonly width: Size,
+}
 
 pub fn Columns.new(counts: ByFactor<Size>, order: [Factor]) -> Columns {
   var starts = ByFactor<Size> { site: 0, treatment: 0, period: 0 }, width: Size = 0

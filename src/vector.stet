@@ -35,6 +35,12 @@ pub fn Vector.get(self, column: Size) -> read Integer? {
 
 pub fn Vector.plus(self, other: Vector) -> Vector { combine(whole(1), self, whole(1), other) }
 
+pub fn Vector.dot(self, values: [Integer]) -> Integer {
+  var sum = whole(0)
+  for entry in @entries { sum = sum.add(entry.value.mul(values[entry.column])) }
+  sum
+}
+
 // Returns a * x + b * y.
 pub fn combine(a: Integer, x: Vector, b: Integer, y: Vector) -> Vector {
   require not a.is_zero(), not b.is_zero()
@@ -99,6 +105,7 @@ fn of(values: [Int]) -> Vector {
 }
 
 expect combine(whole(2), of([1, 0, 3, 0]), whole(-3), of([0, 1, 2, 1])) == of([2, -3, 0, -3])
+expect of([2, 0, -1]).dot([whole(5), whole(7), whole(3)]) == whole(7)
 expect of([0, -4, 6]).direction() == of([0, 2, -3])
 expect of([1, 3, 5]).eliminate(of([0, 6, 4])) == of([1, 0, 3])
 expect Vector(of([0, 2]).entries + of([1, -2]).entries) == unit(0)

@@ -1,45 +1,26 @@
 // Finds weights on the group averages for a comparison.
 import big { Integer }
 import ./effects { Table }
-import ./elimination { Echelon }
+import ./elimination
 import ./evidence { Weights }
+import ./fit { Fit }
 import ./fraction { Fraction, divide_exactly, divide_rounded, gcd, power_of_ten, whole }
 import ./study { Comparison, GroupSize }
 import ./vector { Entry, Vector }
 
-// The normal equations of least squares, with each group counted by its size. They're eliminated
-// once for all comparisons, with a column carried along for each treatment's coefficient.
-pub type Precision { sizes: List<GroupSize>, equations: Echelon }
+// The planned groups' sizes, and their fit, which is made once for all comparisons.
+pub type Precision { sizes: List<GroupSize>, pub readonly fit: Fit }
 
 pub fn Precision.new(table: Table, take sizes: List<GroupSize>) -> Precision {
-  require sizes.size == table.design.cells.size
-
-  width = table.columns.width
-  var rows = List.filled(width, List<Entry>())
-  for group, cell in table.design.cells {
-    present = table.columns.row(cell).entries
-    for entry in present {
-      for other in present {
-        rows[entry.column].push(Entry { column: other.column, value: whole(sizes[group]) })
-      }
-    }
-  }
-
-  for treatment in 0..table.design.level_counts.treatment {
-    coefficient = Entry { column: width + treatment, value: whole(-1) }
-    rows[table.columns.column(:treatment, treatment)].push(coefficient)
-  }
-
-  var equations = Echelon(width)
-  for row in take rows { _ = equations.add(Vector(row)) }
-  Precision { sizes, equations }
+  fit = Fit(table.columns, table.design.cells, sizes.map(size => whole(size)))
+  Precision { sizes, fit }
 }
 
 // Returns short weights that cancel exactly, with a variance that's within 0.1% of the least
 // possible. Returns none if no weights cancel.
 pub fn most_precise(table: Table, precision: Precision, comparison: Comparison) -> Weights? {
   if not table.shortfall(comparison).is_zero() { return none }
-  best = least_squares(table, precision, comparison.numerators)
+  best = least_squares(table, precision, comparison)
   found = shortened(table, precision.sizes, comparison, best)
   Weights { ..found, denominator: found.denominator.mul(comparison.denominator) }
 }
@@ -90,20 +71,11 @@ fn rounded(table: Table, comparison: Comparison, best: Weights, scale: Integer) 
   }
 }
 
-fn least_squares(table: Table, precision: Precision, coefficients: [Integer]) -> Weights {
-  width = table.columns.width
-  given = Vector(List.filled_by(coefficients.size, treatment => {
-    Entry { column: width + treatment, value: coefficients[treatment] }
-  }))
-
-  solution = precision.equations.solve(given, width + coefficients.size)
+fn least_squares(table: Table, precision: Precision, comparison: Comparison) -> Weights {
+  solution = precision.fit.solve(table.columns.target(comparison))
   numerators = List.filled_by(precision.sizes.size, group => {
-    var sum = whole(0)
-    for entry in table.columns.row(table.design.cells[group]).entries {
-      sum = sum.add(solution.numerators[entry.column])
-    }
-
-    sum.mul_int(precision.sizes[group])
+    row = table.columns.row(table.design.cells[group])
+    row.dot(solution.numerators).mul_int(precision.sizes[group])
   })
 
   in_lowest_terms(Weights { numerators, denominator: solution.denominator })

@@ -35,7 +35,7 @@ test "no weights on the basis beat least squares, and shortening costs at most 0
   expect (plain is none) == (weights_in(plan) is none)
   if (plain, weights_in(plan)) is (some(other), some(chosen)) {
     expect evidence.check_weights(plan.design(), comparison, other)
-    best = least_squares(table, Precision(table, plan.sizes()), comparison.numerators)
+    best = least_squares(table, Precision(table, plan.sizes()), comparison)
     least = scaled_variance(best, plan.sizes())
 
     // Each variance may be a unit out for each group, from rounding.
@@ -62,7 +62,7 @@ test "an uneven stepped wedge gets short weights that still cancel exactly" {
   plan = uneven_wedge(each("B - A", "1/3 B - 1/3 A"))
   table = Table(plan.design())
   comparison = plan.questions[0].comparison
-  best = least_squares(table, Precision(table, plan.sizes()), comparison.numerators)
+  best = least_squares(table, Precision(table, plan.sizes()), comparison)
   chosen = weights_in(plan) else panic("a stepped wedge is separable")
   expect best.denominator.decimal().size > 30 and chosen.denominator.decimal().size <= 7
   expect evidence.check_weights(plan.design(), comparison, chosen)
@@ -71,8 +71,7 @@ test "an uneven stepped wedge gets short weights that still cancel exactly" {
 test "small coefficients get more decimal places, so that shortening still costs at most 0.1%" {
   plain = uneven_wedge("B - A")
   table = Table(plain.design())
-  best =
-    least_squares(table, Precision(table, plain.sizes()), plain.questions[0].comparison.numerators)
+  best = least_squares(table, Precision(table, plain.sizes()), plain.questions[0].comparison)
   small = weights_in(uneven_wedge("0.001 B - 0.001 A")) else panic("a stepped wedge is separable")
   expect small.denominator.decimal().size <= 10
 

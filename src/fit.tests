@@ -1,0 +1,22 @@
+import ./effects { Table }
+import ./evidence
+import ./samples { Trial, model_least_variance, model_separates }
+import ./study_file
+
+test "the least variance is the textbook's, and a tangled comparison has none" (trial: Trial) {
+  plan = study_file.read(trial.text())
+  columns = Table(plan.design()).columns
+  fit = Fit(columns, plan.design().cells, plan.sizes().map(size => whole(size)))
+  for index, written in trial.comparisons() {
+    comparison = plan.questions[index].comparison
+    found = fit.least_variance(comparison)
+    expect (found is not none) == model_separates(trial.cells(), written.contrast())
+    if found is some(variance) {
+      close = variance.numerator.divide_to_float(variance.denominator) else panic("it's small")
+      expect (close / model_least_variance(trial.groups(), written.contrast()) - 1.0).abs() <= 1e-9
+    } else {
+      changes = fit.tangle(columns.target(comparison)) else panic("it's tangled")
+      expect evidence.check_tangle(plan.design(), comparison, columns.by_level(changes))
+    }
+  }
+}
