@@ -1,5 +1,5 @@
 // Small generated studies, and a slow model of which comparisons they can separate.
-import ./study { Cell, Study }
+import ./study { Cell, Cohort, Study }
 import ./study_file
 
 // Reads a study whose groups are three letters each: a site, a treatment and a period.
@@ -59,6 +59,14 @@ pub fn SampleCap.text(self) -> Text {
 // The smallest cap on a combination, in the sample's own numbering.
 pub fn model_cap(caps: [SampleCap], cell: Cell) -> Int? {
   caps.filter(cap => not model_allowed([cap.pattern]).has(cell)).map(cap => cap.patients()).min()
+}
+
+// What would bring each allowed combination up to its cap.
+pub fn model_filling(planned: [Cohort], bans: [SampleBan], caps: [SampleCap]) -> List<Cohort> {
+  model_allowed(bans).filter_map(cell => {
+    taken = planned.filter(cohort => cohort.cell == cell).sum(cohort => cohort.size)
+    Cohort { cell, size: try study.GroupSize.of((model_cap(caps, cell) else 100_000) - taken) }
+  })
 }
 
 fn pattern(letter: Str, level: Level?) -> Text {
@@ -171,6 +179,10 @@ pub type ComparisonCount = Int where 2 <= it <= 4
 pub fn Trial.groups(self) -> [SampleGroup] { @all_groups[..@group_count] }
 
 pub fn Trial.cells(self) -> List<Cell> { @groups().map(group => group.cell()) }
+
+pub fn Trial.cohorts(self) -> List<Cohort> {
+  @groups().map(group => Cohort { cell: group.cell(), size: group.patients() })
+}
 
 pub fn Trial.comparisons(self) -> [SampleComparison] { @all_comparisons[..@comparison_count] }
 

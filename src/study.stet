@@ -68,6 +68,24 @@ pub fn Study.design(self) -> Design {
   }
 }
 
+// Patients in one combination, who may be planned already or to be added.
+pub data Cohort { cell: Cell, size: GroupSize }
+
+// All that a standard error depends on: a design with its sizes.
+pub data Enrollment { level_counts: ByFactor<Size>, cohorts: List<Cohort> }
+
+pub fn Study.enrollment(self) -> Enrollment {
+  claim result.level_counts == @design().level_counts and result.cohorts.size == @groups.size
+  claim every index, group in @groups {
+    result.cohorts[index].cell == group.cell and result.cohorts[index].size == group.size
+  }
+
+  Enrollment {
+    level_counts: @design().level_counts,
+    cohorts: @groups.map(group => Cohort { cell: group.cell, size: group.size }),
+  }
+}
+
 pub fn Study.sizes(self) -> List<GroupSize> { @groups.map(group => group.size) }
 
 pub fn is_forbidden(bans: [Ban], cell: Cell) -> Bool {

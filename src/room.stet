@@ -1,0 +1,88 @@
+// How many patients the caps and bans leave room for, in meeting a target.
+import ./study {
+  Cap, Cell, Cohort, Study, allowed_cells, applies, avoids, cap_on, is_forbidden, is_inside,
+}
+
+const default_cap = 100_000
+
+pub spec fn patients_in(cohorts: [Cohort], cell: Cell) -> Int {
+  cohorts.sum(cohort => if cohort.cell == cell { cohort.size } else { 0 })
+}
+
+// The combination could take `added` patients on top of those that are planned.
+pub spec fn has_room(plan: Study, cell: Cell, added: Int) -> Bool {
+  total = patients_in(plan.enrollment().cohorts, cell) + added
+  is_inside(plan.enrollment().level_counts, cell)
+    and avoids(plan.bans, cell)
+    and (every cap in plan.caps {
+      if applies(cap, cell) { total <= cap.size }
+    })
+    and (total <= 100_000 or any cap in plan.caps { applies(cap, cell) })
+}
+
+// Adding all of these breaks no cap or ban.
+pub spec fn is_allowed(plan: Study, added: [Cohort]) -> Bool {
+  every cohort in added { has_room(plan, cohort.cell, patients_in(added, cohort.cell)) }
+}
+
+// After adding these, no combination could take another patient.
+pub spec fn leaves_no_room(plan: Study, added: [Cohort]) -> Bool {
+  every cell: Cell { not has_room(plan, cell, patients_in(added, cell) + 1) }
+}
+
+// Returns what fills each allowed combination to its cap, by site, then treatment, then period.
+pub fn filling(plan: Study) -> List<Cohort> {
+  claim leaves_no_room(plan, result)
+
+  enrollment = plan.enrollment()
+  planned = totals(enrollment.cohorts)
+  var cohorts = List<Cohort>()
+  for cell in allowed_cells(enrollment.level_counts, plan.bans) {
+    room = room_in(plan.caps, planned, cell)
+    if room > 0 { cohorts.push(Cohort { cell, size: Int(room) }) }
+  }
+
+  in_order(cohorts)
+}
+
+pub fn in_order(cohorts: [Cohort]) -> List<Cohort> {
+  cohorts.sorted_by(cohort => (cohort.cell.site, cohort.cell.treatment, cohort.cell.period))
+}
+
+pub fn check_allowed(plan: Study, added: [Cohort]) -> Bool {
+  claim if result { is_allowed(plan, added) }
+
+  enrollment = plan.enrollment()
+  counts = enrollment.level_counts
+  planned = totals(enrollment.cohorts)
+  wanted = totals(added)
+  added.all(cohort => {
+    cell = cohort.cell
+    cell.site < counts.site
+      and cell.treatment < counts.treatment
+      and cell.period < counts.period
+      and not is_forbidden(plan.bans, cell)
+      and (wanted.get(cell) else 0) <= room_in(plan.caps, planned, cell)
+  })
+}
+
+// The result is negative for a combination that's planned over its cap.
+fn room_in(caps: [Cap], planned: Map<Cell, i128>, cell: Cell) -> i128 {
+  i128(cap_on(caps, cell) else default_cap) - (planned.get(cell) else 0)
+}
+
+// Groups that share a combination can add up to more than an Int holds.
+fn totals(cohorts: [Cohort]) -> Map<Cell, i128> {
+  claim every cell: Cell { (result.get(cell) else 0) == patients_in(cohorts, cell) }
+
+  var sums = Map<Cell, i128>()
+  for index, cohort in cohorts {
+    invariant every cell: Cell {
+      (sums.get(cell) else 0) == patients_in(cohorts[..index], cell)
+    }
+
+    sums.get_or_insert(cohort.cell, 0) += cohort.size
+  }
+
+  sums
+}
