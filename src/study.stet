@@ -1,6 +1,7 @@
 // A planned study. Sites, treatments and periods are the three factors, and each of their values
 // is a level. Everything here refers to a level by its position in `Study.names`.
 import big { Integer }
+import ./fraction { Fraction }
 
 pub table Factor | plural: Str {
   site           | "sites"
@@ -35,6 +36,10 @@ pub data Cap { pattern: Pattern, size: GroupSize }
 
 // A sum of treatment effects, in which treatment t counts `numerators[t] / denominator` times.
 pub data Comparison { numerators: List<Integer>, denominator: Integer }
+
+// A comparison whose standard error has to be at most `limit` times one patient's standard
+// deviation.
+pub data Goal { comparison: Comparison, limit: Fraction }
 pub data Question { title: Text, comparison: Comparison }
 
 pub data Study {
@@ -73,6 +78,14 @@ pub data Cohort { cell: Cell, size: GroupSize }
 
 // All that a standard error depends on: a design with its sizes.
 pub data Enrollment { level_counts: ByFactor<Size>, cohorts: List<Cohort> }
+
+pub fn Enrollment.with_cohorts(self, added: [Cohort]) -> Enrollment {
+  Enrollment { level_counts: @level_counts, cohorts: @cohorts + added }
+}
+
+pub fn Enrollment.design(self) -> Design {
+  Design { level_counts: @level_counts, cells: @cohorts.map(cohort => cohort.cell) }
+}
 
 pub fn Study.enrollment(self) -> Enrollment {
   claim result.level_counts == @design().level_counts and result.cohorts.size == @groups.size
