@@ -3,7 +3,7 @@ import big { Integer }
 import ./effects { Columns }
 import ./elimination { Echelon, Solution }
 import ./fraction { Fraction, whole }
-import ./study { Cell, Comparison }
+import ./study { Cell, Cohort, Comparison, Goal }
 import ./vector { Entry, Vector, unit }
 
 // The normal equations. They're eliminated once, with a column carried along for each of the
@@ -13,6 +13,10 @@ pub type Fit { pub readonly columns: Columns, first: Size, carried: Size, equati
 // A fit whose right sides are comparisons.
 pub fn Fit.new(columns: Columns, cells: [Cell], sizes: [Integer]) -> Fit {
   carrying(columns, cells, sizes, columns.column(:treatment, 0), columns.counts.treatment)
+}
+
+pub fn Fit.of_cohorts(columns: Columns, cohorts: [Cohort]) -> Fit {
+  Fit(columns, cohorts.map(cohort => cohort.cell), cohorts.map(cohort => whole(cohort.size)))
 }
 
 fn carrying(columns: Columns, cells: [Cell], sizes: [Integer], first: Size, carried: Size) -> Fit {
@@ -60,4 +64,10 @@ pub fn Fit.least_variance(self, comparison: Comparison) -> Fraction? {
   if @tangle(target) is not none { return none }
   solution = @solve(target)
   Fraction(target.dot(solution.numerators), solution.denominator.mul(comparison.denominator.pow(2)))
+}
+
+pub fn Fit.can_meet(self, goal: Goal) -> Bool {
+  variance = @least_variance(goal.comparison) else return false
+  allowed = goal.limit.numerator.pow(2).mul(variance.denominator)
+  variance.numerator.mul(goal.limit.denominator.pow(2)).compare(allowed) <= 0
 }

@@ -50,6 +50,15 @@ pub fn one() -> Fraction { Fraction { numerator: whole(1), denominator: whole(1)
 
 pub fn Fraction.negated(self) -> Fraction { Fraction { ..self, numerator: @numerator.neg() } }
 
+// The result is rounded down, and has at least 30 significant digits.
+pub fn Fraction.square_root(self) -> Fraction {
+  require not @numerator.negative
+
+  denominator = @denominator.mul(power_of_ten(30))
+  scaled = @numerator.mul(denominator).mul(power_of_ten(30))
+  Fraction(scaled.magnitude.sqrt().to_integer(), denominator)
+}
+
 // Reads a number such as 2, -0.25 or 1/3.
 pub fn parse(text: Str) -> Fraction? {
   sign = if text.starts_with("-") { -1 } else { 1 }

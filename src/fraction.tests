@@ -38,3 +38,5 @@ test "a decimal or a fraction is read as exactly what it says" (
 
 expect Fraction(whole(-2), whole(3)).rounded_text(4) == "-0.6667"
 expect Fraction(whole(2999), whole(300)).rounded_text(2) == "10.00"
+expect Fraction(whole(1), whole(25)).square_root().exact_text() == "0.2"
+expect Fraction(whole(2), power_of_ten(80)).square_root().approximate_text().ends_with("0141")

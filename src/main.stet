@@ -8,24 +8,25 @@ import ./report
 import ./review { Review }
 import ./study_file
 
-table Exit      | code: u8 {
-  all_separable | 0
-  some_tangled  | 1
-  bad_input     | 2
-  output_lost   | 3
+table Exit    | code: u8 {
+  all_well    | 0
+  falls_short | 1
+  bad_input   | 2
+  output_lost | 3
 }
 
 // Checks which comparisons of a planned study can be separated from differences between sites or
 // periods. FILE, or standard input if it's -, has lines such as these:
 //
-//   group North Drug 1 40     a planned group's site, treatment, period and size
-//   compare Drug - Placebo    a comparison, which may have coefficients, as in 1/2 Low
-//   forbid North Drug *       a site, treatment and period never to suggest, with * for any
-//   cap North * * 60          the most patients that a suggestion may bring each combination to
-//   periods 2 3               spare periods for suggestions, and likewise sites and treatments
+//   group North Drug 1 40      a planned group's site, treatment, period and size
+//   compare Drug - Placebo     a comparison, which may have coefficients, as in 1/2 Low
+//   target 0.2 Drug - Placebo  a comparison, and the largest standard error that will do
+//   forbid North Drug *        a site, treatment and period never to suggest, with * for any
+//   cap North * * 60           the most patients that a suggestion may bring each combination to
+//   periods 2 3                spare periods for suggestions, and likewise sites and treatments
 //
-// Exits with 0 if every comparison can be separated, 1 if one can't, 2 for a mistake in FILE, and 3
-// if the report couldn't be written.
+// Exits with 0 if every comparison can be separated and every target is met, 1 if not, 2 for a
+// mistake in FILE, and 3 if the report couldn't be written.
 data Options {
   file: cli.FileOrDash,
   shows_table: Bool,  // print the design's table of effects too
@@ -45,13 +46,17 @@ fn main() -> u8 {
     any Review.new(reviewed) returned review { reviewed == plan and review == written }
   }
 
-  // With a report, the exit code is 0 if every verdict in it is separable, and otherwise 1.
+  // With a report, the exit code is 0 if every verdict in it is separable and every target is met,
+  // and otherwise 1.
   claim every report.write(_, review, _) returned text {
-    is_all_separable = every finding in review.findings { finding.answer is :separable(_) }
+    is_all_well = every finding in review.findings {
+      finding.answer is :separable(_) and finding.standing is none | :met(_)
+    }
+
     if io.write_stdout failed _ {
       result == 3
     } else {
-      io.printed() == text.bytes and result == if is_all_separable { 0 } else { 1 }
+      io.printed() == text.bytes and result == if is_all_well { 0 } else { 1 }
     }
   }
 
@@ -78,7 +83,7 @@ fn main() -> u8 {
     return stop(:output_lost, "the report is incomplete: {e}")
   }
 
-  if review.tangled_count() == 0 { Exit.all_separable.code } else { Exit.some_tangled.code }
+  if review.is_all_well() { Exit.all_well.code } else { Exit.falls_short.code }
 }
 
 fn stop(exit: Exit, message: Str) -> u8 {

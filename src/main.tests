@@ -206,3 +206,81 @@ test "an untangling group is cut to its cap" with scenarios {
     """
   expect_report(input, 1, expected)
 }
+
+test "a target that's reached exactly is met" with scenarios {
+  input = """
+    group North Placebo spring 50
+    group North Low spring 50
+    target 1/5 Low - Placebo
+    """
+  expected = """
+    A study of 2 groups
+      sites       North
+      treatments  Placebo Low
+      periods     spring
+      Effects are taken to add up, with no interaction or carry-over.
+
+    SEPARABLE: Low - Placebo
+      These weights on the group averages cancel every site and period exactly:
+        line  site   treatment  period  size  weight
+           1  North  Placebo    spring    50  -1
+           2  North  Low        spring    50  +1
+      Standard error: about 0.2000 times one patient's standard deviation.
+      Target 1/5: met.
+
+    Targets met: 1 of 1.
+    Separable: 1 of 1 comparison.
+
+    """
+  expect_report(input, 0, expected)
+}
+
+test "a target that no allowed groups would untangle is out of reach" with scenarios {
+  input = """
+    group North Placebo spring 40
+    group North Low spring 40
+    group South High spring 40
+    target 0.3 High - Placebo
+    target 0.3 Low - Placebo
+    forbid North High *
+    forbid South Placebo *
+    forbid South Low *
+    """
+  expected = """
+    A study of 3 groups
+      sites       North South
+      treatments  Placebo Low High
+      periods     spring
+      Effects are taken to add up, with no interaction or carry-over.
+
+    TANGLED: High - Placebo
+      Together these changes would move it by +1, yet no group's average would move:
+        treatment  High   +1
+        site       South  -1
+      No allowed groups would untangle it. Try a spare site or period, or forbid less.
+      Target 0.3: out of reach.
+
+    SEPARABLE: Low - Placebo
+      These weights on the group averages cancel every site and period exactly:
+        line  site   treatment  period  size  weight
+           1  North  Placebo    spring    40  -1
+           2  North  Low        spring    40  +1
+      Every other group has a weight of 0.
+      Standard error: about 0.2236 times one patient's standard deviation.
+      Target 0.3: met.
+
+    Targets met: 1 of 2.
+    Separable: 1 of 2 comparisons.
+
+    """
+  expect_report(input, 1, expected)
+}
+
+test "a faulty cap stops the check" with scenarios {
+  input = "group North Placebo spring 40\ngroup North Low spring 40\ntarget 0.2 Low - Placebo\n"
+  with_tool(() => {
+    expect run_command("-", input: input + "cap Nroth * * 50\n") == refusal(
+      "line 4: no group has the site Nroth. If it's spelled right, add the line: sites Nroth"
+    )
+  })
+}

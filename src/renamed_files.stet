@@ -10,8 +10,8 @@ import ./review { Review }
 import ./study { ByFactor, Comparison, Study }
 import ./study_file { Line, read, split_lines }
 import ./transcription {
-  WrittenTerm, adds_up, has_no_repeats, is_the_group, lines_of, scaled_share, scaled_total,
-  terms_of, transcribes,
+  WrittenTerm, adds_up, formula_of, has_no_repeats, is_the_group, lines_of, question_lines,
+  scaled_share, scaled_total, terms_of, transcribes,
 }
 import ./words { Word }
 
@@ -33,7 +33,8 @@ pub spec fn renamed_terms(names: NewNames, terms: [WrittenTerm]) -> [WrittenTerm
 }
 
 // Under the new names, each group of the first file is somewhere in the second, and the two
-// comparisons have the same terms. `asked` and `renamed` count the `compare` lines from 0.
+// comparisons have the same terms. `asked` and `renamed` count the `compare` and `target`
+// lines from 0.
 pub spec fn rewrites(
   names: NewNames,
   from: [Line],
@@ -41,9 +42,12 @@ pub spec fn rewrites(
   to: [Line],
   renamed: Size,
 ) -> Bool {
-  lines_of(:compare, from).get(asked) is some(formula)
-    and lines_of(:compare, to).get(renamed) is some(new_formula)
-    and is_permutation(renamed_terms(names, terms_of(formula.words)), terms_of(new_formula.words))
+  question_lines(from).get(asked) is some(formula)
+    and question_lines(to).get(renamed) is some(new_formula)
+    and is_permutation(
+      renamed_terms(names, terms_of(formula_of(formula))),
+      terms_of(formula_of(new_formula)),
+    )
     and every line in lines_of(:group, from) {
       any other in lines_of(:group, to) { is_renamed_group(names, line, other) }
     }
@@ -136,8 +140,8 @@ pub proof fn a_swap_is_a_rewrite(names: NewNames, from: [Line], to: [Line]) {
 
   claim rewrites(names, from, 0, to, 0)
 
-  prove lines_of(:compare, from) == [from[1]] and lines_of(:group, from) == [from[0]]
-  prove lines_of(:compare, to) == [to[0]] and lines_of(:group, to) == [to[1]]
+  prove question_lines(from) == [from[1]] and lines_of(:group, from) == [from[0]]
+  prove question_lines(to) == [to[0]] and lines_of(:group, to) == [to[1]]
   prove terms_of(from[1].words) == [
     WrittenTerm { name: "A", numerator: 1, denominator: 1 },
     WrittenTerm { name: "B", numerator: -1, denominator: 1 },
@@ -184,8 +188,8 @@ proof fn carry_back(
     }
   }
 
-  spec terms = terms_of(lines_of(:compare, from_lines)[asked].words)
-  spec new_terms = terms_of(lines_of(:compare, to_lines)[renamed].words)
+  spec terms = terms_of(formula_of(question_lines(from_lines)[asked]))
+  spec new_terms = terms_of(formula_of(question_lines(to_lines)[renamed]))
   spec comparison = from.questions[asked].comparison
   spec new_comparison = to.questions[renamed].comparison
   spec scale = comparison.denominator.value()

@@ -4,6 +4,7 @@ import ./evidence { Tangle, Weights }
 import ./fraction { Fraction }
 import ./remedy { JointAddition, Remedy }
 import ./review { Finding, Review, separable_count }
+import ./standing { Standing }
 import ./study { Cell, Comparison, Factor, Study, cap_on, is_forbidden }
 import ./weights { standard_error }
 import ./words { quote }
@@ -36,9 +37,15 @@ pub fn write(plan: Study, review: Review, shows_table: Bool = false) -> Text {
 
   separable = review.findings.size - review.tangled_count()
   sections.push(
-    "Separable: {separable.with_commas()} of {review.findings.size.with_noun("comparison", "comparisons")}.\n"
+    target_tally(review)
+      + "Separable: {separable.with_commas()} of {review.findings.size.with_noun("comparison", "comparisons")}.\n"
   )
   sections.join("\n")
+}
+
+fn target_tally(review: Review) -> Text {
+  if review.target_count() == 0 { return "" }
+  "Targets met: {review.met_count().with_commas()} of {review.target_count().with_commas()}.\n"
 }
 
 // Lists every name, so that a misspelled one stands out.
@@ -81,11 +88,26 @@ fn describe(plan: Study, finding: Finding) -> Text {
   claim result.starts_with(heading(finding))
 
   title = finding.question.title
-  match finding.answer {
+  section = match finding.answer {
     :separable(weights) => "SEPARABLE: {title}\n" + indent(describe_weights(plan, weights))
     :tangled(tangles, remedy) => {
       reasons = tangles.map(tangle => describe_tangle(plan, finding.question.comparison, tangle))
       "TANGLED: {title}\n" + indent(reasons.join("") + describe_remedy(plan, remedy))
+    }
+  }
+
+  target = finding.question.target else return section
+  standing = finding.standing else panic("a target has a verdict")
+  section + "  Target {target.written}: {describe_standing(standing)}\n"
+}
+
+fn describe_standing(standing: Standing) -> Text {
+  match standing {
+    :met(_) => "met."
+    :missed(_) => "missed."
+    :out_of_reach(ceiling) => {
+      best = ceiling.best else return "out of reach."
+      "out of reach. The best possible is about {best.approximate_text()}."
     }
   }
 }

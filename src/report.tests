@@ -318,3 +318,11 @@ test "counts of a thousand or more all have commas" {
   expect report.ends_with("\nSeparable: 1,000 of 2,000 comparisons.\n")
   expect report.contains("would untangle the 1,000 comparisons that have suggestions:\n")
 }
+
+test "the best possible counts spare levels, and 100,000 patients where there's no cap" {
+  arms = "group N A 1 40\ngroup N B 1 40\n"
+  expect report_on(arms + "target 0.004 B - A")
+    .contains("\n  Target 0.004: out of reach. The best possible is about 0.00447.\n")
+  expect report_on(arms + "target 0.004 B - A\n{each("sites E", "periods 2", "cap N * * 125000")}")
+    .contains("\n  Target 0.004: missed.\n")
+}

@@ -3,12 +3,15 @@ import ./effects { Table }
 import ./evidence { Tangle, Weights }
 import ./remedy { JointAddition, Remedy, helps_all, is_good_advice }
 import ./search { Move }
+import ./standing { Standing, assess, is_earned }
 import ./study { Ban, Cell, Comparison, Design, Question, Study }
 import ./verdict { is_justified, judge }
 import ./weights { Precision }
 
 pub type Answer = separable(Weights) | tangled(List<Tangle>, Remedy)
-pub data Finding { question: Question, answer: Answer }
+
+// There's a `standing` if the question has a target.
+pub data Finding { question: Question, answer: Answer, standing: Standing? }
 
 // There's a `joint` addition if several comparisons have suggestions.
 pub data Review { findings: List<Finding>, joint: JointAddition? }
@@ -20,6 +23,14 @@ pub spec fn is_sound(design: Design, bans: [Ban], finding: Finding) -> Bool {
     :tangled(tangles, advice) => is_justified(design, comparison, :tangled(tangles))
       and is_good_advice(design, bans, comparison, advice)
   }
+}
+
+// Each target has a verdict with its evidence. The weights that meet one are those of the answer.
+pub spec fn is_sound_standing(plan: Study, finding: Finding) -> Bool {
+  goal = finding.question.goal() else return finding.standing is none
+  finding.standing is some(standing)
+    and is_earned(plan, goal, standing)
+    and if standing is :met(found) { finding.answer == :separable(found) }
 }
 
 pub spec fn comparisons_with_suggestions(findings: [Finding]) -> [Comparison] {
@@ -50,6 +61,7 @@ pub fn Review.new(plan: Study) -> Review {
     finding.question == plan.questions[index] and is_sound(plan.design(), plan.bans, finding)
   }
 
+  claim every finding in result.findings { is_sound_standing(plan, finding) }
   claim is_sound_joint(plan.design(), plan.bans, result.findings, result.joint)
 
   table = Table(plan.design())
@@ -57,25 +69,34 @@ pub fn Review.new(plan: Study) -> Review {
   comparisons = plan.questions.map(question => question.comparison)
   moves = search.allowed_moves(table, plan.bans, comparisons)
 
-  findings = plan.questions.map(question => examine(table, precision, plan.bans, moves, question))
+  findings = plan.questions.map(question => examine(plan, table, precision, moves, question))
   Review { findings, joint: joint_addition(table, plan.bans, findings) }
 }
 
 fn examine(
+  plan: Study,
   table: Table,
   precision: Precision,
-  bans: [Ban],
   moves: [Move],
   question: Question,
 ) -> Finding {
-  claim result.question == question and is_sound(table.design, bans, result)
+  proved require table.design == plan.design()
+
+  claim result.question == question and is_sound(table.design, plan.bans, result)
+  claim is_sound_standing(plan, result)
+
+  standing = question.goal().map(goal => assess(plan, table, precision, goal))
+  if standing is :met(found) {
+    return Finding { question, answer: :separable(found), standing }
+  }
 
   answer: Answer = match judge(table, precision, question.comparison) {
     :separable(found) => :separable(found)
-    :tangled(tangles) => :tangled(tangles, remedy.suggest(table, bans, moves, question.comparison))
+    :tangled(tangles) =>
+      :tangled(tangles, remedy.suggest(table, plan.bans, moves, question.comparison))
   }
 
-  Finding { question, answer }
+  Finding { question, answer, standing }
 }
 
 fn joint_addition(table: Table, bans: [Ban], findings: [Finding]) -> JointAddition? {
@@ -104,4 +125,15 @@ pub fn Review.tangled_count(self) -> Size {
   claim (result == 0) == every finding in @findings { finding.answer is :separable(_) }
 
   @findings.count(finding => finding.answer is :tangled(_, _))
+}
+
+pub fn Review.target_count(self) -> Size {
+  @findings.count(finding => finding.standing is not none)
+}
+
+pub fn Review.met_count(self) -> Size { @findings.count(finding => finding.standing is :met(_)) }
+
+// Every comparison can be separated, and every target is met.
+pub fn Review.is_all_well(self) -> Bool {
+  @tangled_count() == 0 and @findings.all(finding => finding.standing is none | :met(_))
 }

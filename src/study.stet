@@ -40,7 +40,12 @@ pub data Comparison { numerators: List<Integer>, denominator: Integer }
 // A comparison whose standard error has to be at most `limit` times one patient's standard
 // deviation.
 pub data Goal { comparison: Comparison, limit: Fraction }
-pub data Question { title: Text, comparison: Comparison }
+
+// `written` is the limit as the file has it.
+pub data Target { limit: Fraction, written: Text }
+pub data Question { title: Text, comparison: Comparison, target: Target? = none }
+
+pub fn Question.goal(self) -> Goal? { Goal { comparison: @comparison, limit: (try @target).limit } }
 
 pub data Study {
   names: ByFactor<List<Text>>,

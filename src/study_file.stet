@@ -1,7 +1,10 @@
 // Reads the text of a study file. README.md describes the format.
 import unicode
 import ./formula
-import ./study { Ban, ByFactor, Cap, Cell, Factor, Group, GroupSize, Pattern, Question, Study }
+import ./fraction
+import ./study {
+  Ban, ByFactor, Cap, Cell, Factor, Group, GroupSize, Pattern, Question, Study, Target,
+}
 import ./transcription {
   Names, are_the_bans, are_the_caps, are_the_groups, are_the_lines, are_the_names,
   are_the_questions, declares, is_called, is_called_or_any, is_the_ban, is_the_cap, is_the_group,
@@ -19,6 +22,7 @@ pub table Keyword {
   sites
   treatments
   periods
+  target
   cap
 }
 
@@ -59,7 +63,7 @@ fn read_lines(lines: [Line]) -> Study {
       :sites => reader.read_names(line, :site)
       :treatments => reader.read_names(line, :treatment)
       :periods => reader.read_names(line, :period)
-      :compare | :forbid | :cap => {}
+      :compare | :target | :forbid | :cap => {}
     }
   }
 
@@ -75,7 +79,7 @@ fn read_lines(lines: [Line]) -> Study {
     invariant are_the_caps(reader.names, caps, lines[..index])
     invariant are_the_questions(reader.names, questions, lines[..index])
 
-    if line.keyword is :compare { questions.push(reader.read_question(line)) }
+    if line.keyword is :compare | :target { questions.push(reader.read_question(line)) }
     if line.keyword is :forbid { bans.push(reader.read_ban(line)) }
     if line.keyword is :cap { caps.push(reader.read_cap(line)) }
   }
@@ -173,15 +177,27 @@ fn Reader.read_names(edit self, line: Line, factor: Factor) {
 fn Reader.read_question(self, line: Line) -> Question {
   claim if succeeds { is_the_question(@names, result, line) }
 
-  comparison = formula.read(line.words, @names.treatment, word => {
+  target: Target? = if line.keyword is :target { read_target(line) } else { none }
+  terms = if target is none { line.words[..] } else { line.words[1..] }
+  comparison = formula.read(terms, @names.treatment, word => {
     @known_level(line, :treatment, word)
   }) catch formula.FormulaError(e) {
     fail line.mistake(e.message)
   }
 
-  title =
-    line.words.map(word => if word.is_quoted { quote(word.text) } else { word.text }).join(" ")
-  Question { title, comparison }
+  title = terms.map(word => if word.is_quoted { quote(word.text) } else { word.text }).join(" ")
+  Question { title, comparison, target }
+}
+
+fn read_target(line: Line) -> Target {
+  if line.words.first() is some(word)
+      and not word.is_quoted
+      and fraction.parse(word.text) is some(limit)
+      and limit.numerator.sign() > 0 {
+    return Target { limit, written: word.text }
+  }
+
+  fail line.mistake("expected a number above 0 and a comparison, as in: target 0.2 Drug - Placebo")
 }
 
 fn Reader.read_ban(self, line: Line) -> Ban {

@@ -43,6 +43,19 @@ test "a cap has a ban's names and a group's size" {
   expect mistake_in("cap north * * 50") == "3: the site north is written as North elsewhere"
 }
 
+test "a target is a number above 0 and a comparison" {
+  plan = read("target 2/10 2 B - 2 A\ncompare B - A\ngroup N A 1 5\ngroup N B 1 5")
+  expect plan.questions.map(question => question.title) == ["2 B - 2 A", "B - A"]
+  expect plan.questions[0].target?.written == "2/10" and plan.questions[1].target is none
+  expect plan.questions[0].target?.limit == fraction.parse("0.2")
+
+  number = each("", "0", "0.00", "-0.2", "1/0", "20%", "1e-2", `"0.2"`)
+  expect mistake_in("target {number} B - A").starts_with("3: expected a number above 0")
+  expect mistake_in("target").starts_with("3: expected a number above 0")
+  expect mistake_in(each("target 0.2", "target 0.2 B-A")).contains("spaces around")
+  expect mistake_in("target 0.2 B - C").starts_with("3: no group has the treatment C")
+}
+
 test "a group has at least one patient" {
   size = each("0", "-3", "2.5", "many", "9223372036854775808")
   expect mistake_in("group North A 1 {size}")

@@ -45,7 +45,7 @@ pub fn check_meets(enrollment: Enrollment, goal: Goal, weights: Weights) -> Bool
     and check_precise(enrollment.cohorts, goal, weights)
 }
 
-fn check_precise(cohorts: [Cohort], goal: Goal, weights: Weights) -> Bool {
+pub fn check_precise(cohorts: [Cohort], goal: Goal, weights: Weights) -> Bool {
   require weights.numerators.size == cohorts.size
 
   claim result == is_precise(cohorts, goal, weights)

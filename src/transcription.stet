@@ -3,7 +3,7 @@
 // The reader turns names into numbers. These rules turn each number back into a name, and compare
 // that with the word that was written.
 import ./fraction
-import ./study { Ban, ByFactor, Cap, Comparison, Factor, Group, Pattern, Question, Study }
+import ./study { Ban, ByFactor, Cap, Comparison, Factor, Group, Pattern, Question, Study, Target }
 import ./study_file { Keyword, Line }
 import ./words { Word }
 
@@ -211,13 +211,35 @@ pub spec fn adds_up(terms: [WrittenTerm], treatments: [Text], comparison: Compar
     }
 }
 
+pub spec fn question_lines(lines: [Line]) -> [Line] {
+  lines.filter(line => line.keyword is :compare | :target)
+}
+
+// A target's formula comes after its number.
+pub spec fn formula_of(line: Line) -> [Word] {
+  if line.keyword is :target and line.words.size > 0 { line.words[1..] } else { line.words }
+}
+
+pub spec fn is_the_target(target: Target?, line: Line) -> Bool {
+  match target {
+    none => line.keyword is not :target
+    some(read) => line.keyword is :target
+      and line.words.size > 0
+      and read.written == line.words[0].text
+      and fraction.parse(line.words[0].text) == read.limit
+      and read.limit.numerator.value() > 0
+  }
+}
+
 pub spec fn is_the_question(names: Names, question: Question, line: Line) -> Bool {
-  (every at in 0..line.words.size { is_in_a_term(line.words, at) })
-    and adds_up(terms_of(line.words), names.treatment, question.comparison)
+  formula = formula_of(line)
+  (every at in 0..formula.size { is_in_a_term(formula, at) })
+    and adds_up(terms_of(formula), names.treatment, question.comparison)
+    and is_the_target(question.target, line)
 }
 
 pub spec fn are_the_questions(names: Names, questions: [Question], lines: [Line]) -> Bool {
-  written = lines_of(:compare, lines)
+  written = question_lines(lines)
   questions.size == written.size
     and every index, question in questions { is_the_question(names, question, written[index]) }
 }

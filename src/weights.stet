@@ -5,7 +5,8 @@ import ./elimination
 import ./evidence { Weights }
 import ./fit { Fit }
 import ./fraction { Fraction, divide_exactly, divide_rounded, gcd, power_of_ten, whole }
-import ./study { Comparison, GroupSize }
+import ./study { Cohort, Comparison, Goal, GroupSize }
+import ./target_evidence { check_precise }
 import ./vector { Entry, Vector }
 
 // The planned groups' sizes, and their fit, which is made once for all comparisons.
@@ -21,8 +22,25 @@ pub fn Precision.new(table: Table, take sizes: List<GroupSize>) -> Precision {
 pub fn most_precise(table: Table, precision: Precision, comparison: Comparison) -> Weights? {
   if not table.shortfall(comparison).is_zero() { return none }
   best = least_squares(table, precision, comparison)
-  found = shortened(table, precision.sizes, comparison, best)
-  Weights { ..found, denominator: found.denominator.mul(comparison.denominator) }
+  unscaled(shortened(table, precision.sizes, comparison, best, _ => true), comparison)
+}
+
+// The same, with as many more decimal places as it takes to meet the goal. Returns none if no
+// weights meet it.
+pub fn meeting(table: Table, precision: Precision, cohorts: [Cohort], goal: Goal) -> Weights? {
+  comparison = goal.comparison
+  if not precision.fit.can_meet(goal) { return none }
+  best = least_squares(table, precision, comparison)
+  found = shortened(table, precision.sizes, comparison, best, candidate => {
+    check_precise(cohorts, goal, unscaled(candidate, comparison))
+  })
+
+  unscaled(found, comparison)
+}
+
+// Turns weights for a comparison times its denominator into weights for the comparison.
+fn unscaled(take weights: Weights, comparison: Comparison) -> Weights {
+  Weights { ..weights, denominator: weights.denominator.mul(comparison.denominator) }
 }
 
 // With uneven sizes, the very best weights are fractions of hundreds of digits. This tries ever
@@ -33,12 +51,14 @@ fn shortened(
   sizes: [GroupSize],
   comparison: Comparison,
   take best: Weights,
+  is_precise_enough: fn(Weights) -> Bool,
 ) -> Weights {
   allowed = scaled_variance(best, sizes).mul_int(1001)
   var scale = power_of_ten(4)
   while best.denominator.compare(scale) > 0 {
     candidate = rounded(table, comparison, best, scale)
-    if scaled_variance(candidate, sizes).mul_int(1000).compare(allowed) <= 0 { return candidate }
+    is_close = scaled_variance(candidate, sizes).mul_int(1000).compare(allowed) <= 0
+    if is_close and is_precise_enough(candidate) { return candidate }
     scale = scale.mul_int(100)
   }
 
@@ -118,8 +138,7 @@ pub fn standard_error(weights: Weights, sizes: [GroupSize]) -> Fraction {
 
 // Returns the only weights that use just the groups of the basis, or none if no weights cancel.
 pub fn on_basis(table: Table, comparison: Comparison) -> Weights? {
-  found = try reach(table, table.columns.target(comparison))
-  Weights { ..found, denominator: found.denominator.mul(comparison.denominator) }
+  unscaled(try reach(table, table.columns.target(comparison)), comparison)
 }
 
 // Returns weights on the basis with which the table's rows add up to `target`.

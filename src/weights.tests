@@ -81,6 +81,26 @@ test "small coefficients get more decimal places, so that shortening still costs
   expect scaled_variance(enlarged, plain.sizes()).mul_int(1000).compare(least.mul_int(1001)) <= 0
 }
 
+test "weights keep as many decimal places as it takes to meet a target" {
+  plan = uneven_wedge("B - A")
+  table = Table(plan.design())
+  precision = Precision(table, plan.sizes())
+  comparison = plan.questions[0].comparison
+  least = (precision.fit.least_variance(comparison) else panic("it's separable")).square_root()
+  scale = power_of_ten(20)
+  nearest = divide_rounded(least.numerator.mul(scale), least.denominator)
+
+  just_below = Goal { comparison, limit: Fraction(nearest.sub_int(1), scale) }
+  expect meeting(table, precision, plan.enrollment().cohorts, just_below) is none
+
+  just_above = Goal { comparison, limit: Fraction(nearest.add_int(1), scale) }
+  usual = weights_in(plan) else panic("it's separable")
+  found = meeting(table, precision, plan.enrollment().cohorts, just_above) else panic("it's met")
+  expect not target_evidence.check_meets(plan.enrollment(), just_above, usual)
+  expect target_evidence.check_meets(plan.enrollment(), just_above, found)
+  expect found.denominator.decimal().size <= 15
+}
+
 test "the standard error of two arms of 50 is 0.2" {
   arms = Weights { numerators: [whole(-3), whole(3)], denominator: whole(3) }
   expect standard_error(arms, [50, 50]).exact_text() == "0.2"
