@@ -13,7 +13,7 @@ test "the least variance is the textbook's, and a tangled comparison has none" (
     expect (found is not none) == model_separates(trial.cells(), written.contrast())
     if found is some(variance) {
       close = variance.numerator.divide_to_float(variance.denominator) else panic("it's small")
-      expect (close / model_least_variance(trial.groups(), written.contrast()) - 1.0).abs() <= 1e-9
+      expect (close / model_least_variance(trial.cohorts(), written.contrast()) - 1.0).abs() <= 1e-9
     } else {
       changes = fit.tangle(columns.target(comparison)) else panic("it's tangled")
       expect evidence.check_tangle(plan.design(), comparison, columns.by_level(changes))

@@ -6,6 +6,7 @@ import ./samples {
   model_separates, number_in, sample_cell, sixtieths,
 }
 import ./study_file
+import ./target_samples { TargetTrial }
 
 fn report_on(text: Str) -> Text {
   plan = study_file.read(text)
@@ -173,19 +174,25 @@ test "printed weights have nearly the least variance, and the standard error is 
   sections = sections_of(report_on(trial.text()))
   for index, comparison in trial.comparisons() {
     if not model_separates(trial.cells(), comparison.contrast()) { continue }
-    var variance = 0.0
-    for row in printed_weights(sections[index]) {
-      weight = row.weight.numerator.divide_to_float(row.weight.denominator) else panic("it's small")
-      variance += weight * weight / float_in(row.size)
-    }
+    variance = printed_variance(sections[index])
 
     // Each limit allows 1e-9 for rounding in the floats.
-    least = model_least_variance(trial.groups(), comparison.contrast())
+    least = model_least_variance(trial.cohorts(), comparison.contrast())
     expect 1.0 - 1e-9 <= variance / least <= 1.001 + 1e-9
     (_, some(stated)) =
       sections[index].cut_text("Standard error: about ") else panic("it's printed")
     expect (float_in(stated.cut(' ').0) - variance.sqrt()).abs() <= 0.00005 + 1e-9
   }
+}
+
+fn printed_variance(section: Str) -> F64 {
+  var variance = 0.0
+  for row in printed_weights(section) {
+    weight = row.weight.numerator.divide_to_float(row.weight.denominator) else panic("it's small")
+    variance += weight * weight / float_in(row.size)
+  }
+
+  variance
 }
 
 fn float_in(text: Str) -> F64 { text.to_float() else panic("it's a number") }
@@ -317,6 +324,52 @@ test "counts of a thousand or more all have commas" {
   )
   expect report.ends_with("\nSeparable: 1,000 of 2,000 comparisons.\n")
   expect report.contains("would untangle the 1,000 comparisons that have suggestions:\n")
+}
+
+test "each target gets the model's verdict, and a met one has printed weights that meet it" (
+  study: TargetTrial,
+) {
+  report = report_on(study.text())
+  planned = study.trial.cohorts()
+  for index, target in study.targets() {
+    section = sections_of(report)[index]
+    (_, some(verdict)) =
+      section.cut_text("\n  Target {target.limit_text()}: ") else panic("it's printed")
+    if verdict == "met." {
+      expect_exact_weights(study.text(), section, target.comparison.contrast())
+      expect printed_variance(section) <= target.limit().powi(2) * (1.0 + 1e-9)
+      continue
+    }
+
+    expect target.may_be_unmet(planned)
+    if verdict == "missed." {
+      expect target.may_be_met(planned + study.filling())
+      continue
+    }
+
+    expect target.may_be_unmet(planned + study.filling())
+    best = target.model_error(planned + study.filling()) else {
+      expect verdict == "out of reach."
+      continue
+    }
+
+    stated =
+      verdict.strip_prefix("out of reach. The best possible is about ") else panic("it's printed")
+    expect (float_in(stated.trim_suffix(".")) - best).abs() <= min(0.00005, best * 0.005) + 1e-9
+  }
+
+  tally = "Targets met: {report.count(": met.\n")} of {study.targets().size}."
+  expect report.contains("\n\n{tally}\nSeparable: ")
+}
+
+test "a target's section is a comparison's and one more line, unless it's met" (
+  study: TargetTrial,
+) {
+  caps = study.caps.map(cap => cap.text()).join("")
+  plain = sections_of(report_on(study.trial.text() + caps))
+  for index, section in sections_of(report_on(study.text())).first_items(plain.size) {
+    if not section.ends_with(": met.") { expect section.cut_text("\n  Target ").0 == plain[index] }
+  }
 }
 
 test "the best possible counts spare levels, and 100,000 patients where there's no cap" {

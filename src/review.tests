@@ -1,6 +1,8 @@
 import random
+import ./report
 import ./samples { Sample, SampleBan }
 import ./study_file
+import ./target_samples { TargetTrial }
 
 // For each comparison: 0 if it's separable, how many groups it needs, or none if it's hopeless.
 fn outcomes(text: Str) -> List<Int?> {
@@ -34,6 +36,25 @@ test "renaming and reordering change no verdict, nor how many groups are needed"
   seed: u64,
 ) {
   original = sample.text() + bans.map(ban => ban.text()).join("")
+  expect outcomes(rewritten(original, seed)) == outcomes(original)
+}
+
+// The last line of each target's section, in alphabetical order.
+fn target_verdicts(text: Str) -> List<Text> {
+  plan = study_file.read(text)
+  lines = report.write(plan, Review(plan)).lines().map(line => "{line}")
+  lines.filter(line => line.starts_with("  Target ")).sorted()
+}
+
+test "renaming and reordering change no target's verdict, nor the best possible" (
+  study: TargetTrial,
+  seed: u64,
+) {
+  expect target_verdicts(rewritten(study.text(), seed)) == target_verdicts(study.text())
+}
+
+// Gives every level an odd name, and shuffles the lines.
+fn rewritten(original: Text, seed: u64) -> Text {
   var rng = random.new(seed), renamed = original
   for letter in ["S", "T", "P"] {
     var names = odd_names
@@ -44,5 +65,5 @@ test "renaming and reordering change no verdict, nor how many groups are needed"
 
   var lines = renamed.lines()
   rng.shuffle(edit lines)
-  expect outcomes(lines.join("\n")) == outcomes(original)
+  lines.join("\n")
 }

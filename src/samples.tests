@@ -201,12 +201,12 @@ pub fn Trial.text(self) -> Text {
 
 // The textbook formula for the least variance of an estimate of a contrast c that can be separated,
 // c' (X' N X)⁻ c, in floats. X is the table of effects, and N has the groups' sizes.
-pub fn model_least_variance(groups: [SampleGroup], contrast: [Int]) -> F64 {
+pub fn model_least_variance(cohorts: [Cohort], contrast: [Int]) -> F64 {
   var matrix = List.filled(12, List.filled(12, 0.0))
-  for group in groups {
-    columns = [group.site, 4 + group.period, 8 + group.treatment]
+  for cohort in cohorts {
+    columns = [cohort.cell.site, 4 + cohort.cell.period, 8 + cohort.cell.treatment]
     for row in columns {
-      for column in columns { matrix[row][column] += F64(group.patients()) }
+      for column in columns { matrix[row][column] += F64(cohort.size) }
     }
   }
 
