@@ -19,6 +19,12 @@ pub fn Fit.of_cohorts(columns: Columns, cohorts: [Cohort]) -> Fit {
   Fit(columns, cohorts.map(cohort => cohort.cell), cohorts.map(cohort => whole(cohort.size)))
 }
 
+// The same, but a right side can be any row. It takes a few times as long.
+pub fn Fit.for_any_row(columns: Columns, cohorts: [Cohort]) -> Fit {
+  sizes = cohorts.map(cohort => whole(cohort.size))
+  carrying(columns, cohorts.map(cohort => cohort.cell), sizes, 0, columns.width)
+}
+
 fn carrying(columns: Columns, cells: [Cell], sizes: [Integer], first: Size, carried: Size) -> Fit {
   require sizes.size == cells.size
 
@@ -67,7 +73,25 @@ pub fn Fit.least_variance(self, comparison: Comparison) -> Fraction? {
 }
 
 pub fn Fit.can_meet(self, goal: Goal) -> Bool {
-  variance = @least_variance(goal.comparison) else return false
-  allowed = goal.limit.numerator.pow(2).mul(variance.denominator)
-  variance.numerator.mul(goal.limit.denominator.pow(2)).compare(allowed) <= 0
+  @tangle(@columns.target(goal.comparison)) is none and not @estimate(goal).slack.negative
+}
+
+// A goal that's scaled to whole numbers, so that `target` may have a variance of up to `allowed`.
+// Its solution is `effects / denominator`, and its least variance is `slack / denominator` below
+// what's allowed, unless it's tangled.
+pub data Estimate {
+  target: Vector,
+  allowed: Integer,
+  effects: List<Integer>,
+  slack: Integer,
+  denominator: Integer,
+}
+
+pub fn Fit.estimate(self, goal: Goal) -> Estimate {
+  numerators = goal.comparison.numerators.map(numerator => numerator.mul(goal.limit.denominator))
+  target = @columns.target(Comparison { numerators, denominator: whole(1) })
+  allowed = goal.limit.numerator.mul(goal.comparison.denominator).pow(2)
+  Solution { numerators: effects, denominator } = @solve(target)
+  slack = allowed.mul(denominator).sub(target.dot(effects))
+  Estimate { target, allowed, effects, slack, denominator }
 }

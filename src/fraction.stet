@@ -27,6 +27,10 @@ pub fn divide_rounded(n: Integer, divisor: Integer) -> Integer {
   n.div_rounded(divisor, :half_even) else panic("the divisor isn't zero")
 }
 
+pub fn divide_down(n: Integer, divisor: Integer) -> Integer {
+  (n.div_rem_floor(divisor) else panic("the divisor isn't zero")).quotient
+}
+
 pub fn power_of_ten(exponent: Size) -> Integer { whole(10).pow(exponent) }
 
 // A fraction in lowest terms, with a positive denominator.
