@@ -284,3 +284,165 @@ test "a faulty cap stops the check" with scenarios {
     )
   })
 }
+
+test "a tangled target gets the plan as well as an untangling group" with scenarios {
+  input = """
+    group Tiny Ctl 1 2
+    group Big Ctl 2 300
+    group Big X 2 300
+    group Far Y 2 300
+    target 0.5 Y - X
+    forbid Far * *
+    forbid Big * 1
+    forbid Tiny * 2
+    """
+  expected = """
+    A study of 4 groups
+      sites       Tiny Big Far
+      treatments  Ctl X Y
+      periods     1 2
+      Effects are taken to add up, with no interaction or carry-over.
+      Note: the planned group on line 4 has a forbidden combination.
+
+    TANGLED: Y - X
+      Together these changes would move it by +1, yet no group's average would move:
+        treatment  Y    +1
+        site       Big  +1
+        period     2    -1
+      Together these changes would move it by +1, yet no group's average would move:
+        treatment  Y    +1
+        site       Far  -1
+      Adding 1 group, of any size, would untangle it:
+        group Tiny Y 1 300
+      Target 0.5: missed.
+
+    Adding 5 patients would meet every missed target:
+      group Big Y 2 5
+
+    Targets met: 0 of 1.
+    Separable: 0 of 1 comparison.
+
+    """
+  expect_report(input, 1, expected)
+}
+
+test "the plan keeps within the smallest cap" with scenarios {
+  input = """
+    group North Placebo spring 40
+    group North Low spring 40
+    target 0.2 Low - Placebo
+    cap * * * 80
+    cap North * spring 50
+    """
+  expected = """
+    A study of 2 groups
+      sites       North
+      treatments  Placebo Low
+      periods     spring
+      Effects are taken to add up, with no interaction or carry-over.
+
+    SEPARABLE: Low - Placebo
+      These weights on the group averages cancel every site and period exactly:
+        line  site   treatment  period  size  weight
+           1  North  Placebo    spring    40  -1
+           2  North  Low        spring    40  +1
+      Standard error: about 0.2236 times one patient's standard deviation.
+      Target 0.2: missed.
+
+    Adding 20 patients would meet every missed target:
+      group North Placebo spring 10
+      group North Low spring 10
+
+    Targets met: 0 of 1.
+    Separable: 1 of 1 comparison.
+
+    """
+  expect_report(input, 1, expected)
+}
+
+test "a target that's barely missed takes one patient, in the first place that would do"
+    with scenarios {
+  input = """
+    group North Placebo spring 50
+    group North Low spring 50
+    target 0.1999 Low - Placebo
+    """
+  expected = """
+    A study of 2 groups
+      sites       North
+      treatments  Placebo Low
+      periods     spring
+      Effects are taken to add up, with no interaction or carry-over.
+
+    SEPARABLE: Low - Placebo
+      These weights on the group averages cancel every site and period exactly:
+        line  site   treatment  period  size  weight
+           1  North  Placebo    spring    50  -1
+           2  North  Low        spring    50  +1
+      Standard error: about 0.2000 times one patient's standard deviation.
+      Target 0.1999: missed.
+
+    Adding 1 patient would meet every missed target:
+      group North Placebo spring 1
+
+    Targets met: 0 of 1.
+    Separable: 1 of 1 comparison.
+
+    """
+  expect_report(input, 1, expected)
+}
+
+test "one plan covers the missed targets, and not one that's out of reach" with scenarios {
+  input = """
+    group North Placebo spring 10
+    group North Low spring 200
+    group North High spring 100
+    target 0.25 Low - Placebo
+    target 0.25 High - Placebo
+    target 0.1 High - Low
+    cap * High * 100
+    cap * Low * 150
+    """
+  expected = """
+    A study of 3 groups
+      sites       North
+      treatments  Placebo Low High
+      periods     spring
+      Effects are taken to add up, with no interaction or carry-over.
+
+    SEPARABLE: Low - Placebo
+      These weights on the group averages cancel every site and period exactly:
+        line  site   treatment  period  size  weight
+           1  North  Placebo    spring    10  -1
+           2  North  Low        spring   200  +1
+      Every other group has a weight of 0.
+      Standard error: about 0.3240 times one patient's standard deviation.
+      Target 0.25: missed.
+
+    SEPARABLE: High - Placebo
+      These weights on the group averages cancel every site and period exactly:
+        line  site   treatment  period  size  weight
+           1  North  Placebo    spring    10  -1
+           3  North  High       spring   100  +1
+      Every other group has a weight of 0.
+      Standard error: about 0.3317 times one patient's standard deviation.
+      Target 0.25: missed.
+
+    SEPARABLE: High - Low
+      These weights on the group averages cancel every site and period exactly:
+        line  site   treatment  period  size  weight
+           2  North  Low        spring   200  -1
+           3  North  High       spring   100  +1
+      Every other group has a weight of 0.
+      Standard error: about 0.1225 times one patient's standard deviation.
+      Target 0.1: out of reach. The best possible is about 0.1225.
+
+    Adding 10 patients would meet every missed target:
+      group North Placebo spring 10
+
+    Targets met: 0 of 3.
+    Separable: 3 of 3 comparisons.
+
+    """
+  expect_report(input, 1, expected)
+}

@@ -2,10 +2,12 @@
 import unicode
 import ./evidence { Tangle, Weights }
 import ./fraction { Fraction }
+import ./planner
 import ./remedy { JointAddition, Remedy }
 import ./review { Finding, Review, separable_count }
 import ./standing { Standing }
 import ./study { Cell, Comparison, Factor, Study, cap_on, is_forbidden }
+import ./target_plan { TargetPlan }
 import ./weights { standard_error }
 import ./words { quote }
 
@@ -34,6 +36,7 @@ pub fn write(plan: Study, review: Review, shows_table: Bool = false) -> Text {
   if shows_table { sections.push(table_of_effects(plan)) }
   for finding in review.findings { sections.push(describe(plan, finding)) }
   if review.joint is some(joint) { sections.push(describe_joint(plan, joint)) }
+  if review.target_plan is some(found) { sections.push(describe_target_plan(plan, found)) }
 
   separable = review.findings.size - review.tangled_count()
   sections.push(
@@ -175,6 +178,21 @@ fn describe_joint(plan: Study, joint: JointAddition) -> Text {
   count = joint.cells.size.with_noun("group", "groups")
   "Adding {count} would untangle the {joint.comparisons.size.with_commas()} comparisons that have suggestions:\n"
     + indent(group_lines(plan, joint.cells))
+}
+
+fn describe_target_plan(plan: Study, target_plan: TargetPlan) -> Text {
+  total = planner.total(target_plan.added)
+  lines = target_plan.added.map(cohort => group_line(plan, cohort.cell, cohort.size))
+  "Adding {with_commas(total)} {if total == 1 { "patient" } else { "patients" }} would meet every missed target:\n"
+    + indent(lines.join(""))
+}
+
+fn with_commas(count: i128) -> Text {
+  if count < 1000 {
+    "{count}"
+  } else {
+    "{with_commas(count / 1000)},{Int(count % 1000).zero_pad(3)}"
+  }
 }
 
 // Lines to paste into the study. Each group is given the median of the planned sizes, cut to its

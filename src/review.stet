@@ -4,7 +4,8 @@ import ./evidence { Tangle, Weights }
 import ./remedy { JointAddition, Remedy, helps_all, is_good_advice }
 import ./search { Move }
 import ./standing { Standing, assess, is_earned }
-import ./study { Ban, Cell, Comparison, Design, Question, Study }
+import ./study { Ban, Cell, Comparison, Design, Goal, Question, Study }
+import ./target_plan { TargetPlan, works }
 import ./verdict { is_justified, judge }
 import ./weights { Precision }
 
@@ -13,8 +14,9 @@ pub type Answer = separable(Weights) | tangled(List<Tangle>, Remedy)
 // There's a `standing` if the question has a target.
 pub data Finding { question: Question, answer: Answer, standing: Standing? }
 
-// There's a `joint` addition if several comparisons have suggestions.
-pub data Review { findings: List<Finding>, joint: JointAddition? }
+// There's a `joint` addition if several comparisons have suggestions, and a `target_plan` if any
+// target is missed.
+pub data Review { findings: List<Finding>, joint: JointAddition?, target_plan: TargetPlan? }
 
 pub spec fn is_sound(design: Design, bans: [Ban], finding: Finding) -> Bool {
   comparison = finding.question.comparison
@@ -54,6 +56,24 @@ pub spec fn is_sound_joint(
   }
 }
 
+pub spec fn is_missed(finding: Finding, goal: Goal) -> Bool {
+  finding.standing is :missed(_) and finding.question.goal() == goal
+}
+
+// There's a plan exactly when a target is missed. It breaks no cap or ban, and meets each of those.
+pub spec fn is_sound_plan(plan: Study, findings: [Finding], target_plan: TargetPlan?) -> Bool {
+  match target_plan {
+    none => every finding in findings { finding.standing is not :missed(_) }
+    some(found) => works(plan, found)
+      and (any finding in findings { finding.standing is :missed(_) })
+      and every finding in findings {
+        if finding.standing is :missed(_) {
+          any goal in found.goals { is_missed(finding, goal) }
+        }
+      }
+  }
+}
+
 pub fn Review.new(plan: Study) -> Review {
   // Every question gets a sound answer, for the study's own groups and bans.
   claim result.findings.size == plan.questions.size
@@ -63,6 +83,7 @@ pub fn Review.new(plan: Study) -> Review {
 
   claim every finding in result.findings { is_sound_standing(plan, finding) }
   claim is_sound_joint(plan.design(), plan.bans, result.findings, result.joint)
+  claim is_sound_plan(plan, result.findings, result.target_plan)
 
   table = Table(plan.design())
   precision = Precision(table, plan.sizes())
@@ -70,7 +91,11 @@ pub fn Review.new(plan: Study) -> Review {
   moves = search.allowed_moves(table, plan.bans, comparisons)
 
   findings = plan.questions.map(question => examine(plan, table, precision, moves, question))
-  Review { findings, joint: joint_addition(table, plan.bans, findings) }
+  Review {
+    findings,
+    joint: joint_addition(table, plan.bans, findings),
+    target_plan: plan_for_missed(plan, table, findings),
+  }
 }
 
 fn examine(
@@ -114,6 +139,18 @@ fn joint_addition(table: Table, bans: [Ban], findings: [Finding]) -> JointAdditi
 
   if comparisons.size < 2 { return none }
   remedy.combine(table, bans, comparisons, suggested)
+}
+
+fn plan_for_missed(plan: Study, table: Table, findings: [Finding]) -> TargetPlan? {
+  claim is_sound_plan(plan, findings, result)
+
+  missed = findings.filter(finding => finding.standing is :missed(_))
+  if missed.is_empty() { return none }
+  TargetPlan(
+    plan,
+    table,
+    missed.map(finding => finding.question.goal() else panic("it's a target")),
+  )
 }
 
 pub spec fn separable_count(findings: [Finding]) -> Int {

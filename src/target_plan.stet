@@ -1,0 +1,49 @@
+// The one plan for all the missed targets. The search only proposes it, and it has to pass a check.
+import ./effects { Table }
+import ./evidence { Weights }
+import ./planner { Problem }
+import ./room { check_allowed, is_allowed }
+import ./study { Cohort, Enrollment, Goal, Study }
+import ./target_evidence { check_meets, meets }
+import ./weights { Precision }
+
+// Each goal has weights, for the planned groups followed by the added ones.
+pub data TargetPlan { added: List<Cohort>, goals: List<Goal>, weights: List<Weights> }
+
+pub spec fn works(plan: Study, proposal: TargetPlan) -> Bool {
+  is_allowed(plan, proposal.added)
+    and proposal.weights.size == proposal.goals.size
+    and every index, goal in proposal.goals {
+      meets(plan.enrollment().with_cohorts(proposal.added), goal, proposal.weights[index])
+    }
+}
+
+// `table` is for the study's groups.
+pub fn TargetPlan.new(plan: Study, table: Table, goals: [Goal]) -> TargetPlan {
+  claim result.goals == goals and works(plan, result)
+
+  planned = plan.enrollment()
+  problem = Problem {
+    columns: table.columns,
+    planned: planned.cohorts,
+    room: room.filling(plan),
+    goals,
+  }
+
+  added = planner.search(table, problem)
+  if not check_allowed(plan, added) { panic("the search keeps within the room") }
+
+  amended = planned.with_cohorts(added)
+  amended_table = Table(amended.design())
+  precision = Precision(amended_table, amended.cohorts.map(cohort => cohort.size))
+  found = goals.map(goal => checked_weights(amended, amended_table, precision, goal))
+  TargetPlan { added, goals, weights: found }
+}
+
+fn checked_weights(amended: Enrollment, table: Table, precision: Precision, goal: Goal) -> Weights {
+  claim meets(amended, goal, result)
+
+  found = weights.meeting(table, precision, amended.cohorts, goal) else panic("the plan is enough")
+  if not check_meets(amended, goal, found) { panic("the weights meet the target") }
+  found
+}

@@ -1,0 +1,117 @@
+// These tests read the plan back from the report, and hold it against the model.
+import ./report
+import ./review { Review }
+import ./samples { number_in }
+import ./study { Cell, GroupSize }
+import ./study_file
+import ./target_samples { SampleTarget, TargetTrial }
+import ./transcription
+
+fn report_on(text: Str) -> Text {
+  plan = study_file.read(text)
+  report.write(plan, Review(plan))
+}
+
+// The plan's section, which has to be the last before the counts.
+fn plan_in(report: Str) -> Text? {
+  sections = report.split_text("\n\n").map(section => "{section}")
+  last = sections[sections.size - 2]
+  if last.contains("every missed target") { last } else { none }
+}
+
+fn lines_of(plan: Str) -> Text { plan.lines()[1..].map(line => "{line}\n").join("") }
+
+// The plan's groups, in the trial's own numbering.
+fn printed_cohorts(plan: Str) -> List<Cohort> {
+  plan.lines()[1..].map(line => {
+    ["group", site, treatment, period, digits] = line.words().list() else panic("it's a group")
+    cell = Cell {
+      site: number_in(site),
+      treatment: number_in(treatment),
+      period: number_in(period),
+    }
+
+    Cohort { cell, size: GroupSize(digits.to_int() else panic("a size is a number")) }
+  })
+}
+
+fn verdicts_in(report: Str) -> List<Text> {
+  lines = report.lines().filter(line => line.starts_with("  Target "))
+  lines.map(line => "{line.cut_text(": ").1 else panic("a verdict follows")}")
+}
+
+fn missed_in(study: TargetTrial, report: Str) -> List<SampleTarget> {
+  verdicts = verdicts_in(report)
+  var missed = List<SampleTarget>()
+  for index, target in study.targets() {
+    if verdicts[index] == "missed." { missed.push(target) }
+  }
+
+  missed
+}
+
+test "pasting in the plan meets every missed target, and breaks no cap or ban" (
+  study: TargetTrial,
+) {
+  report = report_on(study.text())
+  expect (plan_in(report) is none) == missed_in(study, report).is_empty()
+  plan = plan_in(report) else return
+  added = printed_cohorts(plan)
+  expect plan.starts_with("Adding {added.sum(cohort => cohort.size).with_noun("patient")} would")
+  expect Set.of(added.map(cohort => cohort.cell)).size == added.size
+  for cohort in added {
+    expect study.filling().any(space => space.cell == cohort.cell and space.size >= cohort.size)
+  }
+
+  amended = study.trial.cohorts() + added
+  expect missed_in(study, report).all(target => target.may_be_met(amended))
+  expect verdicts_in(report_on(study.text() + lines_of(plan)))
+    == verdicts_in(report).map(verdict => verdict.replace("missed", "met"))
+}
+
+test "no patient could be left out of the plan, and no one group would do as well" (
+  study: TargetTrial,
+) {
+  report = report_on(study.text())
+  added = printed_cohorts(plan_in(report) else return)
+  missed = missed_in(study, report)
+  for index, cohort in added {
+    var fewer = study.trial.cohorts() + added[..index] + added[index + 1..]
+    if GroupSize.of(cohort.size - 1) is some(size) { fewer.push(Cohort { ..cohort, size }) }
+    expect missed.any(target => target.may_be_unmet(fewer))
+  }
+
+  // Only a later group may tie with a plan of one group.
+  names = study_file.read(study.text()).names
+  var may_tie = false
+  for space in study.filling().sorted_by(space => place_of(names, space.cell)) {
+    may_tie = may_tie or (added is [only] and only.cell == space.cell)
+    most = added.sum(cohort => cohort.size) - if may_tie { 1 } else { 0 }
+    size = GroupSize.of(min(most, space.size)) else continue
+    expect missed.any(
+      target => target.may_be_unmet(study.trial.cohorts() + [Cohort { ..space, size }])
+    )
+  }
+
+  expect added.map(cohort => place_of(names, cohort.cell)).is_sorted()
+}
+
+// Where the report lists each of the combination's names.
+fn place_of(names: transcription.Names, cell: Cell) -> List<Size> {
+  places = [
+    names.site.find("S{cell.site}"),
+    names.treatment.find("T{cell.treatment}"),
+    names.period.find("P{cell.period}"),
+  ]
+  places.map(place => place else panic("every level is named"))
+}
+
+test "a total has commas, even if it's more than one group could hold" {
+  half = 2 * 2_000_000_000 * 2_000_000_000
+  report = report_on("group N A 1 1\ngroup N B 1 1\ntarget 1/2000000000 B - A\ncap * * * {half}")
+  expect plan_in(report) == """
+    Adding 15,999,999,999,999,999,998 patients would meet every missed target:
+      group N A 1 {half - 1}
+      group N B 1 {half - 1}
+    """
+}
