@@ -76,12 +76,12 @@ pub fn Fit.can_meet(self, goal: Goal) -> Bool {
   @tangle(@columns.target(goal.comparison)) is none and not @estimate(goal).slack.negative
 }
 
-// A goal that's scaled to whole numbers, so that `target` may have a variance of up to `allowed`.
-// Its solution is `effects / denominator`, and its least variance is `slack / denominator` below
-// what's allowed, unless it's tangled.
+// A goal that's scaled to whole numbers, so that `target` may have a standard error of up to
+// `limit`. Its solution is `effects / denominator`, and its least variance is `slack / denominator`
+// below what's allowed, unless it's tangled.
 pub data Estimate {
   target: Vector,
-  allowed: Integer,
+  limit: Integer,
   effects: List<Integer>,
   slack: Integer,
   denominator: Integer,
@@ -90,8 +90,8 @@ pub data Estimate {
 pub fn Fit.estimate(self, goal: Goal) -> Estimate {
   numerators = goal.comparison.numerators.map(numerator => numerator.mul(goal.limit.denominator))
   target = @columns.target(Comparison { numerators, denominator: whole(1) })
-  allowed = goal.limit.numerator.mul(goal.comparison.denominator).pow(2)
+  limit = goal.limit.numerator.mul(goal.comparison.denominator)
   Solution { numerators: effects, denominator } = @solve(target)
-  slack = allowed.mul(denominator).sub(target.dot(effects))
-  Estimate { target, allowed, effects, slack, denominator }
+  slack = limit.pow(2).mul(denominator).sub(target.dot(effects))
+  Estimate { target, limit, effects, slack, denominator }
 }

@@ -1,28 +1,16 @@
 // Searches for few patients to add, so that some goals are met.
-import ./effects { Columns, Table }
-import ./fit { Fit }
-import ./margins { Margins }
+import ./effects { Table }
+import ./problem { Problem }
+import ./relaxation
 import ./room { in_order }
-import ./study { Cohort, Goal, GroupSize }
-
-// `room` has the most that each combination can take, and all of it would meet the goals.
-pub data Problem { columns: Columns, planned: List<Cohort>, room: List<Cohort>, goals: List<Goal> }
-
-pub fn Problem.is_met_by(self, added: [Cohort]) -> Bool {
-  fit = Fit.of_cohorts(@columns, @planned + added)
-  @goals.all(goal => fit.can_meet(goal))
-}
-
-fn Problem.margins_with(self, added: [Cohort]) -> Margins {
-  Margins(@columns, @planned + added, @goals)
-}
+import ./study { Cohort, GroupSize }
 
 // Caps can add up to more than an Int holds.
 pub fn total(cohorts: [Cohort]) -> i128 { cohorts.sum(cohort => i128(cohort.size)) }
 
 // `table` is for the planned groups, which meet none of the goals.
 pub fn search(table: Table, problem: Problem) -> List<Cohort> {
-  found = trimmed(problem, problem.room.reversed())
+  found = rounded(problem, relaxation.solve(problem).sizes)
   if best_single(table, problem) is some(single) and single.size <= total(found) { return [single] }
   in_order(found)
 }
@@ -41,6 +29,21 @@ fn best_single(table: Table, problem: Problem) -> Cohort? {
   }
 
   best
+}
+
+// Rounding up adds less than one patient for each group, and trimming takes at least one patient
+// with each group that it takes. So the total stays below that of `sizes` plus one for each group.
+fn rounded(problem: Problem, sizes: [F64]) -> List<Cohort> {
+  smallest_first =
+    List.filled_by(sizes.size, index => index).sorted_by(index => (sizes[index], -index))
+  trimmed(problem, smallest_first.map(index => {
+    space = problem.room[index]
+    if sizes[index] >= F64(space.size) { return space }
+    Cohort {
+      ..space,
+      size: sizes[index].ceil().to_int(1, space.size) else panic("it's in the room"),
+    }
+  }))
 }
 
 // Leaves out patients until none can be, beginning with the first cohort. Leaving out others never

@@ -1,7 +1,8 @@
 // The one plan for all the missed targets. The search only proposes it, and it has to pass a check.
 import ./effects { Table }
 import ./evidence { Weights }
-import ./planner { Problem }
+import ./planner
+import ./problem { Problem }
 import ./room { check_allowed, is_allowed }
 import ./study { Cohort, Enrollment, Goal, Study }
 import ./target_evidence { check_meets, meets }

@@ -1,0 +1,98 @@
+import ./room { filling }
+import ./samples { SampleGroup, Trial }
+import ./study_file
+import ./target_samples { SampleTarget }
+
+// Calls `visit` with ways to add about `patients` in all: every way if there are few, and otherwise
+// those that go by tenths.
+fn each_split(room: [Cohort], patients: Int, visit: fn([Cohort])) {
+  steps = min(patients, 10)
+  for code in 0..(steps + 1).pow(room.size - 1) {
+    var shares = List.filled_by(room.size - 1, index => code / (steps + 1).pow(index) % (steps + 1))
+    if shares.sum() > steps { continue }
+    shares.push(steps - shares.sum())
+
+    var added = List<Cohort>()
+    for index, space in room {
+      size = GroupSize.of(min(shares[index] * patients / max(steps, 1), space.size)) else continue
+      added.push(Cohort { ..space, size })
+    }
+
+    visit(added)
+  }
+}
+
+test "the model finds no plan that's more than 10% smaller, and one for each line" (
+  trial: Trial,
+  open: [SampleGroup; 4],
+) {
+  // There are just four combinations with room, and a third of it would about meet each target.
+  room = Map
+    .of(open, group => (group.cell(), group.patients() * 3))
+    .map((cell, size) => Cohort { cell, size })
+  planned = trial.cohorts()
+  targets = trial.comparisons().filter_map(comparison => {
+    unset = SampleTarget { comparison, divisor: 1 }
+    error =
+      try unset.model_error(planned + room.map(space => Cohort { ..space, size: space.size / 3 }))
+    target = SampleTarget { comparison, divisor: try (12.0 / error - 1e-6).to_int(1, 1_000_000) }
+    if target.may_be_met(planned) { none } else { target }
+  })
+
+  if targets.is_empty() { return }
+
+  // Naming the levels first keeps the sample's own numbering.
+  plan = study_file.read(
+    Trial { ..trial, begins_with_spares: true }.text()
+      + targets.map(target => target.text()).join("")
+  )
+  table = Table(plan.design())
+  goals = plan.questions.filter_map(question => question.goal())
+  found = search(table, Problem { columns: table.columns, planned, room: in_order(room), goals })
+
+  // The plan would be too large if this many patients were enough.
+  too_few = ((Int(total(found)) - found.size) * 10 - 1).floor_div(11)
+  if too_few < 0 { return }
+  each_split(room, too_few, added => {
+    expect targets.any(target => target.may_be_unmet(planned + added))
+  })
+}
+
+fn search_in(text: Str) -> List<Cohort> {
+  plan = study_file.read(text)
+  table = Table(plan.design())
+  goals = plan.questions.filter_map(question => question.goal())
+  planned = plan.enrollment().cohorts
+  search(table, Problem { columns: table.columns, planned, room: filling(plan), goals })
+}
+
+fn expect_near_fewest(text: Str, fewest: Int) {
+  found = search_in(text)
+  expect fewest <= total(found) and (total(found) - found.size) * 10 <= i128(fewest) * 11
+}
+
+test "a control that's shared by four treatments gets twice their patients" {
+  treatments =
+    ["A", "B", "C", "D"].map(name => "group N {name} 1 10\ntarget 0.01 {name} - Control\n")
+  expect_near_fewest("group N Control 1 10\n" + treatments.join(""), 30_000 + 4 * 15_000 - 50)
+}
+
+test "a target that's just the best possible fills what helps, and nothing else" {
+  found = search_in("group N A 1 5\ngroup N B 1 5\ngroup N C 1 5\ncap * * * 50\ntarget 0.2 B - A")
+  expect found.map(cohort => (cohort.cell.treatment, cohort.size)) == [(0, 45), (1, 45)]
+}
+
+test "the plan is near the fewest even if floats can't tell the target from a full group's limit" {
+  // A alone uses all of the variance but for 2e-15, so B and C need 2e15 patients between them.
+  expect_near_fewest(
+    """
+      group N A 1 1
+      group N B 1 1
+      group N C 1 1
+      cap * * * {Int.max_value()}
+      cap N A 1 1
+      target 2.0000000000000005 2 A - B - C
+      """,
+    2_000_000_000_000_000 - 2,
+  )
+}

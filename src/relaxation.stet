@@ -1,0 +1,115 @@
+// Finds nearly the fewest patients that would meet some goals, if patients could be split.
+//
+// It begins with every combination full. Each step holds the best weights fixed, and finds the
+// cheapest sizes with which those weights meet the goals. That comes down to a price for each goal:
+// a combination's worth is the sum of its gains times their prices, and its size is multiplied by
+// the root of its worth. The new sizes have better weights still, so the total keeps falling.
+import ./problem { Problem }
+import ./slopes { Slope }
+
+// `sizes` meets the goals, and has a positive number for each combination in the problem's room.
+// No plan has fewer patients than `lower_bound`.
+pub data Relaxed { sizes: List<F64>, lower_bound: F64 }
+
+// How far the total may be above the lower bound, as a share of the total or of one patient. This
+// is well inside the 10% that a plan is allowed.
+const tolerance = 0.05
+
+// A size of 0 could never grow again, so this share of the total is spread over all combinations.
+const reserve = 0.005
+
+type Descent { room: List<F64>, sizes: List<F64>, prices: List<F64> }
+
+pub fn solve(problem: Problem) -> Relaxed {
+  room = problem.room.map(space => F64(space.size))
+  var descent = Descent { room, sizes: room, prices: List.filled(problem.goals.size, 0.0) }
+  lower_bound = descent.run(10_000, tolerance, sizes => slopes.exact(problem, sizes))
+    else panic("the descent converges")
+  Relaxed { sizes: descent.sizes, lower_bound }
+}
+
+// Stops at sizes that meet the goals and are close to a lower bound, and returns that bound.
+fn Descent.run(edit self, steps: Int, closeness: F64, slopes_at: fn([F64]) -> List<Slope>) -> F64? {
+  for _ in 0..steps {
+    found = slopes_at(@sizes)
+    total = @sizes.sum()
+    next = @step(found, reserve * max(total, 1.0) / F64(@sizes.size))
+    if found.all(slope => slope.slack >= 0.0) {
+      saving = min(@most_saving(found, 1.003), @most_saving(found, 1.03))
+      if saving <= closeness * max(total, 1.0) { return total - saving }
+    }
+
+    @sizes = next
+  }
+
+  none
+}
+
+// Sets each price in turn, and returns the sizes that follow. The second pass only raises prices,
+// which only raises sizes, so it leaves every goal met.
+fn Descent.step(edit self, found: [Slope], least: F64) -> List<F64> {
+  for may_fall in [true, false] {
+    for goal, slope in found {
+      if may_fall { @prices[goal] = 0.0 }
+      worths = @worths(found)
+      @prices[goal] += least_price(price => @slack_used(slope, worths, price, least) <= slope.slack)
+    }
+  }
+
+  worths = @worths(found)
+  List.filled_by(@sizes.size, index => @resized(index, worths[index], least))
+}
+
+fn Descent.worths(self, found: [Slope]) -> List<F64> {
+  var worths = List.filled(@sizes.size, 0.0)
+  for goal, slope in found {
+    if @prices[goal] == 0.0 { continue }
+    for index, gain in slope.gains { worths[index] += @prices[goal] * gain }
+  }
+
+  worths
+}
+
+fn Descent.resized(self, index: Size, worth: F64, least: F64) -> F64 {
+  min(max(@sizes[index] * worth.sqrt(), least), @room[index])
+}
+
+// How much the variance of a goal's present weights would rise, if its price were higher by `rise`.
+// Adding up the changes loses no digits to the combinations that stay full.
+fn Descent.slack_used(self, slope: Slope, worths: [F64], rise: F64, least: F64) -> F64 {
+  var used = 0.0
+  for index, gain in slope.gains {
+    next = @resized(index, worths[index] + rise * gain, least)
+    used += gain * @sizes[index] * (@sizes[index] - next) / next
+  }
+
+  used
+}
+
+// Returns a price that fills every combination that helps, if no price is enough.
+fn least_price(is_enough: fn(F64) -> Bool) -> F64 {
+  if is_enough(0.0) { return 0.0 }
+  var low = 1e-30, high = 1e200
+  while high > low * (1.0 + 1e-6) {
+    middle = low.sqrt() * high.sqrt()
+    if is_enough(middle) { high = middle } else { low = middle }
+  }
+
+  high
+}
+
+// No plan has more than this many patients fewer, whatever the prices and the `discount` on them.
+// Variance is convex in the sizes, so a change that loses more worth than the slack has would miss
+// a goal. A discount forgives combinations with much room for being worth a little more than 1.
+fn Descent.most_saving(self, found: [Slope], discount: F64) -> F64 {
+  total = @sizes.sum()
+  var saving = 0.0
+  for goal, slope in found { saving += @prices[goal] / discount * slope.slack }
+  for index, worth in @worths(found) {
+    profit = worth / discount - 1.0
+    best = if profit > 0.0 { min(@room[index], total) } else { 0.0 }
+    saving += profit * (best - @sizes[index])
+  }
+
+  saving
+}
