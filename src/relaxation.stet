@@ -5,6 +5,7 @@
 // a combination's worth is the sum of its gains times their prices, and its size is multiplied by
 // the root of its worth. The new sizes have better weights still, so the total keeps falling.
 import ./problem { Problem }
+import ./rough_fit { RoughFit }
 import ./slopes { Slope }
 
 // `sizes` meets the goals, and has a positive number for each combination in the problem's room.
@@ -14,6 +15,7 @@ pub data Relaxed { sizes: List<F64>, lower_bound: F64 }
 // How far the total may be above the lower bound, as a share of the total or of one patient. This
 // is well inside the 10% that a plan is allowed.
 const tolerance = 0.05
+const rough_tolerance = 0.015
 
 // A size of 0 could never grow again, so this share of the total is spread over all combinations.
 const reserve = 0.005
@@ -23,6 +25,10 @@ type Descent { room: List<F64>, sizes: List<F64>, prices: List<F64> }
 pub fn solve(problem: Problem) -> Relaxed {
   room = problem.room.map(space => F64(space.size))
   var descent = Descent { room, sizes: room, prices: List.filled(problem.goals.size, 0.0) }
+
+  // Floats usually do all the work, and then one exact step confirms it.
+  rough = RoughFit(problem)
+  _ = descent.run(500, rough_tolerance, sizes => rough.slopes(sizes))
   lower_bound = descent.run(10_000, tolerance, sizes => slopes.exact(problem, sizes))
     else panic("the descent converges")
   Relaxed { sizes: descent.sizes, lower_bound }

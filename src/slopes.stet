@@ -43,6 +43,6 @@ pub fn exact(problem: Problem, sizes: [F64]) -> List<Slope> {
   })
 }
 
-fn ratio(above: Integer, below: Integer) -> F64 {
+pub fn ratio(above: Integer, below: Integer) -> F64 {
   above.divide_to_float(below) else panic("a goal that's in reach isn't missed by that much")
 }

@@ -1,0 +1,43 @@
+#!/bin/sh
+# Plans for 50 sites, 12 periods, 4 treatments and 3 targets, each time in under ten seconds.
+set -eu
+
+# Runs the awk statement $1 for each site s, period p and treatment t. `group` prints a group line.
+each_combination() {
+  awk "
+    function group(size) { print \"group\", \"S\" s, \"T\" t, \"P\" p, size }
+    BEGIN { for (s = 0; s < 50; s++) for (p = 0; p < 12; p++) for (t = 0; t < 4; t++) { $1 } }
+  "
+}
+
+# Gives the study $1 the targets $2 to $4, each against T0, and expects a plan that meets them all.
+expect_plan() {
+  printf 'target %s T1 - T0\ntarget %s T2 - T0\ntarget %s T3 - T0\n' "$2" "$3" "$4" >> "$1"
+  code=0
+  timeout 10 "$PROGRAM" "$1" > report || code=$?
+  [ "$code" = 1 ] || { echo "$1: expected exit code 1, but got $code"; exit 1; }
+  [ "$(grep -c '^  Target .*: missed\.$' report)" -eq 3 ] || { echo "$1: expected 3 missed"; exit 1; }
+  grep '^  group ' report > plan
+  cat "$1" plan | "$PROGRAM" - > report || { echo "$1: the plan isn't enough"; exit 1; }
+}
+
+# A stepped wedge with uneven sizes.
+each_combination 'if (t == int((p + 6 - s % 7) / 5)) group(5 + (s * 37 + p * p * 11) % 59)' > wedge
+expect_plan wedge 0.01 0.012 0.015
+
+# Each site keeps to one treatment, so every target is tangled, and each combination has its own cap.
+each_combination '
+  if (t == s % 4) group(10)
+  print "cap", "S" s, "T" t, "P" p, 1 + (s * 7 + p * 13 + t * 29) % 31
+' > clusters
+expect_plan clusters 0.02 0.03 0.025
+
+# Every combination is as good as any other.
+each_combination 'group(10)' > even
+expect_plan even 0.015 0.015 0.015
+
+# The first target is exactly the best possible, so it takes 2 more in 1,200 combinations.
+each_combination 'group(1)' > tight
+echo 'cap * * * 3' >> tight
+expect_plan tight 1/30 0.04 0.035
+[ "$(grep -c ' T[01] P[0-9]* 2$' plan)" -eq 1200 ]
