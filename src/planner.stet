@@ -1,7 +1,7 @@
 // Searches for few patients to add, so that some goals are met.
 import ./effects { Table }
 import ./problem { Problem }
-import ./relaxation
+import ./relaxation { Relaxed }
 import ./room { in_order }
 import ./study { Cohort, GroupSize }
 
@@ -10,7 +10,7 @@ pub fn total(cohorts: [Cohort]) -> i128 { cohorts.sum(cohort => i128(cohort.size
 
 // `table` is for the planned groups, which meet none of the goals.
 pub fn search(table: Table, problem: Problem) -> List<Cohort> {
-  found = rounded(problem, relaxation.solve(problem).sizes)
+  found = whole_patients(problem, relaxation.solve(problem))
   if best_single(table, problem) is some(single) and single.size <= total(found) { return [single] }
   in_order(found)
 }
@@ -31,19 +31,37 @@ fn best_single(table: Table, problem: Problem) -> Cohort? {
   best
 }
 
-// Rounding up adds less than one patient for each group, and trimming takes at least one patient
-// with each group that it takes. So the total stays below that of `sizes` plus one for each group.
-fn rounded(problem: Problem, sizes: [F64]) -> List<Cohort> {
+// Leaves out the allowance of one patient for each group, and stays a little inside the 10%, since
+// the bound is a float.
+fn is_near(cohorts: [Cohort], lower_bound: F64) -> Bool {
+  F64(total(cohorts) - cohorts.size) <= 1.0999 * lower_bound
+}
+
+fn whole_patients(problem: Problem, relaxed: Relaxed) -> List<Cohort> {
+  gathered = rounded_up(problem, relaxed.gathered)
+  if problem.is_met_by(gathered) {
+    found = trimmed(problem, gathered)
+    if is_near(found, relaxed.lower_bound) { return found }
+  }
+
+  // Rounding up adds less than one patient for each group, and trimming takes at least one patient
+  // with each group that it takes. So the total stays below that of `sizes` plus one for each
+  // group.
+  trimmed(problem, rounded_up(problem, relaxed.sizes))
+}
+
+// The smallest come first, and of those the last in the problem's room.
+fn rounded_up(problem: Problem, sizes: [F64]) -> List<Cohort> {
   smallest_first =
     List.filled_by(sizes.size, index => index).sorted_by(index => (sizes[index], -index))
-  trimmed(problem, smallest_first.map(index => {
+  smallest_first.map(index => {
     space = problem.room[index]
     if sizes[index] >= F64(space.size) { return space }
     Cohort {
       ..space,
       size: sizes[index].ceil().to_int(1, space.size) else panic("it's in the room"),
     }
-  }))
+  })
 }
 
 // Leaves out patients until none can be, beginning with the first cohort. Leaving out others never

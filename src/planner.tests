@@ -96,3 +96,9 @@ test "the plan is near the fewest even if floats can't tell the target from a fu
     2_000_000_000_000_000 - 2,
   )
 }
+
+test "when many sites are as good, the plan uses just the first" {
+  spares = List.filled_by(20, site => "E{site}").join(" ")
+  found = search_in("group N A 1 50\ngroup N B 1 50\nsites {spares}\ntarget 0.1 B - A")
+  expect found.map(cohort => (cohort.cell.site, cohort.size)) == [(0, 150), (0, 150)]
+}

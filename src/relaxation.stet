@@ -9,8 +9,9 @@ import ./rough_fit { RoughFit }
 import ./slopes { Slope }
 
 // `sizes` meets the goals, and has a positive number for each combination in the problem's room.
+// `gathered` is like it, with its patients in fewer combinations, but only floats have checked it.
 // No plan has fewer patients than `lower_bound`.
-pub data Relaxed { sizes: List<F64>, lower_bound: F64 }
+pub data Relaxed { sizes: List<F64>, gathered: List<F64>, lower_bound: F64 }
 
 // How far the total may be above the lower bound, as a share of the total or of one patient. This
 // is well inside the 10% that a plan is allowed.
@@ -20,18 +21,27 @@ const rough_tolerance = 0.015
 // A size of 0 could never grow again, so this share of the total is spread over all combinations.
 const reserve = 0.005
 
-type Descent { room: List<F64>, sizes: List<F64>, prices: List<F64> }
+// A size below this stands for no group at all.
+const negligible = 1e-7
+
+// `costs` has what a patient costs in each combination, and `prices` has a number for each goal.
+type Descent { room: List<F64>, sizes: List<F64>, costs: List<F64>, prices: List<F64> }
 
 pub fn solve(problem: Problem) -> Relaxed {
   room = problem.room.map(space => F64(space.size))
-  var descent = Descent { room, sizes: room, prices: List.filled(problem.goals.size, 0.0) }
+  var descent = Descent {
+    room,
+    sizes: room,
+    costs: List.filled(room.size, 1.0),
+    prices: List.filled(problem.goals.size, 0.0),
+  }
 
   // Floats usually do all the work, and then one exact step confirms it.
   rough = RoughFit(problem)
   _ = descent.run(500, rough_tolerance, sizes => rough.slopes(sizes))
   lower_bound = descent.run(10_000, tolerance, sizes => slopes.exact(problem, sizes))
     else panic("the descent converges")
-  Relaxed { sizes: descent.sizes, lower_bound }
+  Relaxed { sizes: descent.sizes, gathered: descent.gathered(rough), lower_bound }
 }
 
 // Stops at sizes that meet the goals and are close to a lower bound, and returns that bound.
@@ -49,6 +59,35 @@ fn Descent.run(edit self, steps: Int, closeness: F64, slopes_at: fn([F64]) -> Li
   }
 
   none
+}
+
+// The descent spreads patients over all the combinations that are about as good, which would make a
+// plan of hundreds of tiny groups. This goes on with a charge for each group, which its patients
+// share, so that large groups grow and small ones fade. It returns the sizes that round up the
+// best. The constants here only affect how neat the plan is, and were found by trial.
+fn Descent.gathered(take self, rough: RoughFit) -> List<F64> {
+  steps = 600
+  var best = @sizes, charge = 0.03
+  growth = (max(@sizes.sum() * 0.1, 1.0) / charge).pow(1.0 / F64(steps))
+  for _ in 0..steps {
+    for index, size in @sizes {
+      // Ties go to early combinations, and a little scatter sets apart those that are neighbors.
+      lateness = F64(index) / F64(@sizes.size) + F64(index * 61 % 97) / 970.0
+      @costs[index] = (1.0 + charge / size) * (1.0 + 0.01 * lateness)
+    }
+
+    @sizes = @step(rough.slopes(@sizes), negligible / 2.0)
+    if burden(@sizes) <= burden(best) { best = @sizes }
+    charge *= growth
+  }
+
+  best
+}
+
+// The patients after rounding up, with 0.35% more each time that the number of groups doubles.
+fn burden(sizes: [F64]) -> F64 {
+  groups = sizes.filter(size => size >= negligible)
+  groups.sum(size => size.ceil()) * F64(groups.size).pow(0.005)
 }
 
 // Sets each price in turn, and returns the sizes that follow. The second pass only raises prices,
@@ -77,7 +116,7 @@ fn Descent.worths(self, found: [Slope]) -> List<F64> {
 }
 
 fn Descent.resized(self, index: Size, worth: F64, least: F64) -> F64 {
-  min(max(@sizes[index] * worth.sqrt(), least), @room[index])
+  min(max(@sizes[index] * (worth / @costs[index]).sqrt(), least), @room[index])
 }
 
 // How much the variance of a goal's present weights would rise, if its price were higher by `rise`.

@@ -32,9 +32,11 @@ each_combination '
 ' > clusters
 expect_plan clusters 0.02 0.03 0.025
 
-# Every combination is as good as any other.
+# Every combination is as good as any other. The control needs the most patients, and it saves
+# patients to spread those over many sites, but not over all 2,400 combinations.
 each_combination 'group(10)' > even
 expect_plan even 0.015 0.015 0.015
+[ "$(wc -l < plan)" -le 200 ] || { echo "even: the plan has $(wc -l < plan) groups"; exit 1; }
 
 # The first target is exactly the best possible, so it takes 2 more in 1,200 combinations.
 each_combination 'group(1)' > tight
