@@ -5,6 +5,9 @@
   since a target is otherwise treated just as `compare` is. It only applies to verdicts and the plan.
 - **Do caps count other suggestions?** We take each printed list as an alternative, which keeps to the
   caps when it's pasted in by itself. Pasting the plan and an untangling group too could pass a cap.
+- **What if the 10% can't be confirmed in seconds?** When one group takes the place of a longer plan, it
+  can take a long search to rule out a much smaller plan. We stop after a few seconds, print the group,
+  and add a line that says a much smaller plan may exist. It's rare, and the plan still works.
 
 ## Rules that must always hold
 1. A comparison is approved only with weights that cancel every site and period effect exactly,

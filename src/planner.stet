@@ -3,16 +3,91 @@ import ./effects { Table }
 import ./problem { Problem }
 import ./relaxation { Relaxed }
 import ./room { in_order }
-import ./study { Cohort, GroupSize }
+import ./study { Cell, Cohort, GroupSize }
 
 // Caps can add up to more than an Int holds.
 pub fn total(cohorts: [Cohort]) -> i128 { cohorts.sum(cohort => i128(cohort.size)) }
 
+// `is_near_fewest` is false if the search gave up before it had ruled out a much smaller plan.
+pub data Proposal { added: List<Cohort>, is_near_fewest: Bool }
+
+// Finding the fewest whole patients is NP-hard in general. This is how many combinations the
+// branches of a search may have between them. It takes a few seconds.
+pub const default_effort = 8_000
+
+// The plans that have all of `forced`, and for the rest keep within the room of `problem`.
+data Branch { forced: List<Cohort>, problem: Problem, relaxed: Relaxed }
+
+fn Branch.lower_bound(self) -> F64 { F64(total(@forced)) + @relaxed.lower_bound }
+
 // `table` is for the planned groups, which meet none of the goals.
-pub fn search(table: Table, problem: Problem) -> List<Cohort> {
-  found = whole_patients(problem, relaxation.solve(problem))
-  if best_single(table, problem) is some(single) and single.size <= total(found) { return [single] }
-  in_order(found)
+pub fn search(table: Table, problem: Problem, effort: Int = default_effort) -> Proposal {
+  relaxed = relaxation.solve(problem)
+  var best = whole_patients(problem, relaxed)
+  if best_single(table, problem) is some(single) and single.size <= total(best) { best = [single] }
+
+  // The rounded plan is always near the fewest. A single group that takes its place has a smaller
+  // allowance, so it may not be. This branches until it's shown to be, or a smaller plan is.
+  var open: List<Branch> = [Branch { forced: [], problem, relaxed }], effort_left = effort
+  while open.find_min_by(branch => branch.lower_bound()) is some(weakest)
+      and not is_near(best, open[weakest].lower_bound()) {
+    effort_left -= 2 * problem.room.size
+    if effort_left < 0 {
+      return Proposal { added: in_order(best), is_near_fewest: false }
+    }
+
+    for branch in take open.swap_remove(weakest).split() {
+      found =
+        trimmed(problem, merged(whole_patients(branch.problem, branch.relaxed) + branch.forced))
+      if total(found) < total(best) { best = found }
+      open.push(branch)
+    }
+  }
+
+  Proposal { added: in_order(best), is_near_fewest: true }
+}
+
+// Splits on the size that's furthest from a whole number, into the plans with fewer patients there
+// and those with more. The first kind may have none that meet the goals.
+fn Branch.split(self) -> List<Branch> {
+  sizes = @relaxed.sizes
+  index = sizes.find_max_by(size => (size - size.round()).abs())
+    else panic("a branch with no room is settled")
+  space = @problem.room[index]
+  cut = sizes[index].to_int_clamped(0, space.size - 1)
+  raised = [Cohort { ..space, size: cut + 1 }]
+  fewer = Problem { ..@problem, room: resized(@problem.room, index, cut) }
+  more = Problem {
+    ..@problem,
+    planned: @problem.planned + raised,
+    room: resized(@problem.room, index, space.size - cut - 1),
+  }
+
+  var branches: List<Branch> = [
+    Branch { forced: @forced + raised, problem: more, relaxed: relaxation.solve(more) },
+  ]
+  if fewer.is_met_by(fewer.room) {
+    branches.push(Branch { forced: @forced, problem: fewer, relaxed: relaxation.solve(fewer) })
+  }
+
+  branches
+}
+
+// A size of 0 removes the cohort.
+fn resized(take cohorts: List<Cohort>, index: Size, patients: Int) -> List<Cohort> {
+  if GroupSize.of(patients) is some(size) {
+    cohorts[index].size = size
+  } else {
+    _ = cohorts.remove(index)
+  }
+
+  cohorts
+}
+
+fn merged(cohorts: [Cohort]) -> List<Cohort> {
+  var sizes = Map<Cell, Int>()
+  for cohort in cohorts { sizes.get_or_insert(cohort.cell, 0) += cohort.size }
+  sizes.map((cell, size) => Cohort { cell, size })
 }
 
 // Returns the smallest group that would do by itself, and the first of those that tie.
@@ -31,10 +106,12 @@ fn best_single(table: Table, problem: Problem) -> Cohort? {
   best
 }
 
-// Leaves out the allowance of one patient for each group, and stays a little inside the 10%, since
-// the bound is a float.
+// The total is at most 10% above the fewest, plus one for each group. The fewest is a whole number,
+// so the bound is rounded up, after allowing for its own rounding errors. It's at least 2, since a
+// single patient who would do is always found, and is the plan.
 fn is_near(cohorts: [Cohort], lower_bound: F64) -> Bool {
-  F64(total(cohorts) - cohorts.size) <= 1.0999 * lower_bound
+  fewest = max((lower_bound * (1.0 - 1e-9)).ceil(), 2.0)
+  F64(total(cohorts) - cohorts.size) * 10.0 <= fewest * 11.0
 }
 
 fn whole_patients(problem: Problem, relaxed: Relaxed) -> List<Cohort> {

@@ -48,7 +48,8 @@ test "the model finds no plan that's more than 10% smaller, and one for each lin
   )
   table = Table(plan.design())
   goals = plan.questions.filter_map(question => question.goal())
-  found = search(table, Problem { columns: table.columns, planned, room: in_order(room), goals })
+  found =
+    search(table, Problem { columns: table.columns, planned, room: in_order(room), goals }).added
 
   // The plan would be too large if this many patients were enough.
   too_few = ((Int(total(found)) - found.size) * 10 - 1).floor_div(11)
@@ -58,12 +59,14 @@ test "the model finds no plan that's more than 10% smaller, and one for each lin
   })
 }
 
-fn search_in(text: Str) -> List<Cohort> {
+fn search_in(text: Str) -> List<Cohort> { proposal_for(text, default_effort).added }
+
+fn proposal_for(text: Str, effort: Int) -> Proposal {
   plan = study_file.read(text)
   table = Table(plan.design())
   goals = plan.questions.filter_map(question => question.goal())
   planned = plan.enrollment().cohorts
-  search(table, Problem { columns: table.columns, planned, room: filling(plan), goals })
+  search(table, Problem { columns: table.columns, planned, room: filling(plan), goals }, effort)
 }
 
 fn expect_near_fewest(text: Str, fewest: Int) {
@@ -101,4 +104,28 @@ test "when many sites are as good, the plan uses just the first" {
   spares = List.filled_by(20, site => "E{site}").join(" ")
   found = search_in("group N A 1 50\ngroup N B 1 50\nsites {spares}\ntarget 0.1 B - A")
   expect found.map(cohort => (cohort.cell.site, cohort.size)) == [(0, 150), (0, 150)]
+}
+
+// With fractions, a hundredth of a patient in each of A to D is best, which rounds up to 4. One
+// group of 4 on Control would do too. But 1 on X and 1 on Y are enough, and 4 is more than 2.2 + 1.
+fn overlapping_targets() -> Text {
+  sizes = [("A", 1), ("B", 1), ("C", 1), ("D", 1), ("X", 10), ("Y", 10), ("Control", 40)]
+  sums = ["A + X", "B + X", "C + Y", "D + Y"]
+  sizes.map(((name, size)) => "group N {name} 1 {size}\n").join("")
+    + sums.map(sum => "target 1.0914 {sum} - 2 Control\n").join("")
+}
+
+test "one group isn't the plan if it's too far above the fewest" {
+  found = proposal_for(overlapping_targets(), default_effort)
+  expect found.is_near_fewest and found.added.size > 1 and total(found.added) <= 3
+}
+
+test "one group is the plan once every much smaller plan is ruled out" {
+  found = proposal_for(overlapping_targets() + "forbid * X *\nforbid * Y *", default_effort)
+  expect found.is_near_fewest and found.added.map(cohort => cohort.size) == [4]
+}
+
+test "a search that runs out of effort says so" {
+  found = proposal_for(overlapping_targets(), 0)
+  expect not found.is_near_fewest and found.added.map(cohort => cohort.size) == [4]
 }

@@ -185,6 +185,11 @@ fn describe_target_plan(plan: Study, target_plan: TargetPlan) -> Text {
   lines = target_plan.added.map(cohort => group_line(plan, cohort.cell, cohort.size))
   "Adding {with_commas(total)} {if total == 1 { "patient" } else { "patients" }} would meet every missed target:\n"
     + indent(lines.join(""))
+    + if target_plan.is_near_fewest {
+      ""
+    } else {
+      "Each of those is needed, but a much smaller plan may exist.\n"
+    }
 }
 
 fn with_commas(count: i128) -> Text {

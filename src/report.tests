@@ -379,3 +379,11 @@ test "the best possible counts spare levels, and 100,000 patients where there's 
   expect report_on(arms + "target 0.004 B - A\n{each("sites E", "periods 2", "cap N * * 125000")}")
     .contains("\n  Target 0.004: missed.\n")
 }
+
+test "a plan that may be far above the fewest says so" {
+  plan = study_file.read("group N A 1 10\ngroup N B 1 10\ntarget 0.4 B - A")
+  found = Review(plan).target_plan else panic("the target is missed")
+  caveat = "a much smaller plan may exist"
+  expect not describe_target_plan(plan, found).contains(caveat)
+  expect describe_target_plan(plan, TargetPlan { ..found, is_near_fewest: false }).contains(caveat)
+}

@@ -1,7 +1,7 @@
 // The one plan for all the missed targets. The search only proposes it, and it has to pass a check.
 import ./effects { Table }
 import ./evidence { Weights }
-import ./planner
+import ./planner { Proposal }
 import ./problem { Problem }
 import ./room { check_allowed, is_allowed }
 import ./study { Cohort, Enrollment, Goal, Study }
@@ -9,7 +9,12 @@ import ./target_evidence { check_meets, meets }
 import ./weights { Precision }
 
 // Each goal has weights, for the planned groups followed by the added ones.
-pub data TargetPlan { added: List<Cohort>, goals: List<Goal>, weights: List<Weights> }
+pub data TargetPlan {
+  added: List<Cohort>,
+  is_near_fewest: Bool,
+  goals: List<Goal>,
+  weights: List<Weights>,
+}
 
 pub spec fn works(plan: Study, proposal: TargetPlan) -> Bool {
   is_allowed(plan, proposal.added)
@@ -31,14 +36,14 @@ pub fn TargetPlan.new(plan: Study, table: Table, goals: [Goal]) -> TargetPlan {
     goals,
   }
 
-  added = planner.search(table, problem)
+  Proposal { added, is_near_fewest } = planner.search(table, problem)
   if not check_allowed(plan, added) { panic("the search keeps within the room") }
 
   amended = planned.with_cohorts(added)
   amended_table = Table(amended.design())
   precision = Precision(amended_table, amended.cohorts.map(cohort => cohort.size))
   found = goals.map(goal => checked_weights(amended, amended_table, precision, goal))
-  TargetPlan { added, goals, weights: found }
+  TargetPlan { added, is_near_fewest, goals, weights: found }
 }
 
 fn checked_weights(amended: Enrollment, table: Table, precision: Precision, goal: Goal) -> Weights {
