@@ -6,6 +6,8 @@ import ./study {
 const default_cap = 100_000
 
 pub spec fn patients_in(cohorts: [Cohort], cell: Cell) -> Int {
+  claim result >= 0
+
   cohorts.sum(cohort => if cohort.cell == cell { cohort.size } else { 0 })
 }
 
@@ -36,18 +38,26 @@ pub fn filling(plan: Study) -> List<Cohort> {
 
   enrollment = plan.enrollment()
   planned = totals(enrollment.cohorts)
+  cells = allowed_cells(enrollment.level_counts, plan.bans).sorted_by(cell => place(cell))
+
   var cohorts = List<Cohort>()
-  for cell in allowed_cells(enrollment.level_counts, plan.bans) {
+  for index, cell in cells {
+    invariant every done in cells[..index] {
+      not has_room(plan, done, patients_in(cohorts, done) + 1)
+    }
+
     room = room_in(plan.caps, planned, cell)
     if room > 0 { cohorts.push(Cohort { cell, size: Int(room) }) }
   }
 
-  in_order(cohorts)
+  cohorts
 }
 
 pub fn in_order(cohorts: [Cohort]) -> List<Cohort> {
-  cohorts.sorted_by(cohort => (cohort.cell.site, cohort.cell.treatment, cohort.cell.period))
+  cohorts.sorted_by(cohort => place(cohort.cell))
 }
+
+fn place(cell: Cell) -> (Size, Size, Size) { (cell.site, cell.treatment, cell.period) }
 
 pub fn check_allowed(plan: Study, added: [Cohort]) -> Bool {
   claim if result { is_allowed(plan, added) }
