@@ -94,7 +94,7 @@ proof fn carry_back(
   a_tangle_rules_out_weights(from, asked, original, weights)
 }
 
-spec fn renumbered(changes: [Integer], numbers: [Size]) -> [Integer] {
+pub spec fn renumbered(changes: [Integer], numbers: [Size]) -> [Integer] {
   claim result.size == numbers.size
   claim every level, number in numbers {
     if number < changes.size { result[level] == changes[number] }

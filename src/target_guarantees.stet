@@ -3,7 +3,7 @@ import big { Integer }
 import ./evidence { Weights, movement_of }
 import ./guarantees { estimate, expected_average, truth, value_at, weights_are_unbiased }
 import ./room { has_room, is_allowed, patients_in }
-import ./standing { Standing, is_earned }
+import ./standing { Ceiling, Standing, is_earned }
 import ./study { Cell, Cohort, Enrollment, Goal, Study }
 import ./target_evidence { Blur, blurs, meets, scaled_variance, signal_of, size_product, square }
 import ./target_plan { TargetPlan, works }
@@ -67,17 +67,31 @@ pub proof fn out_of_reach_rules_out_every_plan(
   claim not meets(amended, goal, weights)
 
   if standing is :out_of_reach(ceiling) {
-    prove every cohort in added {
-      patients_in(added, cohort.cell) <= patients_in(ceiling.filling, cohort.cell)
-    } by {
-      prove not has_room(plan, cohort.cell, patients_in(ceiling.filling, cohort.cell) + 1)
-    }
-
-    fewer_patients_give_less_signal(added, ceiling.filling, ceiling.blur)
-    filled = plan.enrollment().cohorts + ceiling.filling
-    less_signal_still_blurs(filled, amended.cohorts, goal, ceiling.blur)
+    nothing_allowed_is_clearer(plan, goal, ceiling, added)
     a_blur_rules_out_weights(amended, goal, ceiling.blur, weights)
   }
+}
+
+// A blur that holds with every combination full holds with any groups that are allowed.
+pub proof fn nothing_allowed_is_clearer(
+  plan: Study,
+  goal: Goal,
+  ceiling: Ceiling,
+  added: [Cohort],
+) {
+  require is_earned(plan, goal, :out_of_reach(ceiling)), is_allowed(plan, added)
+
+  spec planned = plan.enrollment().cohorts
+  claim blurs(planned + added, goal, ceiling.blur)
+
+  prove every cohort in added {
+    patients_in(added, cohort.cell) <= patients_in(ceiling.filling, cohort.cell)
+  } by {
+    prove not has_room(plan, cohort.cell, patients_in(ceiling.filling, cohort.cell) + 1)
+  }
+
+  fewer_patients_give_less_signal(added, ceiling.filling, ceiling.blur)
+  less_signal_still_blurs(planned + ceiling.filling, planned + added, goal, ceiling.blur)
 }
 
 // No weights at all can meet a goal that has a blur.
