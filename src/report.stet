@@ -6,7 +6,7 @@ import ./planner
 import ./remedy { JointAddition, Remedy }
 import ./review { Finding, Review, separable_count }
 import ./standing { Standing }
-import ./study { Cell, Comparison, Factor, Study, cap_on, is_forbidden }
+import ./study { Cell, Comparison, Factor, Study, Target, cap_on, is_forbidden }
 import ./target_plan { TargetPlan }
 import ./weights { standard_error }
 import ./words { quote }
@@ -28,9 +28,39 @@ spec fn last_line(findings: [Finding]) -> [u8] {
     + ".\n"
 }
 
+// How the last line of a target's section begins.
+spec fn target_line(target: Target, standing: Standing) -> [u8] {
+  verdict = match standing {
+    :met(_) => "met.\n"
+    :missed(_) => "missed.\n"
+    :out_of_reach(_) => "out of reach."
+  }
+
+  "  Target " + target.written + ": " + verdict
+}
+
+spec fn states_standing(text: [u8], finding: Finding) -> Bool {
+  if finding.question.target is some(target) and finding.standing is some(standing) {
+    text.contains(target_line(target, standing))
+  }
+}
+
+// Counts the targets that are met, and all of them.
+spec fn tally_line(findings: [Finding]) -> [u8] {
+  "Targets met: "
+    + decimal_with_commas(findings.count(finding => finding.standing is :met(_)))
+    + " of "
+    + decimal_with_commas(findings.count(finding => finding.standing is not none))
+    + "."
+}
+
 pub fn write(plan: Study, review: Review, shows_table: Bool = false) -> Text {
   claim every finding in review.findings { result.contains(heading(finding)) }
   claim result.ends_with(last_line(review.findings))
+  claim every finding in review.findings { states_standing(result.bytes, finding) }
+  claim if review.target_count() > 0 {
+    result.ends_with(tally_line(review.findings) + last_line(review.findings))
+  }
 
   var sections: List<Text> = [overview(plan)]
   if shows_table { sections.push(table_of_effects(plan)) }
@@ -89,6 +119,7 @@ fn table_of_effects(plan: Study) -> Text {
 
 fn describe(plan: Study, finding: Finding) -> Text {
   claim result.starts_with(heading(finding))
+  claim states_standing(result.bytes, finding)
 
   title = finding.question.title
   section = match finding.answer {
