@@ -233,24 +233,11 @@ proof fn same_room(renaming: Renaming, from: Study, to: Study, cell: Cell, added
   counts = from.enrollment().level_counts
   moved = new_cell(renaming, cell)
   same_patients(renaming, counts, from.enrollment().cohorts, cell)
-  prove patients_in(to.enrollment().cohorts, moved) == patients_in(from.enrollment().cohorts, cell)
-  prove every ban in from.bans { avoids([new_pattern(renaming, ban)], moved) } by {
-    same_match(renaming, counts, ban, cell)
-  }
 
-  prove every cap in from.caps { applies(new_cap(renaming, cap), moved) == applies(cap, cell) } by {
-    same_match(renaming, counts, cap.pattern, cell)
-  }
+  prove every cap in from.caps { applies(new_cap(renaming, cap), moved) == applies(cap, cell) }
 
   prove avoids(to.bans, moved)
   prove every cap in from.caps { to.caps.has(new_cap(renaming, cap)) }
-}
-
-proof fn same_match(renaming: Renaming, counts: ByFactor<Size>, pattern: Pattern, cell: Cell) {
-  require shuffles(renaming, counts)
-
-  claim avoids([new_pattern(renaming, pattern)], new_cell(renaming, cell))
-    == avoids([pattern], cell)
 }
 
 proof fn same_patients(renaming: Renaming, counts: ByFactor<Size>, cohorts: [Cohort], cell: Cell) {

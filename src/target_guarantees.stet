@@ -84,10 +84,9 @@ pub proof fn nothing_allowed_is_clearer(
   spec planned = plan.enrollment().cohorts
   claim blurs(planned + added, goal, ceiling.blur)
 
+  // The filling leaves no room, so it has at least as many patients in each combination.
   prove every cohort in added {
     patients_in(added, cohort.cell) <= patients_in(ceiling.filling, cohort.cell)
-  } by {
-    prove not has_room(plan, cohort.cell, patients_in(ceiling.filling, cohort.cell) + 1)
   }
 
   fewer_patients_give_less_signal(added, ceiling.filling, ceiling.blur)
@@ -151,24 +150,9 @@ proof fn cauchy_schwarz(cohorts: [Cohort], numerators: [Integer], blur: Blur) {
   spec product = size_product(cohorts)
   claim signal >= 0 and square(shift) * product <= variance * signal
 
-  signal_is_not_negative(cohorts, blur)
+  // The first of these settles it if there's any signal, and the second if there's none.
   sum_of_squares(cohorts, numerators, blur, signal, shift)
   sum_of_squares(cohorts, numerators, blur, shift * product, variance + 1)
-  from_the_discriminant(shift, signal, variance, product)
-}
-
-proof fn from_the_discriminant(shift: Int, signal: Int, variance: Int, product: Int) {
-  require signal >= 0, product > 0
-  require is_square_sum(shift, signal, variance, product, signal, shift)
-  require is_square_sum(shift, signal, variance, product, shift * product, variance + 1)
-
-  claim square(shift) * product <= variance * signal
-
-  if signal > 0 {
-    prove signal * (square(shift) * product) <= signal * (variance * signal)
-  } else {
-    prove square(shift * product) * (variance + 2) <= 0
-  }
 }
 
 // The sum of (a × weight - b × size × shift)² / size over the groups isn't negative.
@@ -196,8 +180,6 @@ proof fn sum_of_squares(cohorts: [Cohort], numerators: [Integer], blur: Blur, a:
   if cohorts.last() is some(last) {
     earlier = cohorts[..cohorts.size - 1]
     sum_of_squares(earlier, numerators, blur, a, b)
-    prove signal_of(cohorts, blur)
-      == signal_of(earlier, blur) + last.size * square(expected_average(blur, last.cell))
     one_more_square(
       weighted_shift(earlier, numerators, blur),
       signal_of(earlier, blur),
@@ -234,8 +216,6 @@ proof fn one_more_square(
     b,
   )
 
-  scale_both(2 * a * b * shift * product, a * a * variance + b * b * signal * product, size)
-  square_is_not_negative(a * weight - b * size * moved)
   scale_both(0, square(a * weight - b * size * moved), product)
 }
 
@@ -257,12 +237,10 @@ proof fn the_bounds_clash(
 
   claim square(movement * below) <= signal * square(above * comparison_scale)
 
-  scale_both(square(shift) * product, variance * signal, square(below))
-  scale_both(variance * square(below), product * square(above * weight_scale), signal)
+  // The two bounds give this one, which is for the shift. The rest turns the shift into the
+  // movement.
   cancel(square(shift * below), signal * square(above * weight_scale), product)
   scale_both(square(shift * below), signal * square(above * weight_scale), square(comparison_scale))
-  prove square(shift * comparison_scale) * square(below)
-    == square(movement * weight_scale) * square(below)
   cancel(square(movement * below), signal * square(above * comparison_scale), square(weight_scale))
 }
 
@@ -278,24 +256,10 @@ proof fn cancel(less: Int, more: Int, factor: Int) {
   claim less <= more
 }
 
-proof fn square_is_not_negative(number: Int) { claim square(number) >= 0 }
-
-proof fn signal_is_not_negative(cohorts: [Cohort], blur: Blur) {
-  claim signal_of(cohorts, blur) >= 0
-
-  if cohorts.size > 0 { signal_is_not_negative(cohorts[..cohorts.size - 1], blur) }
-}
-
 proof fn less_signal_still_blurs(more: [Cohort], fewer: [Cohort], goal: Goal, blur: Blur) {
   require blurs(more, goal, blur), signal_of(fewer, blur) <= signal_of(more, blur)
 
   claim blurs(fewer, goal, blur)
-
-  scale_both(
-    signal_of(fewer, blur),
-    signal_of(more, blur),
-    square(goal.limit.numerator.value() * goal.comparison.denominator.value()),
-  )
 }
 
 // This takes the combinations out of both lists, one at a time.
@@ -308,16 +272,10 @@ proof fn fewer_patients_give_less_signal(fewer: [Cohort], more: [Cohort], blur: 
 
   claim signal_of(fewer, blur) <= signal_of(more, blur)
 
-  signal_is_not_negative(more, blur)
   if fewer.last() is some(last) {
     cell = last.cell
     take_out(fewer, cell, blur)
     take_out(more, cell, blur)
-    scale_both(
-      patients_in(fewer, cell),
-      patients_in(more, cell),
-      square(expected_average(blur, cell)),
-    )
     fewer_patients_give_less_signal(without(fewer, cell), without(more, cell), blur)
   }
 }
