@@ -161,10 +161,11 @@ fn trimmed(problem: Problem, take cohorts: List<Cohort>) -> List<Cohort> {
 }
 
 // Returns where the longest run that can be left out ends, given that `cohorts[start]` can be.
+// Most runs are short, so it only doubles the run at each try, until it has gone too far.
 fn end_of_needless(problem: Problem, cohorts: [Cohort], start: Size) -> Size {
   var end = start + 1, too_far = cohorts.size + 1
   while end + 1 < too_far {
-    middle = (end + too_far) / 2
+    middle = min(end + (end - start), (end + too_far) / 2)
     if problem.is_met_by(cohorts[..start] + cohorts[middle..]) {
       end = middle
     } else {
