@@ -43,10 +43,7 @@
 - An untangling group is printed with the median planned size, the larger if there are two, or with
   its cap if that's less.
 - A target's number is read as a coefficient is, so it can't be in quotes. A cap may be above 100,000.
-- A target that isn't met is missed if filling every allowed combination to its cap would meet it.
-- No patient could be left out of the plan, and its total is at most 10% above the fewest possible,
-  plus one for each line. If one group would do with no more patients, the plan is the smallest such
-  group, and on a tie the first by site, treatment and period.
+- Among plans of nearly the same size, we lean to one with fewer lines, and to names that come early.
 - A suggestion may give a site a second treatment in one period, or use a period in which it has no
   group, unless that's forbidden. Periods have no order.
 - Which of several equally short suggestions is printed, how a tangle is worded, and the last digits

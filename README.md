@@ -2,7 +2,8 @@
 
 `cantell` checks a planned study before it opens. For each comparison that you want to make, it
 either prints weights on the group averages that cancel every site and period, or shows which effects
-are tangled and which extra groups would untangle them. It needs no patient data.
+are tangled and which extra groups would untangle them. Give a comparison a target for its standard
+error, and it also plans where to add patients to meet it. It needs no patient data.
 
 It takes a group's expected average to be its site's effect plus its period's plus its treatment's.
 It doesn't model interactions or carry-over, and it isn't a power calculation.
@@ -11,9 +12,9 @@ It doesn't model interactions or carry-over, and it isn't a power calculation.
     tmp/cantell examples/doses.txt
     tmp/cantell --table examples/doses.txt    # with the design's table of effects
 
-It exits with 0 if every comparison can be separated, 1 if one can't, 2 for a mistake in the input,
-and 3 if the report couldn't be written. Any other code, such as 101 for a failed check or 102 for
-running out of memory, means that there's no verdict. In place of a file, `-` reads standard input.
+It exits with 0 if every comparison can be separated and every target is met, 1 if not, 2 for a mistake
+in the input, and 3 if the report couldn't be written. Any other code, such as 101 for a failed check or
+102 for running out of memory, means that there's no verdict. In place of a file, `-` reads standard input.
 
 ## An example
 
@@ -65,18 +66,22 @@ suggested line into the file, or forbid it to see another.
 |-|-|
 | `group SITE TREATMENT PERIOD SIZE` | A planned group, of at least 1 patient. |
 | `compare 1/2 Low + 1/2 High - Placebo` | A comparison. Signs need spaces around them. Coefficients are whole numbers, decimals or fractions, and have to add up to 0. |
+| `target 0.2 High - Placebo` | A comparison whose standard error must also be at most 0.2 times one patient's standard deviation. The number is a whole number, decimal or fraction above 0. |
 | `forbid SITE TREATMENT PERIOD` | A combination never to suggest. `*` stands for any. |
+| `cap SITE TREATMENT PERIOD SIZE` | No suggestion takes a matching combination above SIZE patients, counting those planned. `*` stands for any. Each combination is counted alone, and the smallest matching cap applies. |
 | `sites East West` | Spare sites, which have no group yet but may be suggested. `treatments` and `periods` do the same. |
 
 Lines can come in any order, and a `#` at the start of a word begins a comment. Put a name that has
 spaces in straight double quotes. A spare's name needs them too if it has a comma, a semicolon, a `#`
 or curly double quotes, or begins with a single quote.
-A name in `compare` or `forbid` has to appear in a group or as a spare, so a misspelling is caught.
+A name in `compare`, `target`, `forbid` or `cap` has to appear in a group or as a spare, so a
+misspelling is caught.
 
 ## Reading the report
 
 - **Weights** are exact as printed. Their variance is within 0.1% of the least possible. That, and
-  the standard error, assume independent patients who all vary alike. Sizes never change a verdict.
+  the standard error, assume independent patients who all vary alike. Sizes never change what's
+  separable.
 - **Suggestions** for a comparison are the fewest groups that would do. If the search for a list of
   three or more runs long, it stops and says that a shorter list may exist. With several tangled
   comparisons there's also one list for them all, which has no needless group but may not be the shortest.
@@ -87,11 +92,49 @@ A tangled comparison can take a look at every combination of site, treatment and
 no single group would untangle it. Then 6 million combinations take about 8 seconds and 500 MB, and
 30 million can take over 40 seconds and 5 GB.
 
+## Targets
+
+    group North Placebo spring 40
+    group North Low     spring 40
+    target 0.2 Low - Placebo
+    cap North * * 50
+
+gives a report that ends
+
+      Standard error: about 0.2236 times one patient's standard deviation.
+      Target 0.2: missed.
+
+    Adding 20 patients would meet every missed target:
+      group North Placebo spring 10
+      group North Low spring 10
+
+    Targets met: 0 of 1.
+    Separable: 1 of 1 comparison.
+
+- A target is **met** if the least possible standard error is at most the target, decided exactly. The
+  weights are then printed with enough digits to meet it too.
+- Otherwise it's **missed** if filling every allowed combination to its cap would meet it. That counts
+  spare levels, and a combination with no cap is capped at 100,000.
+- If not even that would, it's **out of reach**, and the best possible is the standard error after that
+  filling, unless the comparison would still be tangled.
+
+There's one plan for all the missed targets. No patient could be left out of it, and its total is at
+most 10% above the fewest possible, plus one for each line. If one group would do with no more patients,
+the plan is the smallest such group, and on a tie the first in the report's order of names. Rarely, it
+would take a long search to confirm that such a group is within the 10%. The search then stops after a
+few seconds, and the report says that a much smaller plan may exist.
+
+Paste in the plan by itself: it doesn't count on any untangling groups, and they don't count on it.
+
+A plan for 50 sites, 12 periods, 4 treatments and 3 targets takes about a second, and the slowest of over
+a thousand that were tried took 4. With 100 sites and 24 periods it can take 6 seconds, and with 200 about
+a minute. A target that isn't met takes a look at every combination.
+
 ## How sure it is
 
-**Checked on every run.** Elimination only proposes an answer. A separate check in exact arithmetic
-has to accept it, or the program stops with no report. It's proved that no answer skips its check, and
-that for an answer that passes:
+**Checked on every run.** Elimination or a search only proposes an answer. A separate check in exact
+arithmetic has to accept it, or the program stops with no report. It's proved that no answer skips its
+check, and that for an answer that passes:
 
 - An approved comparison's weights add up to 0 in every site and period. Whatever the true effects
   are, the weighted averages then estimate exactly that comparison.
@@ -103,18 +146,26 @@ that for an answer that passes:
 - When it says that no allowed groups would help, no list of them would, however long. That covers
   the sites, treatments and periods that the file names.
 - Two accepted files that differ only in what they call their sites, treatments and periods, and in
-  the order of their lines or of a comparison's terms, get the same verdict. Sizes, spare levels, bans
-  and other comparisons don't change it either.
+  the order of their lines or of a comparison's terms, agree on whether it's separable. Sizes, spare
+  levels, bans, caps and other comparisons don't change that either.
+- A target is called met exactly when some weights would meet it, and the weights given for it do.
+- It's called out of reach only if no groups within the caps and bans would meet it, with any weights.
+- There's a plan exactly when a target is missed. It breaks no cap or ban, and once its groups are added,
+  each missed target is called met.
+- Two studies that differ only in how their levels are numbered, and in the order of their groups, bans
+  and caps, give a target the same verdict. That renaming or reordering a file changes no more than
+  this is only tested.
 
 These proofs are about the answers before they're put into words. That the checks never stop the
 program is only tested.
 
 **Proved of reading a file that's accepted.**
 
-- No line that has words is skipped. Each `group`, `forbid` and `compare` line becomes one group, ban
-  or comparison, in order, and there are no others.
-- Each group and ban keeps the names that were written, and each group its size and line number. The
-  study's names are just those in its groups and spare lines, and no name is taken for two levels.
+- No line that has words is skipped. Each `group`, `forbid` and `cap` line becomes one group, ban or cap,
+  and each `compare` or `target` line one comparison, in order, and there are no others.
+- Each group, ban and cap keeps the names that were written, each group and cap its size, each group its
+  line number, and each target its number. The study's names are just those in its groups and spare
+  lines, and no name is taken for two levels.
 - Each treatment's coefficient is exactly the sum of those that are written beside its name, and no
   word of a comparison is passed over.
 
@@ -129,15 +180,22 @@ makes a new level. The report begins by listing every name, so that you can look
 - A study that's accepted is the one that's reviewed, and its report is all that's printed.
 - The report has a heading with each comparison's verdict, and its last line counts the separable
   comparisons and all of them.
-- The exit code is then 0 if every verdict is separable, 1 if one isn't, and 3 if the write failed.
-  It's 2 for a file that can't be read or accepted. The code for a wrong command line is only tested.
+- It has a line with each target's number and verdict, and the line above the last counts the targets
+  that are met and all of them.
+- The exit code is then 0 if every comparison is separable and every target is met, 1 if not, and 3 if
+  the write failed. It's 2 for a file that can't be read or accepted. The code for a wrong command line
+  is only tested.
 
 **Only tested.** The rest of the report's text, including the weights, tangles and groups as they're
 printed, and the comparison that a heading quotes. Also that the weights are precise, the standard
-error, that suggestions are the fewest, and that the one list has no needless group.
+error, that suggestions are the fewest, and that the one list has no needless group. For targets:
+which section a verdict is printed in, the best possible, the plan as it's printed, and all three
+rules about how small it is. So is cutting an untangling group to its cap.
 
 The tests generate studies with up to four comparisons, fractions for coefficients, and bans, and then
 read the report back. They compare its verdicts with a textbook rank test and its variances with a
 textbook formula, add up its weights, apply its tangles to the groups, and paste in its suggestions.
-These studies have four levels of each kind and about a dozen groups at most. Larger ones, with up to
-4,800 groups, are only tried as fixed examples.
+With targets and caps, they hold each verdict against that formula, paste in the plan, take out each
+line's last patient, and try every single group. Where four combinations have room, they also look for
+a much smaller plan. These studies have four levels of each kind and about a dozen groups at most.
+Larger ones, with up to 4,800 groups, are only tried as fixed examples.
