@@ -1,13 +1,17 @@
 # Notes
 
 ## Open questions about the spec
-- **Does the cap of 100,000 "for targets" cut an untangling group under a tangled target?** We say no,
-  since a target is otherwise treated just as `compare` is. It only applies to verdicts and the plan.
-- **Do caps count other suggestions?** We take each printed list as an alternative, which keeps to the
-  caps when it's pasted in by itself. Pasting the plan and an untangling group too could pass a cap.
-- **What if the 10% can't be confirmed in seconds?** When one group takes the place of a longer plan, it
-  can take a long search to rule out a much smaller plan. We stop after a few seconds, print the group,
-  and add a line that says a much smaller plan may exist. It's rare, and the plan still works.
+Rounding up to whole batches can pass a cap, which rule 7 forbids. The ticket doesn't mention caps, so
+the cap wins, and we keep to whole batches wherever that's still possible.
+- **What size is an untangling group that can't be rounded up within its cap?** We round it down. If not
+  even one batch fits, we suggest groups that have room for one instead, even if it takes more of them.
+  If there are none, the group keeps the size that it would have with no `batch` line.
+- **What if the plan can't be rounded up within the caps?** We add whole batches elsewhere. That can take
+  more patients than rounding up would have, sometimes far more. We only accept that once a search has
+  ruled out a plan within that total, or has gone on for about a second.
+- **What if a target can only be met with part of a batch?** It's still missed, by rule 11, and still gets
+  a plan. The lines that can't be rounded up may then have part of a batch. The report's wording is
+  unchanged, so it doesn't point them out. Should it?
 
 ## Rules that must always hold
 1. A comparison is approved only with weights that cancel every site and period effect exactly,
@@ -23,6 +27,8 @@
 9. A target is called met only if the printed weights meet it, and out of reach only if no groups
    within the caps and bans could.
 10. Renaming or reordering never changes a target's verdict.
+11. The batch size never changes a verdict, a weight, a standard error or the exit code.
+12. A file with `batch 1` gets the same report as one with no `batch` line.
 
 ## Other rules that a user would notice
 - A group's expected average is its site's effect plus its period's plus its treatment's. A time trend
@@ -41,7 +47,19 @@
 - A comparison that names a spare treatment is tangled, and gets suggestions like any other.
 - A number after "about" has four decimal places, or three significant digits if that takes more.
 - An untangling group is printed with the median planned size, the larger if there are two, or with
-  its cap if that's less.
+  its cap if that's less. That's then rounded up to whole batches.
+- The cap of 100,000 for a combination that has none only applies to targets' verdicts and the plan.
+  It doesn't cut an untangling group, even under a tangled target.
+- Each printed list is an alternative, which keeps to the caps when it's pasted in by itself. Pasting
+  the plan and an untangling group too could pass a cap.
+- When one group takes the place of a longer plan, it can take a long search to confirm the 10%. We stop
+  after a few seconds, print the group, and add a line that says a much smaller plan may exist. That
+  line stays when the plan is put into batches.
+- A file may have one `batch` line. Planned groups are never rounded, and only what's added is counted
+  in batches.
+- With batches, no whole batch could be left out of the plan, and its total is at most that of the plan
+  without batches after rounding up each line. If one group of whole batches would do with no more
+  patients, the plan is the smallest such group, and on a tie the first.
 - A target's number is read as a coefficient is, so it can't be in quotes. A cap may be above 100,000.
 - Among plans of nearly the same size, we lean to one with fewer lines, and to names that come early.
 - A suggestion may give a site a second treatment in one period, or use a period in which it has no
