@@ -446,3 +446,42 @@ test "one plan covers the missed targets, and not one that's out of reach" with 
     """
   expect_report(input, 1, expected)
 }
+
+test "a second batch line or a faulty one stops the check" with scenarios {
+  groups = "group North Placebo spring 40\ngroup North Low spring 40\n"
+  with_tool(() => {
+    expect run_command("-", input: groups + "batch 10\ncompare Low - Placebo\nbatch 10\n")
+      == refusal("line 5: a study can have only one batch line")
+    expect run_command("-", input: groups + "compare Low - Placebo\nbatch 0\n")
+      == refusal("line 4: a size is a whole number from 1 to 9223372036854775807")
+  })
+}
+
+test "planned groups aren't rounded to batches" with scenarios {
+  input = """
+    group North Placebo spring 53
+    group North Low spring 48
+    target 0.2 Low - Placebo
+    batch 100
+    """
+  expected = """
+    A study of 2 groups
+      sites       North
+      treatments  Placebo Low
+      periods     spring
+      Effects are taken to add up, with no interaction or carry-over.
+
+    SEPARABLE: Low - Placebo
+      These weights on the group averages cancel every site and period exactly:
+        line  site   treatment  period  size  weight
+           1  North  Placebo    spring    53  -1
+           2  North  Low        spring    48  +1
+      Standard error: about 0.1993 times one patient's standard deviation.
+      Target 0.2: met.
+
+    Targets met: 1 of 1.
+    Separable: 1 of 1 comparison.
+
+    """
+  expect_report(input, 0, expected)
+}

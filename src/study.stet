@@ -53,6 +53,7 @@ pub data Study {
   bans: List<Ban> = [],
   caps: List<Cap> = [],
   questions: List<Question> = [],
+  batch: GroupSize = 1,  // Suggestions add patients this many at a time.
 }
 
 // All that a verdict depends on: a cell for each group, with no names or sizes.

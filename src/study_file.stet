@@ -8,7 +8,7 @@ import ./study {
 import ./transcription {
   Names, are_the_bans, are_the_caps, are_the_groups, are_the_lines, are_the_names,
   are_the_questions, declares, is_called, is_called_or_any, is_the_ban, is_the_cap, is_the_group,
-  is_the_question, transcribes,
+  is_the_question, is_the_batch, lines_of, transcribes,
 }
 import ./words { Word, quote }
 
@@ -24,6 +24,7 @@ pub table Keyword {
   periods
   target
   cap
+  batch
 }
 
 pub data Line { number: Int, keyword: Keyword, words: List<Word> }
@@ -51,7 +52,7 @@ fn read_lines(lines: [Line]) -> Study {
 
   var reader = Reader { names: ByFactor { site: [], treatment: [], period: [] } }
   var groups = List<Group>(), bans = List<Ban>(), caps = List<Cap>()
-  var questions = List<Question>()
+  var questions = List<Question>(), batch: GroupSize? = none
 
   // Names are gathered first, so that the lines can come in any order.
   for index, line in lines {
@@ -63,7 +64,7 @@ fn read_lines(lines: [Line]) -> Study {
       :sites => reader.read_names(line, :site)
       :treatments => reader.read_names(line, :treatment)
       :periods => reader.read_names(line, :period)
-      :compare | :target | :forbid | :cap => {}
+      :compare | :target | :forbid | :cap | :batch => {}
     }
   }
 
@@ -78,10 +79,16 @@ fn read_lines(lines: [Line]) -> Study {
     invariant are_the_bans(reader.names, bans, lines[..index])
     invariant are_the_caps(reader.names, caps, lines[..index])
     invariant are_the_questions(reader.names, questions, lines[..index])
+    invariant is_the_batch(batch else 1, lines[..index])
+    invariant (batch is none) == lines_of(:batch, lines[..index]).is_empty()
 
     if line.keyword is :compare | :target { questions.push(reader.read_question(line)) }
     if line.keyword is :forbid { bans.push(reader.read_ban(line)) }
     if line.keyword is :cap { caps.push(reader.read_cap(line)) }
+    if line.keyword is :batch {
+      if batch is not none { fail line.mistake("a study can have only one batch line") }
+      batch = read_batch(line)
+    }
   }
 
   if questions.is_empty() {
@@ -91,7 +98,7 @@ fn read_lines(lines: [Line]) -> Study {
     }
   }
 
-  Study { names: reader.names, groups, bans, caps, questions }
+  Study { names: reader.names, groups, bans, caps, questions, batch: batch else 1 }
 }
 
 pub fn split_lines(text: Str) -> List<Line> {
@@ -140,6 +147,11 @@ fn Reader.read_group(edit self, line: Line) -> Group {
   }
 
   Group { cell, size, line: line.number }
+}
+
+fn read_batch(line: Line) -> GroupSize {
+  [size] = line.words else fail line.mistake("expected: batch SIZE")
+  read_size(line, size)
 }
 
 fn read_size(line: Line, word: Word) -> GroupSize {

@@ -56,6 +56,20 @@ test "a target is a number above 0 and a comparison" {
   expect mistake_in("target 0.2 B - C").starts_with("3: no group has the treatment C")
 }
 
+test "a batch line has one size, and may stand anywhere" {
+  rest = "group N A 1 5\ngroup N B 1 7\ncompare B - A\n"
+  plan = read(each("batch 10\n" + rest, rest + "batch 10  # one pack"))
+  expect plan.batch == 10 and plan.sizes() == [5, 7]
+  expect read(rest).batch == 1
+  expect mistake_in(each("batch", "batch 10 10", "batch North 10")) == "3: expected: batch SIZE"
+}
+
+test "a batch line with a faulty size is refused, and so is a second one" {
+  size = each("0", "-3", "2.5", "*", "9223372036854775808")
+  expect mistake_in("batch {size}").starts_with("3: a size is a whole number")
+  expect mistake_in("batch 1\n\nbatch {each(1, 10)}") == "5: a study can have only one batch line"
+}
+
 test "a group has at least one patient" {
   size = each("0", "-3", "2.5", "many", "9223372036854775808")
   expect mistake_in("group North A 1 {size}")

@@ -16,6 +16,7 @@ pub spec fn transcribes(plan: Study, lines: [Line]) -> Bool {
     and are_the_bans(plan.names, plan.bans, lines)
     and are_the_caps(plan.names, plan.caps, lines)
     and are_the_questions(plan.names, plan.questions, lines)
+    and is_the_batch(plan.batch, lines)
 }
 
 // Each line of the file that has any words is one of `lines`, in order, with its number and all of
@@ -130,6 +131,13 @@ pub spec fn is_the_cap(names: Names, cap: Cap, line: Line) -> Bool {
 pub spec fn are_the_caps(names: Names, caps: [Cap], lines: [Line]) -> Bool {
   written = lines_of(:cap, lines)
   caps.size == written.size and every index, cap in caps { is_the_cap(names, cap, written[index]) }
+}
+
+// There's at most one batch line. With none, patients are added one at a time.
+pub spec fn is_the_batch(batch: Int, lines: [Line]) -> Bool {
+  written = lines_of(:batch, lines)
+  if written.is_empty() { return batch == 1 }
+  written.size == 1 and written[0].words.size == 1 and written[0].words[0].text.to_int() == batch
 }
 
 // One term of a formula: `numerator / denominator` times the treatment with this name.
