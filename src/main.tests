@@ -485,3 +485,47 @@ test "planned groups aren't rounded to batches" with scenarios {
     """
   expect_report(input, 0, expected)
 }
+
+test "untangling groups are rounded up to whole batches, in every list" with scenarios {
+  input = """
+    group North Placebo spring 25
+    group South Low spring 25
+    group East High spring 25
+    batch 10
+    compare Low - Placebo
+    compare High - Placebo
+    forbid North * *
+    forbid South High *
+    forbid East Low *
+    """
+  expected = """
+    A study of 3 groups
+      sites       North South East
+      treatments  Placebo Low High
+      periods     spring
+      Effects are taken to add up, with no interaction or carry-over.
+      Note: the planned group on line 1 has a forbidden combination.
+
+    TANGLED: Low - Placebo
+      Together these changes would move it by +1, yet no group's average would move:
+        treatment  Low    +1
+        site       South  -1
+      Adding 1 group, of any size, would untangle it:
+        group South Placebo spring 30
+
+    TANGLED: High - Placebo
+      Together these changes would move it by +1, yet no group's average would move:
+        treatment  High  +1
+        site       East  -1
+      Adding 1 group, of any size, would untangle it:
+        group East Placebo spring 30
+
+    Adding 2 groups would untangle the 2 comparisons that have suggestions:
+      group South Placebo spring 30
+      group East Placebo spring 30
+
+    Separable: 0 of 2 comparisons.
+
+    """
+  expect_report(input, 1, expected)
+}

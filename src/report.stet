@@ -1,5 +1,6 @@
 // Puts a review into words.
 import unicode
+import ./batches { untangling_size }
 import ./evidence { Tangle, Weights }
 import ./fraction { Fraction }
 import ./planner
@@ -231,13 +232,17 @@ fn with_commas(count: i128) -> Text {
   }
 }
 
-// Lines to paste into the study. Each group is given the median of the planned sizes, cut to its
-// cap. A group only untangles if its combination is new, so none of that cap is used yet.
+// Lines to paste into the study. Each group is given the median of the planned sizes, in whole
+// batches and within its cap. A group only untangles if its combination is new, so none of that cap
+// is used yet. With no cap, it still has to be a size that a file can have.
 fn group_lines(plan: Study, cells: [Cell]) -> Text {
   median = plan.sizes().sorted()[plan.groups.size / 2]
-  cells
-    .map(cell => group_line(plan, cell, min(median, cap_on(plan.caps, cell) else median)))
-    .join("")
+  lines = cells.map(cell => {
+    cap = cap_on(plan.caps, cell) else Int.max_value()
+    group_line(plan, cell, untangling_size(median, plan.batch, cap))
+  })
+
+  lines.join("")
 }
 
 fn group_line(plan: Study, cell: Cell, size: Int) -> Text {

@@ -227,6 +227,29 @@ test "caps cut the sizes of untangling groups, and change nothing else" (
   expect report_on(trial.text() + caps.map(cap => cap.text()).join("")) == expected.join("")
 }
 
+test "a batch size rounds up the untangling groups, and changes nothing else" (
+  trial: Trial,
+  size: u8,
+) {
+  batch = Int(size) + 1
+  expected = report_on(trial.text()).lines().map(line => {
+    if printed_groups(line).is_empty() { return "{line}\n" }
+    (start, some(digits)) = line.cut_last(' ') else panic("a group ends with its size")
+    var patients = digits.to_int() else panic("a size is a number")
+    while patients % batch != 0 { patients += 1 }
+    "{start} {patients}\n"
+  })
+
+  expect report_on(trial.text() + "batch {batch}") == expected.join("")
+}
+
+test "an untangling group is rounded down if it would pass its cap, or the largest size" {
+  rest = "group S B 1 1\ncompare B - A\nbatch 10\n"
+  expect report_on("group N A 1 25\n{rest}cap * * * 29").contains("    group N B 1 20\n")
+  expect report_on("group N A 1 {Int.max_value()}\n{rest}")
+    .contains("    group N B 1 9223372036854775800\n")
+}
+
 // `changes` has the change to each effect that's named. "No group has …" stands for raising that
 // treatment by 1, and gives no movement.
 data PrintedTangle { changes: Map<Text, Int>, movement: Fraction? }
