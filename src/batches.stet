@@ -1,5 +1,5 @@
 // Rounds the sizes of suggested groups to whole batches. A cap always outranks a batch.
-import ./study { GroupSize }
+import ./study { GroupSize, Pattern, Study }
 
 pub fn rounded_down(patients: Int, batch: GroupSize) -> Int { patients - patients % batch }
 
@@ -7,6 +7,11 @@ pub fn rounded_down(patients: Int, batch: GroupSize) -> Int { patients - patient
 pub fn rounded_up(patients: GroupSize, batch: GroupSize, most: Int) -> GroupSize? {
   if patients > rounded_down(most, batch) { return none }
   GroupSize(patients.round_up(batch))
+}
+
+// The combinations whose caps are too small for even one batch.
+pub fn cramped(plan: Study) -> List<Pattern> {
+  plan.caps.filter(cap => cap.size < plan.batch).map(cap => cap.pattern)
 }
 
 // The size of an untangling group: `median` rounded up, or as many batches as the cap allows. If it

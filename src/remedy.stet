@@ -4,7 +4,7 @@ import ./effects { Table }
 import ./evidence {
   Tangle, Weights, check_hidden, check_tangle, check_weights, confounds, is_hidden_from, separates,
 }
-import ./search { Move }
+import ./search { Choices }
 import ./study { Ban, Cell, Comparison, Design, allowed_cells, avoids, is_forbidden, is_inside }
 import ./tangles
 import ./weights
@@ -61,15 +61,15 @@ pub spec fn is_good_advice(
   }
 }
 
-pub fn suggest(table: Table, bans: [Ban], moves: [Move], comparison: Comparison) -> Remedy {
+pub fn suggest(table: Table, bans: [Ban], choices: Choices, comparison: Comparison) -> Remedy {
   claim is_good_advice(table.design, bans, comparison, result)
 
-  if search.fewest(table.shortfall(comparison), moves, table.columns.width) is some(proposal) {
+  if choices.best(table.shortfall(comparison), table.columns.width) is some(proposal) {
     found = checked_weights(table, bans, comparison, proposal.cells)
     return :add(Addition { cells: proposal.cells, is_fewest: proposal.is_fewest, weights: found })
   }
 
-  with_everything = table.with_groups(moves.map(move => move.cell))
+  with_everything = table.with_groups(choices.moves.map(move => move.cell))
   tangle = tangles.find(with_everything, comparison).first() else panic("it's still tangled")
   if not check_hopeless(table.design, bans, comparison, tangle) {
     panic("every allowed group was tried")

@@ -5,7 +5,7 @@ import ./study_file
 fn remedy_for(plan: Study) -> Remedy {
   table = Table(plan.design())
   comparison = plan.questions[0].comparison
-  suggest(table, plan.bans, search.allowed_moves(table, plan.bans, [comparison]), comparison)
+  suggest(table, plan.bans, Choices(table, plan.bans, [], [comparison]), comparison)
 }
 
 // Writes the suggested groups as `short_study` reads them.

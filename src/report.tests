@@ -250,6 +250,47 @@ test "an untangling group is rounded down if it would pass its cap, or the large
     .contains("    group N B 1 9223372036854775800\n")
 }
 
+test "an untangling group goes where a batch fits, and is part of one only if there's no such place" {
+  study = "group N A 1 40\ngroup S B 1 40\ncompare B - A\nbatch 10\n"
+  expect report_on(study + "cap N * * 10").contains("it:\n    group N B 1 10\n\n")
+  expect report_on(study + "cap N * * 9").contains("it:\n    group S A 1 40\n\n")
+  expect report_on(study + "cap * * * 9").contains("it:\n    group N B 1 9\n\n")
+  expect report_on(study + "cap * * 1 9\nperiods 2")
+    .contains("it:\n    group N A 2 40\n    group N B 2 40\n\n")
+}
+
+test "untangling groups keep to their caps, and to whole batches if any such groups would do" (
+  trial: Trial,
+  caps: [SampleCap; 3],
+  size: u8,
+) {
+  batch = Int(size) + 1
+  text = trial.text() + caps.map(cap => cap.text()).join("")
+  unbatched = sections_of(report_on(text))
+  sections = sections_of(report_on(text + "batch {batch}"))
+  roomy = model_allowed(trial.bans()).filter(cell => (model_cap(caps, cell) else batch) >= batch)
+  for section in sections {
+    for line in pasteable_lines(section) {
+      cell = printed_groups(line)[0]
+      patients = line.words().list()[4].to_int() else panic("a size is a number")
+      expect 1 <= patients <= (model_cap(caps, cell) else patients)
+      expect (patients % batch == 0) == roomy.has(cell)
+    }
+  }
+
+  for index, comparison in trial.comparisons() {
+    added = printed_groups(sections[index])
+    usual = printed_groups(unbatched[index])
+    if usual.all(cell => roomy.has(cell))
+        or not model_separates(trial.cells() + roomy, comparison.contrast()) {
+      expect added == usual
+    } else {
+      expect added.all(cell => roomy.has(cell))
+      expect_useful_groups(trial, added, [comparison.contrast()])
+    }
+  }
+}
+
 // `changes` has the change to each effect that's named. "No group has …" stands for raising that
 // treatment by 1, and gives no movement.
 data PrintedTangle { changes: Map<Text, Int>, movement: Fraction? }

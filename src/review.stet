@@ -1,8 +1,9 @@
 // Works out everything that there is to say about a study. It's put into words by the report.
+import ./batches
 import ./effects { Table }
 import ./evidence { Tangle, Weights }
 import ./remedy { JointAddition, Remedy, helps_all, is_good_advice }
-import ./search { Move }
+import ./search { Choices }
 import ./standing { Standing, assess, is_earned }
 import ./study { Ban, Cell, Comparison, Design, Goal, Question, Study }
 import ./target_plan { TargetPlan, works }
@@ -88,9 +89,9 @@ pub fn Review.new(plan: Study) -> Review {
   table = Table(plan.design())
   precision = Precision(table, plan.sizes())
   comparisons = plan.questions.map(question => question.comparison)
-  moves = search.allowed_moves(table, plan.bans, comparisons)
+  choices = Choices(table, plan.bans, batches.cramped(plan), comparisons)
 
-  findings = plan.questions.map(question => examine(plan, table, precision, moves, question))
+  findings = plan.questions.map(question => examine(plan, table, precision, choices, question))
   Review {
     findings,
     joint: joint_addition(table, plan.bans, findings),
@@ -102,7 +103,7 @@ fn examine(
   plan: Study,
   table: Table,
   precision: Precision,
-  moves: [Move],
+  choices: Choices,
   question: Question,
 ) -> Finding {
   proved require table.design == plan.design()
@@ -118,7 +119,7 @@ fn examine(
   answer: Answer = match judge(table, precision, question.comparison) {
     :separable(found) => :separable(found)
     :tangled(tangles) =>
-      :tangled(tangles, remedy.suggest(table, plan.bans, moves, question.comparison))
+      :tangled(tangles, remedy.suggest(table, plan.bans, choices, question.comparison))
   }
 
   Finding { question, answer, standing }

@@ -3,7 +3,7 @@
 // combine to give its shortfall.
 import ./effects { Table }
 import ./elimination
-import ./study { Ban, Cell, Comparison, is_forbidden }
+import ./study { Ban, Cell, Comparison, Pattern, is_forbidden }
 import ./vector { Vector }
 
 pub data Move { cell: Cell, direction: Vector }
@@ -41,6 +41,27 @@ pub fn allowed_moves(table: Table, bans: [Ban], comparisons: [Comparison]) -> Li
   }
 
   moves
+}
+
+// `roomy` has the moves that avoid the `cramped` combinations too, if any are cramped.
+pub data Choices { moves: List<Move>, cramped: List<Pattern> = [], roomy: List<Move> = [] }
+
+pub fn Choices.new(
+  table: Table,
+  bans: [Ban],
+  cramped: [Pattern],
+  comparisons: [Comparison],
+) -> Choices {
+  moves = allowed_moves(table, bans, comparisons)
+  if cramped.is_empty() { return Choices { moves } }
+  Choices { moves, cramped, roomy: allowed_moves(table, bans + cramped, comparisons) }
+}
+
+// The fewest groups, unless one of those is cramped and there's a list in which none is.
+pub fn Choices.best(self, shortfall: Vector, width: Size) -> Proposal? {
+  found = try fewest(shortfall, @moves, width)
+  if not found.cells.any(cell => is_forbidden(@cramped, cell)) { return found }
+  fewest(shortfall, @roomy, width) else found
 }
 
 // Keeps the first of the moves that bring the same information, and none that bring nothing.
