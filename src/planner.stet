@@ -1,4 +1,5 @@
 // Searches for few patients to add, so that some goals are met.
+import ./batches
 import ./effects { Table }
 import ./problem { Problem }
 import ./relaxation { Relaxed }
@@ -22,9 +23,14 @@ fn Branch.lower_bound(self) -> F64 { F64(total(@forced)) + @relaxed.lower_bound 
 
 // `table` is for the planned groups, which meet none of the goals.
 pub fn search(table: Table, problem: Problem, effort: Int = default_effort) -> Proposal {
+  found = by_patients(table, Problem { ..problem, batch: 1 }, effort)
+  if problem.batch == 1 { return found }
+  Proposal { ..found, added: in_order(by_batches(table, problem, found.added)) }
+}
+
+fn by_patients(table: Table, problem: Problem, effort: Int) -> Proposal {
   relaxed = relaxation.solve(problem)
-  var best = whole_patients(problem, relaxed)
-  if best_single(table, problem) is some(single) and single.size <= total(best) { best = [single] }
+  var best = or_single(table, problem, whole_patients(problem, relaxed))
 
   // The rounded plan is always near the fewest. A single group that takes its place has a smaller
   // allowance, so it may not be. This branches until it's shown to be, or a smaller plan is.
@@ -45,6 +51,19 @@ pub fn search(table: Table, problem: Problem, effort: Int = default_effort) -> P
   }
 
   Proposal { added: in_order(best), is_near_fewest: true }
+}
+
+// Rounds up each line of a plan that has the room, and then leaves out the batches that aren't
+// needed, beginning with the lines that gained the most.
+fn by_batches(table: Table, problem: Problem, unbatched: [Cohort]) -> List<Cohort> {
+  room = Map.of(problem.room, space => (space.cell, space.size))
+  lines = unbatched.reversed().sorted_by(line => -(-line.size).floor_mod(problem.batch))
+  rounded = lines.map(line => {
+    most = room.get(line.cell) else panic("a plan keeps within the room")
+    Cohort { ..line, size: batches.rounded_up(line.size, problem.batch, most) else line.size }
+  })
+
+  or_single(table, problem, trimmed(problem, rounded))
 }
 
 // Splits on the size that's furthest from a whole number, into the plans with fewer patients there
@@ -90,7 +109,16 @@ fn merged(cohorts: [Cohort]) -> List<Cohort> {
   sizes.map((cell, size) => Cohort { cell, size })
 }
 
-// Returns the smallest group that would do by itself, and the first of those that tie.
+fn or_single(table: Table, problem: Problem, take cohorts: List<Cohort>) -> List<Cohort> {
+  if best_single(table, problem) is some(single) and single.size <= total(cohorts) {
+    return [single]
+  }
+
+  cohorts
+}
+
+// Returns the smallest group of whole batches that would do by itself, and the first of those that
+// tie.
 fn best_single(table: Table, problem: Problem) -> Cohort? {
   [shortfall] =
     Set.of(problem.goals.map(goal => table.shortfall(goal.comparison))).keys() else return none
@@ -100,7 +128,9 @@ fn best_single(table: Table, problem: Problem) -> Cohort? {
     // A group that brings any other new information spends all of its patients on that.
     if table.echelon.reduce(table.columns.row(space.cell)) != shortfall { continue }
     most = if best is some(found) { min(space.size, found.size - 1) } else { space.size }
-    if margins.needed(space.cell, most) is some(size) { best = Cohort { cell: space.cell, size } }
+    needed = margins.needed(space.cell, most) else continue
+    size = batches.rounded_up(needed, problem.batch, most) else continue
+    best = Cohort { cell: space.cell, size }
   }
 
   best
@@ -141,20 +171,21 @@ fn rounded_up(problem: Problem, sizes: [F64]) -> List<Cohort> {
   })
 }
 
-// Leaves out patients until none can be, beginning with the first cohort. Leaving out others never
-// makes a patient less needed, so one pass is enough.
+// Leaves out batches until none can be, beginning with the first cohort. Leaving out others never
+// makes a batch less needed, so one pass is enough.
 fn trimmed(problem: Problem, take cohorts: List<Cohort>) -> List<Cohort> {
   var margins = problem.margins_with(cohorts), at = 0
   while at < cohorts.size {
-    surplus = margins.surplus(cohorts[at])
-    if GroupSize.of(cohorts[at].size - surplus) is some(left) {
-      cohorts[at].size = left
+    size = cohorts[at].size
+    if GroupSize.of(size - margins.surplus(cohorts[at])) is some(needed) {
+      cohorts[at].size = batches.rounded_up(needed, problem.batch, size) else size
       at += 1
+      if cohorts[at - 1].size == size { continue }
     } else {
       cohorts.remove_range(at, end_of_needless(problem, cohorts, at))
     }
 
-    if surplus > 0 { margins = problem.margins_with(cohorts) }
+    margins = problem.margins_with(cohorts)
   }
 
   cohorts

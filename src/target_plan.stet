@@ -34,6 +34,7 @@ pub fn TargetPlan.new(plan: Study, table: Table, goals: [Goal]) -> TargetPlan {
     planned: planned.cohorts,
     room: room.filling(plan),
     goals,
+    batch: plan.batch,
   }
 
   Proposal { added, is_near_fewest } = planner.search(table, problem)

@@ -115,3 +115,97 @@ test "a total has commas, even if it's more than one group could hold" {
       group N B 1 {half - 1}
     """
 }
+
+// Small batches leave lines of many, and large ones often don't fit under a cap.
+data SampleBatch { size: u8, is_small: Bool }
+
+fn SampleBatch.patients(self) -> Int {
+  2 + if @is_small { Int(@size) % 11 } else { Int(@size) }
+}
+
+fn SampleBatch.text(self) -> Text { "batch {@patients()}\n" }
+
+fn total_of(cohorts: [Cohort]) -> Int { cohorts.sum(cohort => cohort.size) }
+
+fn room_for(study: TargetTrial, cohort: Cohort) -> Int {
+  study.filling().filter(space => space.cell == cohort.cell).sum(space => space.size)
+}
+
+fn without_suggestions(report: Str) -> List<Str> {
+  report.lines().filter(line => {
+    not line.trim().starts_with("group ") and not line.trim().starts_with("Adding ")
+  })
+}
+
+test "a batch size changes only the suggestions, and a batch of 1 changes nothing" (
+  study: TargetTrial,
+  batch: SampleBatch,
+) {
+  usual = report_on(study.text())
+  expect report_on(study.text() + "batch 1") == usual
+  expect without_suggestions(report_on(study.text() + batch.text())) == without_suggestions(usual)
+}
+
+test "a plan in batches meets its targets within the caps, and no batch could be left out" (
+  study: TargetTrial,
+  batch: SampleBatch,
+) {
+  report = report_on(study.text() + batch.text())
+  missed = missed_in(study, report)
+  expect (plan_in(report) is none) == missed.is_empty()
+  plan = plan_in(report) else return
+  added = printed_cohorts(plan)
+  expect plan.starts_with("Adding {total_of(added).with_noun("patient")} would")
+  expect Set.of(added.map(cohort => cohort.cell)).size == added.size
+  expect missed.all(target => target.may_be_met(study.trial.cohorts() + added))
+  names = study_file.read(study.text()).names
+  expect added.map(cohort => place_of(names, cohort.cell)).is_sorted()
+
+  for index, cohort in added {
+    room = room_for(study, cohort)
+    expect cohort.size <= room
+    expect cohort.size % batch.patients() == 0 or cohort.size.round_up(batch.patients()) > room
+
+    var fewer = study.trial.cohorts() + added[..index] + added[index + 1..]
+    if GroupSize.of(cohort.size - batch.patients()) is some(size) {
+      fewer.push(Cohort { ..cohort, size })
+    }
+
+    expect missed.any(target => target.may_be_unmet(fewer))
+  }
+}
+
+test "a plan in batches is no larger than the usual one rounded up, or than one group" (
+  study: TargetTrial,
+  sample: SampleBatch,
+) {
+  batch = sample.patients()
+  report = report_on(study.text() + sample.text())
+  added = printed_cohorts(plan_in(report) else return)
+  usual = printed_cohorts(plan_in(report_on(study.text())) else panic("a target is missed"))
+  rounded = usual.map(cohort => Cohort { ..cohort, size: cohort.size.round_up(batch) })
+  if rounded.all(cohort => cohort.size <= room_for(study, cohort)) {
+    expect total_of(added) <= total_of(rounded)
+  }
+
+  // Only a later group may tie with a plan of one group.
+  names = study_file.read(study.text()).names
+  var may_tie = false
+  for space in study.filling().sorted_by(space => place_of(names, space.cell)) {
+    may_tie = may_tie or (added is [only] and only.cell == space.cell)
+    most = min(total_of(added) - if may_tie { 1 } else { 0 }, space.size)
+    size = GroupSize.of(most / batch * batch) else continue
+    amended = study.trial.cohorts() + [Cohort { ..space, size }]
+    expect missed_in(study, report).any(target => target.may_be_unmet(amended))
+  }
+}
+
+test "a target that only part of a batch can meet is still missed, and gets a plan within the caps" {
+  study = "group N A 1 40\ngroup N B 1 40\ntarget 0.2 B - A\ncap * * * 55\n"
+  report = report_on(study + "batch {each(8, 25, Int.max_value())}")
+  expect verdicts_in(report) == ["missed."] and report == report_on(study)
+
+  // The line that has the room is still rounded up.
+  expect plan_in(report_on("group N A 1 2\ngroup N B 1 2\ntarget 0.5 B - A\ncap * A * 8\nbatch 10"))
+    == "Adding 16 patients would meet every missed target:\n  group N A 1 6\n  group N B 1 10"
+}
