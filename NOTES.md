@@ -7,8 +7,8 @@ the cap wins, and we keep to whole batches wherever that's still possible.
   even one batch fits, we suggest groups that have room for one instead, even if it takes more of them.
   If there are none, the group keeps the size that it would have with no `batch` line.
 - **What if the plan can't be rounded up within the caps?** We add whole batches elsewhere. That can take
-  more patients than rounding up would have, sometimes far more. We only accept that once a search has
-  ruled out a plan within that total, or has gone on for about a second.
+  more patients than rounding up would have, sometimes far more. We first search briefly for a plan
+  within that total.
 - **What if a target can only be met with part of a batch?** It's still missed, by rule 11, and still gets
   a plan. The lines that can't be rounded up may then have part of a batch. The report's wording is
   unchanged, so it doesn't point them out. Should it?

@@ -1,12 +1,19 @@
 // Rounds the sizes of suggested groups to whole batches. A cap always outranks a batch.
-import ./study { GroupSize, Pattern, Study }
+import ./study { Cohort, GroupSize, Pattern, Study }
 
-pub fn rounded_down(patients: Int, batch: GroupSize) -> Int { patients - patients % batch }
+fn rounded_down(patients: Int, batch: GroupSize) -> Int { patients - patients % batch }
 
 // Returns none if that would be more than `most`.
 pub fn rounded_up(patients: GroupSize, batch: GroupSize, most: Int) -> GroupSize? {
   if patients > rounded_down(most, batch) { return none }
   GroupSize(patients.round_up(batch))
+}
+
+// Rounds each cohort down, and leaves out those that have less than a batch.
+pub fn whole_batches(cohorts: [Cohort], batch: GroupSize) -> List<Cohort> {
+  cohorts.filter_map(cohort => {
+    Cohort { ..cohort, size: try GroupSize.of(rounded_down(cohort.size, batch)) }
+  })
 }
 
 // The combinations whose caps are too small for even one batch.

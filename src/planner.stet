@@ -1,5 +1,5 @@
 // Searches for few patients to add, so that some goals are met.
-import ./batches
+import ./batches { whole_batches }
 import ./effects { Table }
 import ./problem { Problem }
 import ./relaxation { Relaxed }
@@ -25,18 +25,72 @@ fn Branch.lower_bound(self) -> F64 { F64(total(@forced)) + @relaxed.lower_bound 
 pub fn search(table: Table, problem: Problem, effort: Int = default_effort) -> Proposal {
   found = by_patients(table, Problem { ..problem, batch: 1 }, effort)
   if problem.batch == 1 { return found }
-  Proposal { ..found, added: in_order(by_batches(table, problem, found.added)) }
+  Proposal { ..found, added: in_order(by_batches(table, problem, found.added, effort / 4)) }
 }
 
 fn by_patients(table: Table, problem: Problem, effort: Int) -> Proposal {
   relaxed = relaxation.solve(problem)
-  var best = or_single(table, problem, whole_patients(problem, relaxed))
+  best = or_single(table, problem, whole_patients(problem, relaxed))
 
   // The rounded plan is always near the fewest. A single group that takes its place has a smaller
   // allowance, so it may not be. This branches until it's shown to be, or a smaller plan is.
+  improved(problem, relaxed, best, effort, (cohorts, bound) => is_near(cohorts, bound))
+}
+
+// Rounds up each line of a plan, and then leaves out the batches that aren't needed, beginning with
+// the lines that gained the most.
+fn by_batches(table: Table, problem: Problem, unbatched: [Cohort], effort: Int) -> List<Cohort> {
+  batch = problem.batch
+  room = sizes_of(problem.room)
+  lines = unbatched.reversed().sorted_by(line => -(-line.size).floor_mod(batch))
+  rounded = lines.map(line => {
+    most = room.get(line.cell) else panic("a plan keeps within the room")
+    Cohort { ..line, size: batches.rounded_up(line.size, batch, most) else line.size }
+  })
+
+  fitting = whole_batches(rounded, batch)
+  if fitting == rounded { return or_single(table, problem, trimmed(problem, rounded)) }
+
+  // Some line has no room to be rounded up. It's rounded down, if whole batches elsewhere can make
+  // up for that.
+  whole = Problem { ..problem, room: whole_batches(problem.room, batch) }
+  if not whole.is_met_by(whole.room) { return trimmed(problem, rounded) }
+  best = or_single(table, whole, trimmed(whole, topped_up(whole, fitting)))
+
+  // That can take more patients than rounding up would have. If so, this branches until a plan
+  // doesn't, or it's shown that they all do.
+  allowed = lines.sum(line => i128(line.size.ceil_div(batch)) * i128(batch))
+  if total(best) <= allowed { return best }
+  found = improved(whole, relaxation.solve(whole), best, effort, (cohorts, bound) => {
+    total(cohorts) <= allowed or bound * (1.0 - 1e-9) > F64(allowed)
+  })
+
+  found.added
+}
+
+// Returns `start` with what else it takes to meet the goals.
+fn topped_up(problem: Problem, take start: List<Cohort>) -> List<Cohort> {
+  if problem.is_met_by(start) { return start }
+  taken = sizes_of(start)
+  room = problem.room.filter_map(space => {
+    Cohort { ..space, size: try GroupSize.of(space.size - (taken.get(space.cell) else 0)) }
+  })
+
+  rest = Problem { ..problem, planned: problem.planned + start, room }
+  merged(start + whole_patients(rest, relaxation.solve(rest)))
+}
+
+// Branches until the best plan so far `is_settled`, given a lower bound on those left to try.
+fn improved(
+  problem: Problem,
+  relaxed: Relaxed,
+  take best: List<Cohort>,
+  effort: Int,
+  is_settled: fn([Cohort], F64) -> Bool,
+) -> Proposal {
   var open: List<Branch> = [Branch { forced: [], problem, relaxed }], effort_left = effort
   while open.find_min_by(branch => branch.lower_bound()) is some(weakest)
-      and not is_near(best, open[weakest].lower_bound()) {
+      and not is_settled(best, open[weakest].lower_bound()) {
     effort_left -= 2 * problem.room.size
     if effort_left < 0 {
       return Proposal { added: in_order(best), is_near_fewest: false }
@@ -46,40 +100,28 @@ fn by_patients(table: Table, problem: Problem, effort: Int) -> Proposal {
       found =
         trimmed(problem, merged(whole_patients(branch.problem, branch.relaxed) + branch.forced))
       if total(found) < total(best) { best = found }
-      open.push(branch)
+      if not branch.problem.room.is_empty() { open.push(branch) }
     }
   }
 
   Proposal { added: in_order(best), is_near_fewest: true }
 }
 
-// Rounds up each line of a plan that has the room, and then leaves out the batches that aren't
-// needed, beginning with the lines that gained the most.
-fn by_batches(table: Table, problem: Problem, unbatched: [Cohort]) -> List<Cohort> {
-  room = Map.of(problem.room, space => (space.cell, space.size))
-  lines = unbatched.reversed().sorted_by(line => -(-line.size).floor_mod(problem.batch))
-  rounded = lines.map(line => {
-    most = room.get(line.cell) else panic("a plan keeps within the room")
-    Cohort { ..line, size: batches.rounded_up(line.size, problem.batch, most) else line.size }
-  })
-
-  or_single(table, problem, trimmed(problem, rounded))
-}
-
-// Splits on the size that's furthest from a whole number, into the plans with fewer patients there
-// and those with more. The first kind may have none that meet the goals.
+// Splits on the size that's furthest from a whole number of batches, into the plans with fewer
+// patients there and those with more. The first kind may have none that meet the goals.
 fn Branch.split(self) -> List<Branch> {
-  sizes = @relaxed.sizes
+  batch = @problem.batch
+  sizes = @relaxed.sizes.map(size => size / F64(batch))
   index = sizes.find_max_by(size => (size - size.round()).abs())
     else panic("a branch with no room is settled")
   space = @problem.room[index]
-  cut = sizes[index].to_int_clamped(0, space.size - 1)
-  raised = [Cohort { ..space, size: cut + 1 }]
+  cut = sizes[index].to_int_clamped(0, space.size / batch - 1) * batch
+  raised = [Cohort { ..space, size: cut + batch }]
   fewer = Problem { ..@problem, room: resized(@problem.room, index, cut) }
   more = Problem {
     ..@problem,
     planned: @problem.planned + raised,
-    room: resized(@problem.room, index, space.size - cut - 1),
+    room: resized(@problem.room, index, space.size - cut - batch),
   }
 
   var branches: List<Branch> = [
@@ -104,9 +146,13 @@ fn resized(take cohorts: List<Cohort>, index: Size, patients: Int) -> List<Cohor
 }
 
 fn merged(cohorts: [Cohort]) -> List<Cohort> {
+  sizes_of(cohorts).map((cell, size) => Cohort { cell, size })
+}
+
+fn sizes_of(cohorts: [Cohort]) -> Map<Cell, Int> {
   var sizes = Map<Cell, Int>()
   for cohort in cohorts { sizes.get_or_insert(cohort.cell, 0) += cohort.size }
-  sizes.map((cell, size) => Cohort { cell, size })
+  sizes
 }
 
 fn or_single(table: Table, problem: Problem, take cohorts: List<Cohort>) -> List<Cohort> {
@@ -136,23 +182,24 @@ fn best_single(table: Table, problem: Problem) -> Cohort? {
   best
 }
 
-// The total is at most 10% above the fewest, plus one for each group. The fewest is a whole number,
-// so the bound is rounded up, after allowing for its own rounding errors. It's at least 2, since a
-// single patient who would do is always found, and is the plan.
-fn is_near(cohorts: [Cohort], lower_bound: F64) -> Bool {
+// The total is at most 10% above the fewest, plus a batch for each group. The fewest is a whole
+// number, so the bound is rounded up, after allowing for its own rounding errors. It's at least 2,
+// since a single patient who would do is always found, and is the plan.
+fn is_near(cohorts: [Cohort], lower_bound: F64, batch: GroupSize = 1) -> Bool {
   fewest = max((lower_bound * (1.0 - 1e-9)).ceil(), 2.0)
-  F64(total(cohorts) - cohorts.size) * 10.0 <= fewest * 11.0
+  F64(total(cohorts) - i128(cohorts.size) * i128(batch)) * 10.0 <= fewest * 11.0
 }
 
+// The problem's room has to be in whole batches, and the result then is too.
 fn whole_patients(problem: Problem, relaxed: Relaxed) -> List<Cohort> {
   gathered = rounded_up(problem, relaxed.gathered)
   if problem.is_met_by(gathered) {
     found = trimmed(problem, gathered)
-    if is_near(found, relaxed.lower_bound) { return found }
+    if is_near(found, relaxed.lower_bound, problem.batch) { return found }
   }
 
-  // Rounding up adds less than one patient for each group, and trimming takes at least one patient
-  // with each group that it takes. So the total stays below that of `sizes` plus one for each
+  // Rounding up adds less than one batch for each group, and trimming takes at least one batch
+  // with each group that it takes. So the total stays below that of `sizes` plus a batch for each
   // group.
   trimmed(problem, rounded_up(problem, relaxed.sizes))
 }
@@ -164,10 +211,8 @@ fn rounded_up(problem: Problem, sizes: [F64]) -> List<Cohort> {
   smallest_first.map(index => {
     space = problem.room[index]
     if sizes[index] >= F64(space.size) { return space }
-    Cohort {
-      ..space,
-      size: sizes[index].ceil().to_int(1, space.size) else panic("it's in the room"),
-    }
+    patients = sizes[index].ceil().to_int(1, space.size) else panic("it's in the room")
+    Cohort { ..space, size: patients.round_up(problem.batch) }
   })
 }
 

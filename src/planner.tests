@@ -66,7 +66,8 @@ fn proposal_for(text: Str, effort: Int) -> Proposal {
   table = Table(plan.design())
   goals = plan.questions.filter_map(question => question.goal())
   planned = plan.enrollment().cohorts
-  search(table, Problem { columns: table.columns, planned, room: filling(plan), goals }, effort)
+  room = filling(plan)
+  search(table, Problem { columns: table.columns, planned, room, goals, batch: plan.batch }, effort)
 }
 
 fn expect_near_fewest(text: Str, fewest: Int) {
@@ -128,4 +129,31 @@ test "one group is the plan once every much smaller plan is ruled out" {
 test "a search that runs out of effort says so" {
   found = proposal_for(overlapping_targets(), 0)
   expect not found.is_near_fewest and found.added.map(cohort => cohort.size) == [4]
+}
+
+fn sizes_in(text: Str) -> List<GroupSize> { search_in(text).map(cohort => cohort.size) }
+
+test "a line that can't be rounded up within its cap is rounded down, and others make up for it" {
+  study = "group N A 1 35\ngroup N B 1 20\ntarget 0.2 B - A\ncap * A * 50\n"
+  expect sizes_in(study) == [14, 32]
+  expect sizes_in(study + "batch 10") == [10, 40]
+
+  // Rounding up would give 16 + 32, but no batch fits A, and B alone needs 68.
+  expect sizes_in(study + "batch 16") == [80]
+}
+
+test "if making up for a cap takes more than rounding up would, a plan that doesn't is found" {
+  study = """
+    sites N S
+    treatments A
+    group E B 1 6
+    target 0.26 B - A
+    cap N A 1 49
+    cap S B 1 32
+    cap E A 1 13
+
+    """
+  expect sizes_in(study).map(size => size.round_up(25)).sum() == 75
+  expect total(proposal_for(study + "batch 25", 0).added) == 100
+  expect total(search_in(study + "batch 25")) == 75
 }

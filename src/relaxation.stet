@@ -41,7 +41,11 @@ pub fn solve(problem: Problem) -> Relaxed {
   _ = descent.run(500, rough_tolerance, sizes => rough.slopes(sizes))
   lower_bound = descent.run(10_000, tolerance, sizes => slopes.exact(problem, sizes))
     else panic("the descent converges")
-  Relaxed { sizes: descent.sizes, gathered: descent.gathered(rough), lower_bound }
+
+  // Gathering takes most of the time. A problem in batches only mends a plan that's gathered
+  // already.
+  steps = if problem.batch == 1 { 600 } else { 60 }
+  Relaxed { sizes: descent.sizes, gathered: descent.gathered(rough, steps), lower_bound }
 }
 
 // Stops at sizes that meet the goals and are close to a lower bound, and returns that bound.
@@ -65,8 +69,7 @@ fn Descent.run(edit self, steps: Int, closeness: F64, slopes_at: fn([F64]) -> Li
 // plan of hundreds of tiny groups. This goes on with a charge for each group, which its patients
 // share, so that large groups grow and small ones fade. It returns the sizes that round up the
 // best. The constants here only affect how neat the plan is, and were found by trial.
-fn Descent.gathered(take self, rough: RoughFit) -> List<F64> {
-  steps = 600
+fn Descent.gathered(take self, rough: RoughFit, steps: Int) -> List<F64> {
   var best = @sizes, charge = 0.03
   growth = (max(@sizes.sum() * 0.1, 1.0) / charge).pow(1.0 / F64(steps))
   for _ in 0..steps {

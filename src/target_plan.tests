@@ -161,6 +161,15 @@ test "a plan in batches meets its targets within the caps, and no batch could be
   names = study_file.read(study.text()).names
   expect added.map(cohort => place_of(names, cohort.cell)).is_sorted()
 
+  // Part of a batch is a last resort.
+  if added.any(cohort => cohort.size % batch.patients() != 0) {
+    whole = study.filling().filter_map(space => {
+      Cohort { ..space, size: try GroupSize.of(space.size / batch.patients() * batch.patients()) }
+    })
+
+    expect missed.any(target => target.may_be_unmet(study.trial.cohorts() + whole))
+  }
+
   for index, cohort in added {
     room = room_for(study, cohort)
     expect cohort.size <= room
@@ -208,4 +217,18 @@ test "a target that only part of a batch can meet is still missed, and gets a pl
   // The line that has the room is still rounded up.
   expect plan_in(report_on("group N A 1 2\ngroup N B 1 2\ntarget 0.5 B - A\ncap * A * 8\nbatch 10"))
     == "Adding 16 patients would meet every missed target:\n  group N A 1 6\n  group N B 1 10"
+}
+
+test "rounding up passes neither the cap of 100,000 nor the largest size" {
+  study = "group N A 1 1\ngroup N B 1 1\n"
+  expect plan_in(report_on(study + "target 0.2 B - A\nbatch 100000"))
+    == plan_in(report_on(study + "target 0.2 B - A"))
+
+  most = Int.max_value()
+  expect plan_in(report_on(study + "target 1/2000000000 B - A\ncap * * * {most}\nbatch {most - 1}"))
+    == """
+      Adding 18,446,744,073,709,551,612 patients would meet every missed target:
+        group N A 1 {most - 1}
+        group N B 1 {most - 1}
+      """
 }

@@ -10,6 +10,19 @@ each_combination() {
   "
 }
 
+# Plans the study $1 again in batches of $2, and expects whole batches that meet every target, and
+# no more patients than rounding up the last plan would give.
+expect_batches() {
+  allowed=$(awk "{ total += int((\$5 + $2 - 1) / $2) * $2 } END { print total }" plan)
+  code=0
+  { cat "$1"; echo "batch $2"; } | timeout 10 "$PROGRAM" - > report || code=$?
+  [ "$code" = 1 ] || { echo "$1 in batches: expected exit code 1, but got $code"; exit 1; }
+  grep '^  group ' report > batches
+  awk "\$5 % $2 { wrong = 1 } { total += \$5 } END { exit wrong || total > $allowed }" batches ||
+    { echo "$1: expected whole batches of $2, and at most $allowed patients"; exit 1; }
+  cat "$1" batches | "$PROGRAM" - > report || { echo "$1: the batches aren't enough"; exit 1; }
+}
+
 # Gives the study $1 the targets $2 to $4, each against T0, and expects a plan that meets them all.
 expect_plan() {
   printf 'target %s T1 - T0\ntarget %s T2 - T0\ntarget %s T3 - T0\n' "$2" "$3" "$4" >> "$1"
@@ -24,6 +37,7 @@ expect_plan() {
 # A stepped wedge with uneven sizes.
 each_combination 'if (t == int((p + 6 - s % 7) / 5)) group(5 + (s * 37 + p * p * 11) % 59)' > wedge
 expect_plan wedge 0.01 0.012 0.015
+expect_batches wedge 25
 
 # Each site keeps to one treatment, so every target is tangled, and each combination has its own cap.
 each_combination '
@@ -31,6 +45,7 @@ each_combination '
   print "cap", "S" s, "T" t, "P" p, 1 + (s * 7 + p * 13 + t * 29) % 31
 ' > clusters
 expect_plan clusters 0.02 0.03 0.025
+expect_batches clusters 10
 
 # Every combination is as good as any other. The control needs the most patients, and it saves
 # patients to spread those over many sites, but not over all 2,400 combinations.
