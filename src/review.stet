@@ -61,7 +61,8 @@ pub spec fn is_missed(finding: Finding, goal: Goal) -> Bool {
   finding.standing is :missed(_) and finding.question.goal() == goal
 }
 
-// There's a plan exactly when a target is missed. It breaks no cap or ban, and meets each of those.
+// There's a plan exactly when a target is missed. It breaks no cap or ban, is in batches as far as
+// the caps allow, and meets each of those.
 pub spec fn is_sound_plan(plan: Study, findings: [Finding], target_plan: TargetPlan?) -> Bool {
   match target_plan {
     none => every finding in findings { finding.standing is not :missed(_) }

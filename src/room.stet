@@ -27,6 +27,14 @@ pub spec fn is_allowed(plan: Study, added: [Cohort]) -> Bool {
   every cohort in added { has_room(plan, cohort.cell, patients_in(added, cohort.cell)) }
 }
 
+// Each of these is whole batches, unless its combination has no room to finish the last one.
+pub spec fn is_in_batches(plan: Study, added: [Cohort]) -> Bool {
+  every cohort in added {
+    part = cohort.size % plan.batch
+    part == 0 or not has_room(plan, cohort.cell, cohort.size - part + plan.batch)
+  }
+}
+
 // After adding these, no combination could take another patient.
 pub spec fn leaves_no_room(plan: Study, added: [Cohort]) -> Bool {
   every cell: Cell { not has_room(plan, cell, patients_in(added, cell) + 1) }
@@ -73,6 +81,16 @@ pub fn check_allowed(plan: Study, added: [Cohort]) -> Bool {
       and cell.period < counts.period
       and not is_forbidden(plan.bans, cell)
       and (wanted.get(cell) else 0) <= room_in(plan.caps, planned, cell)
+  })
+}
+
+pub fn check_batches(plan: Study, added: [Cohort]) -> Bool {
+  claim if result { is_in_batches(plan, added) }
+
+  planned = totals(plan.enrollment().cohorts)
+  added.all(cohort => {
+    part = cohort.size % plan.batch
+    part == 0 or room_in(plan.caps, planned, cohort.cell) - cohort.size < plan.batch - part
   })
 }
 

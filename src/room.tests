@@ -39,3 +39,11 @@ test "the filling is the model's, and the check refuses one patient more" (
     expect not check_allowed(plan, found + [Cohort { cell, size: 1 }])
   }
 }
+
+test "the check allows part of a batch only where there's no room to finish it" {
+  plan = short_study("NA1 NB1", "compare B - A\ncap * A * 30\ncap * B * 29\nbatch 10")
+  (a, b) = (Cell { site: 0, treatment: 0, period: 0 }, Cell { site: 0, treatment: 1, period: 0 })
+  expect check_batches(plan, [Cohort { cell: a, size: 20 }, Cohort { cell: b, size: 11 }])
+  expect not check_batches(plan, [Cohort { cell: a, size: 11 }])
+  expect not check_batches(plan, [Cohort { cell: b, size: 9 }])
+}

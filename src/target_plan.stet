@@ -3,7 +3,7 @@ import ./effects { Table }
 import ./evidence { Weights }
 import ./planner { Proposal }
 import ./problem { Problem }
-import ./room { check_allowed, is_allowed }
+import ./room { check_allowed, check_batches, is_allowed, is_in_batches }
 import ./study { Cohort, Enrollment, Goal, Study }
 import ./target_evidence { check_meets, meets }
 import ./weights { Precision }
@@ -18,6 +18,7 @@ pub data TargetPlan {
 
 pub spec fn works(plan: Study, proposal: TargetPlan) -> Bool {
   is_allowed(plan, proposal.added)
+    and is_in_batches(plan, proposal.added)
     and proposal.weights.size == proposal.goals.size
     and every index, goal in proposal.goals {
       meets(plan.enrollment().with_cohorts(proposal.added), goal, proposal.weights[index])
@@ -39,6 +40,7 @@ pub fn TargetPlan.new(plan: Study, table: Table, goals: [Goal]) -> TargetPlan {
 
   Proposal { added, is_near_fewest } = planner.search(table, problem)
   if not check_allowed(plan, added) { panic("the search keeps within the room") }
+  if not check_batches(plan, added) { panic("the search rounds up where there's room") }
 
   amended = planned.with_cohorts(added)
   amended_table = Table(amended.design())
