@@ -236,7 +236,7 @@ proof fn same_room(renaming: Renaming, from: Study, to: Study, cell: Cell, added
 
   prove every cap in from.caps { applies(new_cap(renaming, cap), moved) == applies(cap, cell) }
 
-  prove avoids(to.bans, moved)
+  prove avoids(to.bans, moved)  // The bans move with the combination, as the caps do.
   prove every cap in from.caps { to.caps.has(new_cap(renaming, cap)) }
 }
 

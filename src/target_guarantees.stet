@@ -241,6 +241,8 @@ proof fn the_bounds_clash(
   // movement.
   cancel(square(shift * below), signal * square(above * weight_scale), product)
   scale_both(square(shift * below), signal * square(above * weight_scale), square(comparison_scale))
+
+  // Both sides now have the weights' denominator squared as a factor.
   cancel(square(movement * below), signal * square(above * comparison_scale), square(weight_scale))
 }
 
