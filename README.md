@@ -69,6 +69,7 @@ suggested line into the file, or forbid it to see another.
 | `target 0.2 High - Placebo` | A comparison whose standard error must also be at most 0.2 times one patient's standard deviation. The number is a whole number, decimal or fraction above 0. |
 | `forbid SITE TREATMENT PERIOD` | A combination never to suggest. `*` stands for any. |
 | `cap SITE TREATMENT PERIOD SIZE` | No suggestion takes a matching combination above SIZE patients, counting those planned. `*` stands for any. Each combination is counted alone, and the smallest matching cap applies. |
+| `batch 10` | Suggestions add patients in whole batches of this size. A file may have one such line. |
 | `sites East West` | Spare sites, which have no group yet but may be suggested. `treatments` and `periods` do the same. |
 
 Lines can come in any order, and a `#` at the start of a word begins a comment. Put a name that has
@@ -82,9 +83,10 @@ misspelling is caught.
 - **Weights** are exact as printed. Their variance is within 0.1% of the least possible. That, and
   the standard error, assume independent patients who all vary alike. Sizes never change what's
   separable.
-- **Suggestions** for a comparison are the fewest groups that would do. If the search for a list of
-  three or more runs long, it stops and says that a shorter list may exist. With several tangled
-  comparisons there's also one list for them all, which has no needless group but may not be the shortest.
+- **Suggestions** for a comparison are the fewest groups that would do, unless a cap leaves one of them
+  no room for a batch. If the search for a list of three or more runs long, it stops and says that a
+  shorter list may exist. With several tangled comparisons there's also one list for them all, which has
+  no needless group but may not be the shortest.
 
 A study of 100 sites and 12 periods takes a twentieth of a second, and one of 500 sites and 50 periods
 about 4 seconds. One with 400 sites, 100 periods and 100 treatments takes over a minute.
@@ -130,6 +132,39 @@ A plan for 50 sites, 12 periods, 4 treatments and 3 targets takes about a second
 a thousand that were tried took 4. With 100 sites and 24 periods it can take 6 seconds, and with 200 about
 a minute. A target that isn't met takes a look at every combination.
 
+## Batches
+
+    group North Placebo spring 40
+    group North Low     spring 45
+    target 0.2 Low - Placebo
+    batch 20
+
+gives the plan
+
+    Adding 20 patients would meet every missed target:
+      group North Placebo spring 20
+
+Without the `batch` line it adds to both groups, so rounding up by hand would take 40.
+
+Only what's added is counted in batches. Planned groups may have any size, and the batch size never
+changes a verdict, a weight, a standard error or the exit code. `batch 1` changes nothing.
+
+An untangling group's size is rounded up to whole batches. The plan's three rules become these: no whole
+batch could be left out of it, and its total is at most what rounding up each line of the usual plan would
+give. If one group of whole batches would do with no more patients, the plan is the smallest such group,
+and on a tie the first.
+
+**A cap outranks a batch.** Where rounding up would pass a cap:
+
+- An untangling group is rounded down. If not even one batch fits, groups that have room for one are
+  suggested instead, even if it takes more of them. If there are none, the group keeps its usual size.
+- The plan adds whole batches elsewhere, which can take more patients than rounding up would have, and
+  sometimes far more. It first searches briefly for a plan that doesn't.
+- If no whole batches within the caps would meet the missed targets, the plan's lines that can't be
+  rounded up may have part of a batch. The report doesn't point them out.
+
+Planning in batches takes about a tenth longer, and up to about twice as long where caps get in the way.
+
 ## How sure it is
 
 **Checked on every run.** Elimination or a search only proposes an answer. A separate check in exact
@@ -147,14 +182,15 @@ check, and that for an answer that passes:
   the sites, treatments and periods that the file names.
 - Two accepted files that differ only in what they call their sites, treatments and periods, and in
   the order of their lines or of a comparison's terms, agree on whether it's separable. Sizes, spare
-  levels, bans, caps and other comparisons don't change that either.
+  levels, bans, caps, the batch size and other comparisons don't change that either.
 - A target is called met exactly when some weights would meet it, and the weights given for it do.
 - It's called out of reach only if no groups within the caps and bans would meet it, with any weights.
 - There's a plan exactly when a target is missed. It breaks no cap or ban, and once its groups are added,
   each missed target is called met.
-- Two studies that differ only in how their levels are numbered, and in the order of their groups, bans
-  and caps, give a target the same verdict. That renaming or reordering a file changes no more than
-  this is only tested.
+- Each of the plan's groups is whole batches, unless its combination has no room to finish the last one.
+- Two studies that differ only in how their levels are numbered, in the order of their groups, bans
+  and caps, and in their batch size, give a target the same verdict. That renaming or reordering a file
+  changes no more than this is only tested.
 
 These proofs are about the answers before they're put into words. That the checks never stop the
 program is only tested.
@@ -166,6 +202,7 @@ program is only tested.
 - Each group, ban and cap keeps the names that were written, each group and cap its size, each group its
   line number, and each target its number. The study's names are just those in its groups and spare
   lines, and no name is taken for two levels.
+- There's at most one `batch` line. The batch size is the one that it gives, or 1 if there's none.
 - Each treatment's coefficient is exactly the sum of those that are written beside its name, and no
   word of a comparison is passed over.
 
@@ -186,16 +223,25 @@ makes a new level. The report begins by listing every name, so that you can look
   the write failed. It's 2 for a file that can't be read or accepted. The code for a wrong command line
   is only tested.
 
+**Proved of an untangling group's size.** Given the median size, the batch size and a cap, the size that's
+worked out is within the cap. It's the median rounded up to whole batches if that fits, and otherwise as
+many batches as do. If none does, it's the smaller of the median and the cap. Finding the median and
+the cap, and printing the size, are only tested.
+
 **Only tested.** The rest of the report's text, including the weights, tangles and groups as they're
 printed, and the comparison that a heading quotes. Also that the weights are precise, the standard
 error, that suggestions are the fewest, and that the one list has no needless group. For targets:
 which section a verdict is printed in, the best possible, the plan as it's printed, and all three
-rules about how small it is. So is cutting an untangling group to its cap.
+rules about how small it is, with or without batches. For batches: that part of a batch is only suggested
+when no whole batches would do, that they change no weight or standard error, and that `batch 1` changes
+nothing.
 
 The tests generate studies with up to four comparisons, fractions for coefficients, and bans, and then
 read the report back. They compare its verdicts with a textbook rank test and its variances with a
 textbook formula, add up its weights, apply its tangles to the groups, and paste in its suggestions.
 With targets and caps, they hold each verdict against that formula, paste in the plan, take out each
-line's last patient, and try every single group. Where four combinations have room, they also look for
-a much smaller plan. These studies have four levels of each kind and about a dozen groups at most.
-Larger ones, with up to 4,800 groups, are only tried as fixed examples.
+line's last patient, and try every single group. Where four combinations have room, they also look for a
+much smaller plan. With batches, they take out each line's last batch, try every single group, and
+compare the report and the plan's total with those that have no `batch` line. These studies have four
+levels of each kind and about a dozen groups at most. Larger ones, with up to 4,800 groups, are only
+tried as fixed examples.

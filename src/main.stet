@@ -23,6 +23,7 @@ table Exit    | code: u8 {
 //   target 0.2 Drug - Placebo  a comparison, and the largest standard error that will do
 //   forbid North Drug *        a site, treatment and period never to suggest, with * for any
 //   cap North * * 60           the most patients that a suggestion may bring each combination to
+//   batch 10                   suggestions add patients in whole batches of this size
 //   periods 2 3                spare periods for suggestions, and likewise sites and treatments
 //
 // Exits with 0 if every comparison can be separated and every target is met, 1 if not, 2 for a

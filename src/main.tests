@@ -160,7 +160,11 @@ test "the exit code and the last line agree with the model's verdicts" (trial: T
 }
 
 test "a damaged file gets a report or a message, and never a crash" (position: u16, new_byte: u8?) {
-  targets = each("", "\ntarget 0.2 Drug - Placebo\ncap South * * 50")
+  targets = each(
+    "",
+    "\ntarget 0.2 Drug - Placebo\ncap South * * 50",
+    "\ntarget 0.2 Drug - Placebo\ncap South * * 50\nbatch 12",
+  )
   var input = copy "{crossover}\nperiods \"3 a\"\nforbid * Drug 2 # no\ncompare 1/2 Drug - 0.5 Placebo{targets}".bytes
   index = Int(position) % input.size
   if new_byte is some(byte) { input[index] = byte } else { input.truncate(index) }
