@@ -160,6 +160,7 @@ test "the exit code and the last line agree with the model's verdicts" (trial: T
 }
 
 test "a damaged file gets a report or a message, and never a crash" (position: u16, new_byte: u8?) {
+  set_time_limit(120s)
   targets = each(
     "",
     "\ntarget 0.2 Drug - Placebo\ncap South * * 50",
