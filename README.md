@@ -167,6 +167,10 @@ Planning in batches takes about a tenth longer, and up to about twice as long wh
 
 ## How sure it is
 
+The proofs say that an answer is right if there is one. **It isn't proved that every study gets a
+report.** Some with several missed targets are known to stop with exit code 101, at times after minutes
+of work. REVIEWS.md has an example.
+
 **Checked on every run.** Elimination or a search only proposes an answer. A separate check in exact
 arithmetic has to accept it, or the program stops with no report. It's proved that no answer skips its
 check, and that for an answer that passes:
@@ -178,22 +182,22 @@ check, and that for an answer that passes:
   cancel.
 - There's one list for several comparisons exactly when two or more have suggestions. It's for just
   those, it has no forbidden group, and with it each of them has weights that cancel.
-- When it says that no allowed groups would help, no list of them would, however long. That covers
-  the sites, treatments and periods that the file names.
+- When it says that no allowed groups would help, no list of them would, however long.
 - Two accepted files that differ only in what they call their sites, treatments and periods, and in
   the order of their lines or of a comparison's terms, agree on whether it's separable. Sizes, spare
   levels, bans, caps, the batch size and other comparisons don't change that either.
 - A target is called met exactly when some weights would meet it, and the weights given for it do.
 - It's called out of reach only if no groups within the caps and bans would meet it, with any weights.
+  A combination with no cap counts as capped at 100,000.
 - There's a plan exactly when a target is missed. It breaks no cap or ban, and once its groups are added,
   each missed target is called met.
 - Each of the plan's groups is whole batches, unless its combination has no room to finish the last one.
-- Two studies that differ only in how their levels are numbered, in the order of their groups, bans
-  and caps, and in their batch size, give a target the same verdict. That renaming or reordering a file
-  changes no more than this is only tested.
+- A target's verdict doesn't depend on the batch size, or on the order of the levels, groups, bans and
+  caps. This proof starts from a study that's already been read, so renaming or reordering in the file
+  itself is only tested.
 
-These proofs are about the answers before they're put into words. That the checks never stop the
-program is only tested.
+These proofs are about the answers before they're put into words. They only cover added groups at the
+sites, treatments and periods that the file names.
 
 **Proved of reading a file that's accepted.**
 
@@ -219,9 +223,9 @@ makes a new level. The report begins by listing every name, so that you can look
   comparisons and all of them.
 - It has a line with each target's number and verdict, and the line above the last counts the targets
   that are met and all of them.
-- The exit code is then 0 if every comparison is separable and every target is met, 1 if not, and 3 if
-  the write failed. It's 2 for a file that can't be read or accepted. The code for a wrong command line
-  is only tested.
+- With a report, the exit code is 0 if every comparison is separable and every target is met, 1 if not,
+  and 3 if the write failed. It's 2 for a file that can't be read or accepted. The code for a wrong
+  command line is only tested.
 
 **Proved of an untangling group's size.** Given the median size, the batch size and a cap, the size that's
 worked out is within the cap. It's the median rounded up to whole batches if that fits, and otherwise as
@@ -231,10 +235,10 @@ the cap, and printing the size, are only tested.
 **Only tested.** The rest of the report's text, including the weights, tangles and groups as they're
 printed, and the comparison that a heading quotes. Also that the weights are precise, the standard
 error, that suggestions are the fewest, and that the one list has no needless group. For targets:
-which section a verdict is printed in, the best possible, the plan as it's printed, and all three
-rules about how small it is, with or without batches. For batches: that part of a batch is only suggested
-when no whole batches would do, that they change no weight or standard error, and that `batch 1` changes
-nothing.
+which section a verdict is printed in, the best possible standard error, the plan as it's printed, and
+all three rules about how small it is, with or without batches. For batches: that they change no weight
+or standard error, that `batch 1` changes nothing, and that a list or a plan is all whole batches whenever
+it could be. If one of its groups has to be part of a batch, others may be too when they needn't be.
 
 The tests generate studies with up to four comparisons, fractions for coefficients, and bans, and then
 read the report back. They compare its verdicts with a textbook rank test and its variances with a
