@@ -72,3 +72,70 @@ README.md or NOTES.md names each of these, but they could hurt a user.
 3. **A misspelled site gets around a ban.** With a group at Nroth and `forbid North High *`, it suggested
    `group Nroth High spring 40`. Stray words in a spare line make levels too: `sites East // spare` makes
    three sites. Only the list of names at the top shows either mistake.
+
+## 2027-01-07, second review, at 725aa95
+
+The code is the same as above, so bugs 1 and 2 are still open. This review looked where that one didn't.
+
+**Tried.**
+
+- The 10% rule, on about 37,000 studies of up to 12 sites. A separate search often saved patients, but
+  never enough to break the rule.
+- About 85,000 small studies with up to three targets, against an exact model: targets a hair from the
+  best possible or from the present error, very loose ones, heavy bans, and sizes and caps up to 10^18
+  or more. Each plan met its targets, kept to the caps and had no spare batch. None panicked.
+- The bound on a batched plan's total, on about 17,000 studies of 3 to 50 sites with tight caps, and on
+  small ones with many spare levels. That found bug 3.
+- 8,000 with awkward names, such as `*`, `1/2`, `#1` and ones in other scripts. I read back `--table`,
+  the tangles, the standard error and the best possible, and pasted in the suggestions. All were right.
+- Times. About 500 stepped wedge, cluster, crossover and other studies of 50 sites, 12 periods and 4
+  treatments each took under 8 seconds. A plan for 1,000 sites in one period took 9, and one for 100
+  sites that start in different weeks took 27. All 66 pairs of 12 treatments under heavy bans took up to 30.
+
+### Bug 3: with more spare sites, a batched plan takes twice the patients that it may
+
+    group North Placebo 1 55
+    group North Low     1 15
+    group North High    1 25
+    target 0.261 Low - Placebo
+    target 0.232 High - Placebo
+    cap * High * 40
+    batch 20
+    periods 2 3 4 5 6 7 8 9 10 11 12
+    sites S2 S3 S4 S5 S6 S7 S8 S9 S10 S11 S12 S13 S14 S15 S16 S17 S18 S19 S20
+    sites S21 S22 S23 S24 S25 S26 S27 S28 S29 S30
+
+**Right answer:** a plan of at most 40 patients. Without the `batch` line the plan is Low 6 and High 4,
+which round up to 40, and the ticket allows no more than that. The cap doesn't force more:
+`group North Placebo 1 20` and `group North Low 1 20` meet both targets when they're pasted in. With no
+spare levels, that's the plan that the program gives. Without just the last line, it gives another of 40.
+
+**What it did:** planned 80 patients, using a new site and a new period, with no line to say that a
+smaller plan may exist:
+
+    Adding 80 patients would meet every missed target:
+      group North Low 1 20
+      group North High 9 20
+      group S2 Placebo 9 20
+      group S2 High 1 20
+
+README.md and NOTES.md do say that the search for a plan within the total is brief, so the owner may
+choose to accept this. I count it because the ticket's rule and the cap could both have been kept, and
+the study is well under the size that plans were asked for. It's rare, and I only saw it where a cap
+stops a line from being rounded up. It came up in 29 of about 29,000 small studies that were given 30
+sites and 12 periods, and in 1 of about 1,900 with 25 to 50 sites and many groups (270 patients, where
+260 would do).
+
+### For the owner to decide
+
+These follow on from the three above. README.md or NOTES.md names each.
+
+4. **Pasting in all of a report's suggestions can pass a cap, and nothing says so.** Take North Placebo 40
+   and North Low 40 in spring, `treatments High`, `target 0.25 High - Placebo` and `cap * High * 40`. The
+   report suggests `group North High spring 40` to untangle it, and `group North High spring 27` as the
+   plan. It doesn't say that they're alternatives. With both pasted in, High has 67 patients against a cap
+   of 40, and the check exits with 0 and has no note, as it would have for a ban.
+5. **Rounding can make a verdict look wrong.** Take North Placebo 25 and North Low 25 in spring,
+   `treatments High`, `forbid * Placebo *` and `target 0.2 High - Placebo`. It says "Target 0.2: out of
+   reach. The best possible is about 0.2000." The verdict is right, but a reader could take the target to
+   be reachable. That best possible also needs 100,000 patients on High, which the report doesn't say.
