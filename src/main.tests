@@ -664,3 +664,142 @@ test "a tangled target gets both of its suggestions in whole batches" with scena
     """
   expect_report(input, 1, expected)
 }
+
+test "three targets that share a control get a report" with scenarios {
+  input = """
+    group North Low spring 25
+    group North Mid spring 20
+    group North High spring 20
+    group South Low spring 20
+    group South Mid spring 20
+    group South High spring 20
+    group East Placebo spring 25
+    target 0.403 Low - Placebo
+    target 0.408 Mid - Placebo
+    target 0.405 High - Placebo
+    """
+  expected = """
+    A study of 7 groups
+      sites       North South East
+      treatments  Low Mid High Placebo
+      periods     spring
+      Effects are taken to add up, with no interaction or carry-over.
+
+    TANGLED: Low - Placebo
+      Together these changes would move it by +1, yet no group's average would move:
+        treatment  Placebo  -1
+        site       East     +1
+      Adding 1 group, of any size, would untangle it:
+        group North Placebo spring 20
+      Target 0.403: missed.
+
+    TANGLED: Mid - Placebo
+      Together these changes would move it by +1, yet no group's average would move:
+        treatment  Placebo  -1
+        site       East     +1
+      Adding 1 group, of any size, would untangle it:
+        group North Placebo spring 20
+      Target 0.408: missed.
+
+    TANGLED: High - Placebo
+      Together these changes would move it by +1, yet no group's average would move:
+        treatment  Placebo  -1
+        site       East     +1
+      Adding 1 group, of any size, would untangle it:
+        group North Placebo spring 20
+      Target 0.405: missed.
+
+    Adding 1 group would untangle the 3 comparisons that have suggestions:
+      group North Placebo spring 20
+
+    Adding 8 patients would meet every missed target:
+      group North Placebo spring 8
+
+    Targets met: 0 of 3.
+    Separable: 0 of 3 comparisons.
+
+    """
+  expect_report(input, 1, expected)
+}
+
+test "three targets that are just missed get a plan in batches" with scenarios {
+  input = """
+    group North Low     spring 20
+    group North Mid     spring 20
+    group North High    spring 20
+    group South Low     spring 15
+    group South Mid     spring 15
+    group South High    spring 20
+    group East  Placebo spring 20
+    target 0.321 Low - Placebo
+    target 0.321 Mid - Placebo
+    target 0.311 High - Placebo
+    batch 10
+    """
+  expected = """
+    A study of 7 groups
+      sites       North South East
+      treatments  Low Mid High Placebo
+      periods     spring
+      Effects are taken to add up, with no interaction or carry-over.
+
+    TANGLED: Low - Placebo
+      Together these changes would move it by +1, yet no group's average would move:
+        treatment  Placebo  -1
+        site       East     +1
+      Adding 1 group, of any size, would untangle it:
+        group North Placebo spring 20
+      Target 0.321: missed.
+
+    TANGLED: Mid - Placebo
+      Together these changes would move it by +1, yet no group's average would move:
+        treatment  Placebo  -1
+        site       East     +1
+      Adding 1 group, of any size, would untangle it:
+        group North Placebo spring 20
+      Target 0.321: missed.
+
+    TANGLED: High - Placebo
+      Together these changes would move it by +1, yet no group's average would move:
+        treatment  Placebo  -1
+        site       East     +1
+      Adding 1 group, of any size, would untangle it:
+        group North Placebo spring 20
+      Target 0.311: missed.
+
+    Adding 1 group would untangle the 3 comparisons that have suggestions:
+      group North Placebo spring 20
+
+    Adding 20 patients would meet every missed target:
+      group North Placebo spring 20
+
+    Targets met: 0 of 3.
+    Separable: 0 of 3 comparisons.
+
+    """
+  expect_report(input, 1, expected)
+}
+
+test "three targets that are just missed get a report, with the lines in either order"
+    with scenarios {
+  lines: List<Text> = [
+    "group North Low spring 20",
+    "group North Mid spring 20",
+    "group North High spring 20",
+    "group South Low spring 15",
+    "group South Mid spring 15",
+    "group South High spring 20",
+    "group East Placebo spring 20",
+    "target 0.321 Low - Placebo",
+    "target 0.321 Mid - Placebo",
+    "target 0.311 High - Placebo",
+  ]
+
+  with_tool(() => {
+    for input in [lines.join("\n"), lines.reversed().join("\n")] {
+      run = run_command("-", input: input)
+      expect run.exit_code == 1 and run.stdout.count(": missed.\n") == 3
+      expect run.stdout.contains("\nAdding 14 patients would meet every missed target:\n")
+    }
+  })
+}
