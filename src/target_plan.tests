@@ -1,4 +1,5 @@
 // These tests read the plan back from the report, and hold it against the model.
+import random
 import ./report
 import ./review { Review }
 import ./samples { number_in }
@@ -231,4 +232,30 @@ test "rounding up passes neither the cap of 100,000 nor the largest size" {
         group N A 1 {most - 1}
         group N B 1 {most - 1}
       """
+}
+
+// Up to 11 treatments are given at a few sites, and their control only at a site of its own. Their
+// targets are all missed by about as much, so each can nearly stand in for the others.
+fn study_with_close_targets(seed: u64) -> Text {
+  var rng = random.new(seed), lines: List<Text> = ["group S0 T0 P0 20\n"]
+  (sites, limit) = (2 + rng.below(2), 200 + rng.below(250))
+  for treatment in 1..=3 + rng.below(9) {
+    lines.push("target {limit + rng.below(12)}/1000 T{treatment} - T0\n")
+    for site in 1..=sites {
+      lines.push("group S{site} T{treatment} P0 {15 + 5 * rng.below(3)}\n")
+    }
+  }
+
+  rng.shuffle(edit lines)
+  lines.join("")
+}
+
+test "many close targets get a plan that's near the fewest, whatever the order of the lines" (
+  seed: u64,
+) {
+  set_time_limit(120s)
+  study = study_with_close_targets(seed)
+  plan = plan_in(report_on(study)) else panic("the targets are missed")
+  expect not plan.contains("may exist")
+  expect verdicts_in(report_on(study + lines_of(plan))).all(verdict => verdict == "met.")
 }

@@ -1,5 +1,6 @@
 #!/bin/sh
 # Plans for 50 sites, 12 periods, 4 treatments and 3 targets, each time in under ten seconds.
+# Then plans for 9 targets that are all just missed.
 set -eu
 
 # Runs the awk statement $1 for each site s, period p and treatment t. `group` prints a group line.
@@ -58,3 +59,24 @@ each_combination 'group(1)' > tight
 echo 'cap * * * 3' >> tight
 expect_plan tight 1/30 0.04 0.035
 [ "$(grep -c ' T[01] P[0-9]* 2$' plan)" -eq 1200 ]
+
+# A fifth of the combinations of 30 sites, 6 periods and 10 treatments have a group. Each treatment
+# has a target that's up to 5% below its standard error, so their prices are slow to settle.
+for seed in 389 519; do
+  awk -v state="$seed" '
+    function random(below) { state = state * 16807 % 2147483647; return state % below }
+    BEGIN {
+      for (s = 0; s < 30; s++) for (p = 0; p < 6; p++) for (t = 0; t < 10; t++)
+        if (random(5) == 0) print "group", "S" s, "T" t, "P" p, 5 + random(56)
+      for (t = 1; t < 10; t++) print "compare", "T" t, "- T0"
+    }
+  ' > close
+  "$PROGRAM" close > report
+  awk '/Standard error/ { t++; print "target", $4 * (0.95 + t * 7 % 10 / 220), "T" t, "- T0" }' report >> close
+  code=0
+  timeout 20 "$PROGRAM" close > report || code=$?
+  [ "$code" = 1 ] || { echo "close $seed: expected exit code 1, but got $code"; exit 1; }
+  if grep 'may exist' report; then exit 1; fi
+  grep '^  group ' report > plan
+  cat close plan | "$PROGRAM" - > report || { echo "close $seed: the plan isn't enough"; exit 1; }
+done
