@@ -29,6 +29,7 @@ the cap wins, and we keep to whole batches wherever that's still possible.
 10. Renaming or reordering never changes a target's verdict.
 11. The batch size never changes a verdict, a weight, a standard error or the exit code.
 12. A file with `batch 1` gets the same report as one with no `batch` line.
+13. Every accepted study gets a report, whatever the order of its lines, unless memory runs out.
 
 ## Other rules that a user would notice
 - A group's expected average is its site's effect plus its period's plus its treatment's. A time trend
@@ -52,9 +53,8 @@ the cap wins, and we keep to whole batches wherever that's still possible.
   It doesn't cut an untangling group, even under a tangled target.
 - Each printed list is an alternative, which keeps to the caps when it's pasted in by itself. Pasting
   the plan and an untangling group too could pass a cap.
-- When one group takes the place of a longer plan, it can take a long search to confirm the 10%. We stop
-  after a few seconds, print the group, and add a line that says a much smaller plan may exist. That
-  line stays when the plan is put into batches.
+- If the search stops before it has confirmed the 10%, the line that says a much smaller plan may exist
+  stays when the plan is put into batches.
 - A file may have one `batch` line. Planned groups are never rounded, and only what's added is counted
   in batches.
 - With batches, no whole batch could be left out of the plan, and its total is at most that of the plan

@@ -123,14 +123,15 @@ gives a report that ends
 There's one plan for all the missed targets. No patient could be left out of it, and its total is at
 most 10% above the fewest possible, plus one for each line. If one group would do with no more patients,
 the plan is the smallest such group, and on a tie the first in the report's order of names. Rarely, it
-would take a long search to confirm that such a group is within the 10%. The search then stops after a
-few seconds, and the report says that a much smaller plan may exist.
+would take a long search to confirm the 10%. The search then stops, usually after a few seconds, and the
+report says that a much smaller plan may exist.
 
 Paste in the plan by itself: it doesn't count on any untangling groups, and they don't count on it.
 
 A plan for 50 sites, 12 periods, 4 treatments and 3 targets takes about a second, and the slowest of over
 a thousand that were tried took 4. With 100 sites and 24 periods it can take 6 seconds, and with 200 about
-a minute. A target that isn't met takes a look at every combination.
+a minute. One for 30 sites, 6 periods and up to 11 targets that are all just missed takes 1 to 3 seconds.
+A target that isn't met takes a look at every combination.
 
 ## Batches
 
@@ -168,8 +169,8 @@ Planning in batches takes about a tenth longer, and up to about twice as long wh
 ## How sure it is
 
 The proofs say that an answer is right if there is one. **It isn't proved that every study gets a
-report.** Some with several missed targets are known to stop with exit code 101, at times after minutes
-of work. REVIEWS.md has an example.
+report.** That's only tested. Each search for a plan has a limit on its steps, and at that limit it gives
+the best plan so far.
 
 **Checked on every run.** Elimination or a search only proposes an answer. A separate check in exact
 arithmetic has to accept it, or the program stops with no report. It's proved that no answer skips its

@@ -32,8 +32,9 @@ fn by_patients(table: Table, problem: Problem, effort: Int) -> Proposal {
   relaxed = relaxation.solve(problem)
   best = or_single(table, problem, whole_patients(problem, relaxed))
 
-  // The rounded plan is always near the fewest. A single group that takes its place has a smaller
-  // allowance, so it may not be. This branches until it's shown to be, or a smaller plan is.
+  // The rounded plan is near the fewest, unless the descent ran out of steps. A single group that
+  // takes its place has a smaller allowance, so it may not be. This branches until it's shown to
+  // be, or a smaller plan is.
   improved(problem, relaxed, best, effort, (cohorts, bound) => is_near(cohorts, bound))
 }
 

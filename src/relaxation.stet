@@ -10,7 +10,8 @@ import ./slopes { Slope }
 
 // `sizes` meets the goals, and has a positive number for each combination in the problem's room.
 // `gathered` is like it, with its patients in fewer combinations, but only floats have checked it.
-// No plan has fewer patients than `lower_bound`.
+// No plan has fewer patients than `lower_bound`, which is close to their total unless the descent
+// ran out of steps.
 pub data Relaxed { sizes: List<F64>, gathered: List<F64>, lower_bound: F64 }
 
 // How far the total may be above the lower bound, as a share of the total or of one patient. This
@@ -24,10 +25,23 @@ const reserve = 0.005
 // A size below this stands for no group at all.
 const negligible = 1e-7
 
-// `costs` has what a patient costs in each combination, and `prices` has a number for each goal.
-type Descent { room: List<F64>, sizes: List<F64>, costs: List<F64>, prices: List<F64> }
+// Nearly every descent ends within this many steps. Later ones take more care over their prices.
+const quick_steps = 300
 
-pub fn solve(problem: Problem) -> Relaxed {
+// `costs` has what a patient costs in each combination, and `prices` has a number for each goal.
+type Descent {
+  room: List<F64>,
+  sizes: List<F64>,
+  costs: List<F64>,
+  prices: List<F64>,
+  steps_taken: Int = 0,
+}
+
+// Sizes that meet the goals, and a number of patients that no plan is below.
+data Bracket { sizes: List<F64>, lower_bound: F64 }
+
+// `most_steps` is for each of the descent's two parts, in floats and then exact.
+pub fn solve(problem: Problem, most_steps: Int = 500) -> Relaxed {
   room = problem.room.map(space => F64(space.size))
   var descent = Descent {
     room,
@@ -38,31 +52,46 @@ pub fn solve(problem: Problem) -> Relaxed {
 
   // Floats usually do all the work, and then one exact step confirms it.
   rough = RoughFit(problem)
-  _ = descent.run(500, rough_tolerance, sizes => rough.slopes(sizes))
-  lower_bound = descent.run(10_000, tolerance, sizes => slopes.exact(problem, sizes))
-    else panic("the descent converges")
+  _ = descent.run(most_steps, rough_tolerance, sizes => rough.slopes(sizes))
+  found = descent.run(most_steps, tolerance, sizes => slopes.exact(problem, sizes))
 
   // Gathering takes most of the time. A problem in batches only mends a plan that's gathered
   // already.
   steps = if problem.batch == 1 { 600 } else { 60 }
-  Relaxed { sizes: descent.sizes, gathered: descent.gathered(rough, steps), lower_bound }
+  Relaxed {
+    sizes: found.sizes,
+    gathered: descent.gathered(rough, steps),
+    lower_bound: found.lower_bound,
+  }
 }
 
-// Stops at sizes that meet the goals and are close to a lower bound, and returns that bound.
-fn Descent.run(edit self, steps: Int, closeness: F64, slopes_at: fn([F64]) -> List<Slope>) -> F64? {
+// Stops at sizes that meet the goals and are close to a lower bound. If it runs out of steps first,
+// it returns the last sizes that met them. All of the room always does.
+fn Descent.run(
+  edit self,
+  steps: Int,
+  closeness: F64,
+  slopes_at: fn([F64]) -> List<Slope>,
+) -> Bracket {
+  var best = Bracket { sizes: @room, lower_bound: 0.0 }
   for _ in 0..steps {
     found = slopes_at(@sizes)
     total = @sizes.sum()
-    next = @step(found, reserve * max(total, 1.0) / F64(@sizes.size))
-    if found.all(slope => slope.slack >= 0.0) {
+    least = reserve * max(total, 1.0) / F64(@sizes.size)
+    is_met = found.all(slope => slope.slack >= 0.0)
+    if is_met and @steps_taken >= quick_steps { @settle_prices(found, least) }
+    next = @step(found, least)
+    @steps_taken += 1
+    if is_met {
       saving = min(@most_saving(found, 1.003), @most_saving(found, 1.03))
-      if saving <= closeness * max(total, 1.0) { return total - saving }
+      best = Bracket { sizes: copy @sizes, lower_bound: max(best.lower_bound, total - saving) }
+      if saving <= closeness * max(total, 1.0) { break }
     }
 
     @sizes = next
   }
 
-  none
+  best
 }
 
 // The descent spreads patients over all the combinations that are about as good, which would make a
@@ -93,19 +122,58 @@ fn burden(sizes: [F64]) -> F64 {
   groups.sum(size => size.ceil()) * F64(groups.size).pow(0.005)
 }
 
-// Sets each price in turn, and returns the sizes that follow. The second pass only raises prices,
-// which only raises sizes, so it leaves every goal met.
+// Sets the prices, and returns the sizes that follow. The second pass only raises prices, which
+// only raises sizes, so it leaves every goal met.
 fn Descent.step(edit self, found: [Slope], least: F64) -> List<F64> {
-  for may_fall in [true, false] {
-    for goal, slope in found {
-      if may_fall { @prices[goal] = 0.0 }
-      worths = @worths(found)
-      @prices[goal] += least_price(price => @slack_used(slope, worths, price, least) <= slope.slack)
-    }
+  @set_prices(found, least, may_fall: true)
+  @set_prices(found, least, may_fall: false)
+  worths = @worths(found)
+  List.filled_by(@sizes.size, index => @resized(index, worths[index], least))
+}
+
+// Gives each goal in turn the least price that meets it.
+fn Descent.set_prices(edit self, found: [Slope], least: F64, may_fall: Bool) {
+  for goal, slope in found {
+    if may_fall { @prices[goal] = 0.0 }
+    worths = @worths(found)
+    @prices[goal] += least_price(price => @slack_used(slope, worths, price, least) <= slope.slack)
+  }
+}
+
+// If some goals gain from nearly the same combinations, a pass moves only a little of the price
+// from one to another. The prices then lag behind the sizes, and the two can circle forever. So
+// this sees which way a pass moves the prices, and follows that as far as it helps.
+fn Descent.settle_prices(edit self, found: [Slope], least: F64) {
+  for _ in 0..10 {
+    // The first pass makes up for the last move, which would hide the drift.
+    @set_prices(found, least, may_fall: true)
+    before = copy @prices
+    @set_prices(found, least, may_fall: true)
+    drift = List.filled_by(found.size, goal => {
+      if @prices[goal] > 0.0 { @prices[goal] - before[goal] } else { 0.0 }
+    })
+
+    if drift.sum(change => change.abs()) <= 1e-5 * @prices.sum() { return }
+    @follow(drift, found, least)
+  }
+}
+
+// Moves the prices by a multiple of `drift`, which is found as if it were the price of one blend of
+// the goals. No price goes below 0.
+fn Descent.follow(edit self, drift: [F64], found: [Slope], least: F64) {
+  var blend = Slope { slack: 0.0, gains: List.filled(@sizes.size, 0.0) }, furthest = 1e6
+  for goal, slope in found {
+    blend.slack += drift[goal] * slope.slack
+    for index, gain in slope.gains { blend.gains[index] += drift[goal] * gain }
+    if drift[goal] < 0.0 { furthest = min(furthest, @prices[goal] / -drift[goal]) }
   }
 
   worths = @worths(found)
-  List.filled_by(@sizes.size, index => @resized(index, worths[index], least))
+  multiple = least_price(tried => {
+    tried >= furthest or @slack_used(blend, worths, tried, least) <= blend.slack
+  })
+
+  for goal, change in drift { @prices[goal] = max(@prices[goal] + multiple * change, 0.0) }
 }
 
 fn Descent.worths(self, found: [Slope]) -> List<F64> {
