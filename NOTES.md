@@ -10,8 +10,7 @@ the cap wins, and we keep to whole batches wherever that's still possible.
   more patients than rounding up would have, sometimes far more. We first search briefly for a plan
   within that total.
 - **What if a target can only be met with part of a batch?** It's still missed, by rule 11, and still gets
-  a plan. The lines that can't be rounded up may then have part of a batch. The report's wording is
-  unchanged, so it doesn't point them out. Should it?
+  a plan. The lines that can't be rounded up may then have part of a batch.
 
 ## Rules that must always hold
 1. A comparison is approved only with weights that cancel every site and period effect exactly,

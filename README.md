@@ -162,7 +162,11 @@ and on a tie the first.
 - The plan adds whole batches elsewhere, which can take more patients than rounding up would have, and
   sometimes far more. It first searches briefly for a plan that doesn't.
 - If no whole batches within the caps would meet the missed targets, the plan's lines that can't be
-  rounded up may have part of a batch. The report doesn't point them out.
+  rounded up may have part of a batch.
+
+In any list, a line that has part of a batch says so in a comment, and can still be pasted in:
+
+    group North High spring 5  # part of a batch
 
 Planning in batches takes about a tenth longer, and up to about twice as long where caps get in the way.
 

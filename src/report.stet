@@ -7,7 +7,7 @@ import ./planner
 import ./remedy { JointAddition, Remedy }
 import ./review { Finding, Review, separable_count }
 import ./standing { Standing }
-import ./study { Cell, Comparison, Factor, Study, Target, cap_on, is_forbidden }
+import ./study { Cell, Comparison, Factor, GroupSize, Study, Target, cap_on, is_forbidden }
 import ./target_plan { TargetPlan }
 import ./weights { standard_error }
 import ./words { quote }
@@ -245,8 +245,12 @@ fn group_lines(plan: Study, cells: [Cell]) -> Text {
   lines.join("")
 }
 
-fn group_line(plan: Study, cell: Cell, size: Int) -> Text {
-  "group {cell_names(plan, cell).join(" ")} {size}\n"
+// Every suggested group is written here. The remark is a comment, so the line can still be pasted.
+fn group_line(plan: Study, cell: Cell, size: GroupSize) -> Text {
+  claim result.ends_with("  # part of a batch\n") == (size % plan.batch != 0)
+
+  remark = if size % plan.batch == 0 { "" } else { "  # part of a batch" }
+  "group {cell_names(plan, cell).join(" ")} {size}{remark}\n"
 }
 
 fn cell_names(plan: Study, cell: Cell) -> List<Text> {

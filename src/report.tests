@@ -74,7 +74,8 @@ fn pasteable_lines(section: Str) -> List<Text> {
 // The suggested groups, in the trial's own numbering.
 fn printed_groups(section: Str) -> List<Cell> {
   pasteable_lines(section).map(line => {
-    [_, site, treatment, period, _] = line.words().list() else panic("a group has five words")
+    words = line.cut('#').0.words().list()
+    [_, site, treatment, period, _] = words else panic("a group has five words")
     Cell { site: number_in(site), treatment: number_in(treatment), period: number_in(period) }
   })
 }
@@ -254,7 +255,7 @@ test "an untangling group goes where a batch fits, and is part of one only if th
   study = "group N A 1 40\ngroup S B 1 40\ncompare B - A\nbatch 10\n"
   expect report_on(study + "cap N * * 10").contains("it:\n    group N B 1 10\n\n")
   expect report_on(study + "cap N * * 9").contains("it:\n    group S A 1 40\n\n")
-  expect report_on(study + "cap * * * 9").contains("it:\n    group N B 1 9\n\n")
+  expect report_on(study + "cap * * * 9").contains("it:\n    group N B 1 9  # part of a batch\n\n")
   expect report_on(study + "cap * * 1 9\nperiods 2")
     .contains("it:\n    group N A 2 40\n    group N B 2 40\n\n")
 }
@@ -275,6 +276,9 @@ test "untangling groups keep to their caps, and to whole batches if any such gro
       patients = line.words().list()[4].to_int() else panic("a size is a number")
       expect 1 <= patients <= (model_cap(caps, cell) else patients)
       expect (patients % batch == 0) == roomy.has(cell)
+      expect line.ends_with(
+        if roomy.has(cell) { " {patients}\n" } else { " {patients}  # part of a batch\n" }
+      )
     }
   }
 

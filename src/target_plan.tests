@@ -25,7 +25,8 @@ fn lines_of(plan: Str) -> Text { plan.lines()[1..].map(line => "{line}\n").join(
 // The plan's groups, in the trial's own numbering.
 fn printed_cohorts(plan: Str) -> List<Cohort> {
   plan.lines()[1..].map(line => {
-    ["group", site, treatment, period, digits] = line.words().list() else panic("it's a group")
+    words = line.cut('#').0.words().list()
+    ["group", site, treatment, period, digits] = words else panic("it's a group")
     cell = Cell {
       site: number_in(site),
       treatment: number_in(treatment),
@@ -171,7 +172,13 @@ test "a plan in batches meets its targets within the caps, and no batch could be
     expect missed.any(target => target.may_be_unmet(study.trial.cohorts() + whole))
   }
 
+  expect verdicts_in(report_on(study.text() + batch.text() + lines_of(plan)))
+    == verdicts_in(report).map(verdict => verdict.replace("missed", "met"))
+
   for index, cohort in added {
+    remark = if cohort.size % batch.patients() == 0 { "" } else { "  # part of a batch" }
+    expect plan.lines()[index + 1].ends_with(" {cohort.size}{remark}")
+
     room = room_for(study, cohort)
     expect cohort.size <= room
     expect cohort.size % batch.patients() == 0 or cohort.size.round_up(batch.patients()) > room
@@ -213,17 +220,18 @@ test "a plan in batches is no larger than the usual one rounded up, or than one 
 test "a target that only part of a batch can meet is still missed, and gets a plan within the caps" {
   study = "group N A 1 40\ngroup N B 1 40\ntarget 0.2 B - A\ncap * * * 55\n"
   report = report_on(study + "batch {each(8, 25, Int.max_value())}")
-  expect verdicts_in(report) == ["missed."] and report == report_on(study)
+  expect verdicts_in(report) == ["missed."]
+  expect report == report_on(study).replace(" 1 10\n", " 1 10  # part of a batch\n")
 
   // The line that has the room is still rounded up.
   expect plan_in(report_on("group N A 1 2\ngroup N B 1 2\ntarget 0.5 B - A\ncap * A * 8\nbatch 10"))
-    == "Adding 16 patients would meet every missed target:\n  group N A 1 6\n  group N B 1 10"
+    == "Adding 16 patients would meet every missed target:\n  group N A 1 6  # part of a batch\n  group N B 1 10"
 }
 
 test "rounding up passes neither the cap of 100,000 nor the largest size" {
   study = "group N A 1 1\ngroup N B 1 1\n"
-  expect plan_in(report_on(study + "target 0.2 B - A\nbatch 100000"))
-    == plan_in(report_on(study + "target 0.2 B - A"))
+  expect report_on(study + "target 0.2 B - A\nbatch 100000")
+    == report_on(study + "target 0.2 B - A").replace(" 1 49\n", " 1 49  # part of a batch\n")
 
   most = Int.max_value()
   expect plan_in(report_on(study + "target 1/2000000000 B - A\ncap * * * {most}\nbatch {most - 1}"))
