@@ -803,3 +803,46 @@ test "three targets that are just missed get a report, with the lines in either 
     }
   })
 }
+
+test "a plan has part of a batch only in the line that needs it" with scenarios {
+  input = """
+    group North Placebo spring 40
+    group North Low spring 40
+    treatments High
+    target 0.5 High - Placebo
+    target 0.2 Low - Placebo
+    cap North High * 5
+    cap North Placebo * 47
+    batch 10
+    """
+  expected = """
+    A study of 2 groups
+      sites       North
+      treatments  Placebo Low High
+      periods     spring
+      Effects are taken to add up, with no interaction or carry-over.
+
+    TANGLED: High - Placebo
+      No group has the treatment High.
+      Adding 1 group, of any size, would untangle it:
+        group North High spring 5  # part of a batch
+      Target 0.5: missed.
+
+    SEPARABLE: Low - Placebo
+      These weights on the group averages cancel every site and period exactly:
+        line  site   treatment  period  size  weight
+           1  North  Placebo    spring    40  -1
+           2  North  Low        spring    40  +1
+      Standard error: about 0.2236 times one patient's standard deviation.
+      Target 0.2: missed.
+
+    Adding 35 patients would meet every missed target:
+      group North Low spring 30
+      group North High spring 5  # part of a batch
+
+    Targets met: 0 of 2.
+    Separable: 1 of 2 comparisons.
+
+    """
+  expect_report(input, 1, expected)
+}
