@@ -5,7 +5,7 @@ import ./review { Review }
 import ./samples { number_in }
 import ./study { Cell, GroupSize }
 import ./study_file
-import ./target_samples { SampleTarget, TargetTrial }
+import ./target_samples { CrampedStudy, SampleTarget, TargetTrial }
 import ./transcription
 
 fn report_on(text: Str) -> Text {
@@ -214,6 +214,28 @@ test "a plan in batches is no larger than the usual one rounded up, or than one 
     size = GroupSize.of(most / batch * batch) else continue
     amended = study.trial.cohorts() + [Cohort { ..space, size }]
     expect missed_in(study, report).any(target => target.may_be_unmet(amended))
+  }
+}
+
+test "no whole batches could take the place of a line that has part of one" (seed: u64) {
+  study = CrampedStudy(seed)
+  added = printed_cohorts(plan_in(report_on(study.text() + "batch {study.batch}")) else return)
+  expect study.may_be_met_by(added)
+
+  parts = added.filter(cohort => cohort.size % study.batch != 0)
+  for part in parts {
+    kept = parts.filter(other => other != part)
+    whole = study.whole_room().filter(space => not kept.any(other => other.cell == space.cell))
+    expect study.may_be_unmet_by(kept + whole)
+  }
+
+  for index, cohort in added {
+    var fewer = added[..index] + added[index + 1..]
+    if GroupSize.of(cohort.size - study.batch) is some(size) {
+      fewer.push(Cohort { ..cohort, size })
+    }
+
+    expect study.may_be_unmet_by(fewer)
   }
 }
 

@@ -1,8 +1,9 @@
 // Small generated studies with targets and caps, and a slow model of which targets are met.
+import random
 import ./samples {
   SampleCap, SampleComparison, Trial, model_filling, model_least_variance, model_separates,
 }
-import ./study { Cohort }
+import ./study { Cell, Cohort, GroupSize }
 
 pub data SampleTarget { comparison: SampleComparison, divisor: Int }
 
@@ -47,4 +48,72 @@ pub fn TargetTrial.text(self) -> Text {
   others.map(line => "{line}\n").join("")
     + @targets().map(target => target.text()).join("")
     + @caps.map(cap => cap.text()).join("")
+}
+
+// A study whose caps often leave no room to round a plan up. Generated caps seldom do that.
+pub data CrampedStudy {
+  planned: List<Cohort>,
+  room: List<Cohort>,
+  targets: List<SampleTarget>,
+  batch: Int,
+}
+
+// Up to three sites have three treatments in one period. Each treatment has a target against the
+// first, which some of the room would just meet.
+pub fn CrampedStudy.new(seed: u64) -> CrampedStudy {
+  var rng = random.new(seed), planned = List<Cohort>(), room = List<Cohort>()
+  batch = 4 + rng.below(20)
+  for site in 0..=rng.below(3) {
+    for treatment in 0..3 {
+      cell = Cell { site, treatment, period: 0 }
+      if planned.is_empty() or rng.below(3) > 0 {
+        planned.push(Cohort { cell, size: 1 + rng.below(60) })
+      }
+
+      most = if rng.below(3) == 0 { 6 * batch } else { batch }
+      room.push(Cohort { cell, size: 1 + rng.below(most) })
+    }
+  }
+
+  enough =
+    planned + room.map(space => Cohort { ..space, size: 1 + rng.below(min(space.size, batch)) })
+  targets = [(1, 0), (0, 1)].filter_map(((first, second)) => {
+    comparison = SampleComparison {
+      fractions: [(-1, 1), (first, 1), (second, 1)],
+      uses_decimals: false,
+    }
+
+    error = try SampleTarget { comparison, divisor: 1 }.model_error(enough)
+    SampleTarget { comparison, divisor: try (12.0 / error - 1e-6).to_int(1, 1_000_000) }
+  })
+
+  CrampedStudy { planned, room, targets, batch }
+}
+
+// The file, without its batch line.
+pub fn CrampedStudy.text(self) -> Text {
+  groups =
+    @planned.map(cohort => "group S{cohort.cell.site} T{cohort.cell.treatment} P0 {cohort.size}\n")
+  caps = @room.map(space => {
+    taken = @planned.filter(cohort => cohort.cell == space.cell).sum(cohort => cohort.size)
+    "sites S{space.cell.site}\ncap S{space.cell.site} T{space.cell.treatment} P0 {taken + space.size}\n"
+  })
+
+  "treatments T0 T1 T2\n" + (groups + caps + @targets.map(target => target.text())).join("")
+}
+
+// As many whole batches as each combination can take.
+pub fn CrampedStudy.whole_room(self) -> List<Cohort> {
+  @room.filter_map(space => Cohort {
+    ..space,
+    size: try GroupSize.of(space.size / @batch * @batch),
+  })
+}
+
+pub fn CrampedStudy.may_be_met_by(self, added: [Cohort]) -> Bool {
+  @targets.all(target => target.may_be_met(@planned + added))
+}
+
+pub fn CrampedStudy.may_be_unmet_by(self, added: [Cohort]) -> Bool {
+  @targets.any(target => target.may_be_unmet(@planned + added))
 }
