@@ -9,8 +9,6 @@ the cap wins, and we keep to whole batches wherever that's still possible.
 - **What if the plan can't be rounded up within the caps?** We add whole batches elsewhere. That can take
   more patients than rounding up would have, sometimes far more. We first search briefly for a plan
   within that total.
-- **What if a target can only be met with part of a batch?** It's still missed, by rule 11, and still gets
-  a plan. The lines that can't be rounded up may then have part of a batch.
 
 ## Rules that must always hold
 1. A comparison is approved only with weights that cancel every site and period effect exactly,
@@ -56,6 +54,8 @@ the cap wins, and we keep to whole batches wherever that's still possible.
   stays when the plan is put into batches.
 - A file may have one `batch` line. Planned groups are never rounded, and only what's added is counted
   in batches.
+- A target that only part of a batch can meet is still missed, by rule 11, and gets a plan. A line with
+  part of a batch has the size that it has in the plan without batches.
 - With batches, no whole batch could be left out of the plan, and its total is at most that of the plan
   without batches after rounding up each line. If one group of whole batches would do with no more
   patients, the plan is the smallest such group, and on a tie the first.

@@ -161,8 +161,8 @@ and on a tie the first.
   suggested instead, even if it takes more of them. If there are none, the group keeps its usual size.
 - The plan adds whole batches elsewhere, which can take more patients than rounding up would have, and
   sometimes far more. It first searches briefly for a plan that doesn't.
-- If no whole batches within the caps would meet the missed targets, the plan's lines that can't be
-  rounded up may have part of a batch.
+- A line of the plan has part of a batch only if no whole batches within the caps and bans could take its
+  place, with the plan's other such lines kept.
 
 In any list, a line that has part of a batch says so in a comment, and can still be pasted in:
 

@@ -16,6 +16,11 @@ pub fn whole_batches(cohorts: [Cohort], batch: GroupSize) -> List<Cohort> {
   })
 }
 
+// What rounding each cohort down would leave over.
+pub fn parts(cohorts: [Cohort], batch: GroupSize) -> List<Cohort> {
+  cohorts.filter_map(cohort => Cohort { ..cohort, size: try GroupSize.of(cohort.size % batch) })
+}
+
 // The combinations whose caps are too small for even one batch.
 pub fn cramped(plan: Study) -> List<Pattern> {
   plan.caps.filter(cap => cap.size < plan.batch).map(cap => cap.pattern)

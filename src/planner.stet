@@ -52,21 +52,29 @@ fn by_batches(table: Table, problem: Problem, unbatched: [Cohort], effort: Int) 
   fitting = whole_batches(rounded, batch)
   if fitting == rounded { return or_single(table, problem, trimmed(problem, rounded)) }
 
-  // Some line has no room to be rounded up. It's rounded down, if whole batches elsewhere can make
-  // up for that.
+  // Some lines have no room to be rounded up. Each is rounded down, unless whole batches elsewhere
+  // can't make up for that. The parts of a batch that are kept then count as planned.
   whole = Problem { ..problem, room: whole_batches(problem.room, batch) }
-  if not whole.is_met_by(whole.room) { return trimmed(problem, rounded) }
-  best = or_single(table, whole, trimmed(whole, topped_up(whole, fitting)))
+  parts = needed_parts(whole, batches.parts(rounded, batch))
+  rest = Problem { ..whole, planned: whole.planned + parts }
+  var best = trimmed(rest, topped_up(rest, fitting))
+  if parts.is_empty() { best = or_single(table, rest, best) }
 
   // That can take more patients than rounding up would have. If so, this branches until a plan
   // doesn't, or it's shown that they all do.
-  allowed = lines.sum(line => i128(line.size.ceil_div(batch)) * i128(batch))
-  if total(best) <= allowed { return best }
-  found = improved(whole, relaxation.solve(whole), best, effort, (cohorts, bound) => {
+  allowed = lines.sum(line => i128(line.size.ceil_div(batch)) * i128(batch)) - total(parts)
+  if total(best) <= allowed { return merged(best + parts) }
+  found = improved(rest, relaxation.solve(rest), best, effort, (cohorts, bound) => {
     total(cohorts) <= allowed or bound * (1.0 - 1e-9) > F64(allowed)
   })
 
-  found.added
+  merged(found.added + parts)
+}
+
+// Leaves out each of the parts of a batch that wouldn't be needed if all of the room were filled.
+fn needed_parts(whole: Problem, take parts: List<Cohort>) -> List<Cohort> {
+  if whole.is_met_by(whole.room) { return [] }
+  trimmed(Problem { ..whole, planned: whole.planned + whole.room }, parts)
 }
 
 // Returns `start` with what else it takes to meet the goals.
