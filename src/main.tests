@@ -846,3 +846,52 @@ test "a plan has part of a batch only in the line that needs it" with scenarios 
     """
   expect_report(input, 1, expected)
 }
+
+test "an untangling list has part of a batch only in the line that needs it" with scenarios {
+  input = """
+    group North Placebo spring 40
+    group South Placebo spring 40
+    treatments High Low
+    compare High - Low
+    forbid South High *
+    cap North High * 6
+    cap North Low * 4
+    batch 10
+    """
+  expected = """
+    A study of 2 groups
+      sites       North South
+      treatments  Placebo High Low
+      periods     spring
+      Effects are taken to add up, with no interaction or carry-over.
+
+    TANGLED: High - Low
+      No group has the treatment High.
+      No group has the treatment Low.
+      Adding 2 groups, of any size, would untangle it:
+        group North High spring 6  # part of a batch
+        group South Low spring 40
+
+    Separable: 0 of 1 comparison.
+
+    """
+  expect_report(input, 1, expected)
+}
+
+test "the one list has part of a batch only in the line that needs it" with scenarios {
+  // Each comparison needs High somewhere, and is offered it at a different site.
+  input = """
+    group North Placebo spring 40
+    group South Low spring 40
+    treatments High
+    compare High - Placebo
+    compare High - Low
+    cap * High * 6
+    batch 10
+    """
+  with_tool(() => {
+    expect run_command("-", input: input).stdout.contains(
+      "have suggestions:\n  group North High spring 6  # part of a batch\n  group North Low spring 40\n\n"
+    )
+  })
+}
