@@ -1,5 +1,6 @@
 // The proofs stop at the review, so these tests read the printed report as the statistician would.
 import big { Integer }
+import random
 import ./fraction { divide_exactly, lcm, whole }
 import ./samples {
   Sample, SampleBan, SampleCap, Trial, model_allowed, model_cap, model_least_variance,
@@ -260,7 +261,7 @@ test "an untangling group goes where a batch fits, and is part of one only if th
     .contains("it:\n    group N A 2 40\n    group N B 2 40\n\n")
 }
 
-test "untangling groups keep to their caps, and to whole batches if any such groups would do" (
+test "untangling groups keep to their caps, and only change to avoid part of a batch" (
   trial: Trial,
   caps: [SampleCap; 3],
   size: u8,
@@ -285,14 +286,50 @@ test "untangling groups keep to their caps, and to whole batches if any such gro
   for index, comparison in trial.comparisons() {
     added = printed_groups(sections[index])
     usual = printed_groups(unbatched[index])
-    if usual.all(cell => roomy.has(cell))
-        or not model_separates(trial.cells() + roomy, comparison.contrast()) {
-      expect added == usual
+    contrasts = [comparison.contrast()]
+    if has_needless_part(trial, roomy, usual, contrasts) {
+      expect not has_needless_part(trial, roomy, added, contrasts)
+      expect_useful_groups(trial, added, contrasts)
     } else {
-      expect added.all(cell => roomy.has(cell))
-      expect_useful_groups(trial, added, [comparison.contrast()])
+      expect added == usual
     }
   }
+}
+
+// Whether `roomy` groups could take the place of one that isn't, with the list's other such kept.
+fn has_needless_part(trial: Trial, roomy: [Cell], added: [Cell], contrasts: [List<Int>]) -> Bool {
+  parts = added.filter(cell => not roomy.has(cell))
+  parts.any(part => {
+    cells = trial.cells() + roomy + parts.filter(other => other != part)
+    contrasts.all(contrast => model_separates(cells, contrast))
+  })
+}
+
+test "no whole batches could take the place of a part in any untangling list" (
+  trial: Trial,
+  seed: u64,
+) {
+  // Two treatments have no room for a batch anywhere, or only here and there.
+  var rng = random.new(seed)
+  (scarce, odds) = ([rng.below(4), rng.below(4)], 1 + rng.below(20))
+  cramped = model_allowed([]).filter(cell => (rng.below(odds) == 0) != scarce.has(cell.treatment))
+  caps = cramped.map(cell => "cap S{cell.site} T{cell.treatment} P{cell.period} 9\n")
+  sections = sections_of(report_on(trial.text() + caps.join("") + "batch 10"))
+
+  roomy = model_allowed(trial.bans()).filter(cell => not cramped.has(cell))
+  var helped = List<List<Int>>()
+  for index, comparison in trial.comparisons() {
+    added = printed_groups(sections[index])
+    if added.is_empty() { continue }
+    helped.push(comparison.contrast())
+    expect not has_needless_part(trial, roomy, added, [comparison.contrast()])
+    expect_useful_groups(trial, added, [comparison.contrast()])
+  }
+
+  if helped.size < 2 { return }
+  joint = printed_groups(sections[sections.size - 1])
+  expect not has_needless_part(trial, roomy, joint, helped)
+  expect_useful_groups(trial, joint, helped)
 }
 
 // `changes` has the change to each effect that's named. "No group has …" stands for raising that
