@@ -3,9 +3,6 @@
 ## Open questions about the spec
 Rounding up to whole batches can pass a cap, which rule 7 forbids. The ticket doesn't mention caps, so
 the cap wins, and we keep to whole batches wherever that's still possible.
-- **What size is an untangling group that can't be rounded up within its cap?** We round it down. If not
-  even one batch fits, we suggest groups that have room for one instead, even if it takes more of them.
-  If there are none, the group keeps the size that it would have with no `batch` line.
 - **What if the plan can't be rounded up within the caps?** We add whole batches elsewhere. That can take
   more patients than rounding up would have, sometimes far more. We first search briefly for a plan
   within that total.
@@ -27,6 +24,8 @@ the cap wins, and we keep to whole batches wherever that's still possible.
 11. The batch size never changes a verdict, a weight, a standard error or the exit code.
 12. A file with `batch 1` gets the same report as one with no `batch` line.
 13. Every accepted study gets a report, whatever the order of its lines, unless memory runs out.
+14. I'm asked for part of a batch only where it's needed, and that line says so. It's needed if no whole
+    batches within the caps and bans could take its place, with the list's other such lines kept.
 
 ## Other rules that a user would notice
 - A group's expected average is its site's effect plus its period's plus its treatment's. A time trend
@@ -45,7 +44,8 @@ the cap wins, and we keep to whole batches wherever that's still possible.
 - A comparison that names a spare treatment is tangled, and gets suggestions like any other.
 - A number after "about" has four decimal places, or three significant digits if that takes more.
 - An untangling group is printed with the median planned size, the larger if there are two, or with
-  its cap if that's less. That's then rounded up to whole batches.
+  its cap if that's less. That's then rounded up to whole batches. A cap outranks a batch, so it's rounded
+  down if rounding up would pass the cap. If not even one batch fits, it keeps the size that it had.
 - The cap of 100,000 for a combination that has none only applies to targets' verdicts and the plan.
   It doesn't cut an untangling group, even under a tangled target.
 - Each printed list is an alternative, which keeps to the caps when it's pasted in by itself. Pasting

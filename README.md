@@ -158,13 +158,13 @@ and on a tie the first.
 **A cap outranks a batch.** Where rounding up would pass a cap:
 
 - An untangling group is rounded down. If not even one batch fits, groups that have room for one are
-  suggested instead, even if it takes more of them. If there are none, the group keeps its usual size.
+  suggested instead, even if it takes more of them. If none could take its place, it keeps its usual size.
 - The plan adds whole batches elsewhere, which can take more patients than rounding up would have, and
   sometimes far more. It first searches briefly for a plan that doesn't.
-- A line of the plan has part of a batch only if no whole batches within the caps and bans could take its
-  place, with the plan's other such lines kept.
 
-In any list, a line that has part of a batch says so in a comment, and can still be pasted in:
+In the plan and in every untangling list, a line has part of a batch only if no whole batches within the
+caps and bans could take its place, with the list's other such lines kept. It says so in a comment, and can
+still be pasted in:
 
     group North High spring 5  # part of a batch
 

@@ -64,7 +64,7 @@ pub spec fn is_good_advice(
 pub fn suggest(table: Table, bans: [Ban], choices: Choices, comparison: Comparison) -> Remedy {
   claim is_good_advice(table.design, bans, comparison, result)
 
-  if choices.best(table.shortfall(comparison), table.columns.width) is some(proposal) {
+  if choices.best(table, comparison) is some(proposal) {
     found = checked_weights(table, bans, comparison, proposal.cells)
     return :add(Addition { cells: proposal.cells, is_fewest: proposal.is_fewest, weights: found })
   }
@@ -78,10 +78,11 @@ pub fn suggest(table: Table, bans: [Ban], choices: Choices, comparison: Comparis
   :hopeless(tangle)
 }
 
-// Cuts down `suggested`, which has the groups that were suggested for each of the comparisons.
+// Starts from `suggested`, which has the groups that were suggested for each of the comparisons.
 pub fn combine(
   table: Table,
   bans: [Ban],
+  choices: Choices,
   comparisons: [Comparison],
   suggested: [Cell],
 ) -> JointAddition {
@@ -89,7 +90,7 @@ pub fn combine(
 
   claim result.comparisons == comparisons and helps_all(table.design, bans, result)
 
-  cells = search.pruned(table, suggested, comparisons)
+  cells = choices.joint(table, suggested, comparisons)
   found = comparisons.map(comparison => checked_weights(table, bans, comparison, cells))
   JointAddition { cells, comparisons, weights: found }
 }

@@ -95,7 +95,7 @@ pub fn Review.new(plan: Study) -> Review {
   findings = plan.questions.map(question => examine(plan, table, precision, choices, question))
   Review {
     findings,
-    joint: joint_addition(table, plan.bans, findings),
+    joint: joint_addition(table, plan.bans, choices, findings),
     target_plan: plan_for_missed(plan, table, findings),
   }
 }
@@ -126,7 +126,12 @@ fn examine(
   Finding { question, answer, standing }
 }
 
-fn joint_addition(table: Table, bans: [Ban], findings: [Finding]) -> JointAddition? {
+fn joint_addition(
+  table: Table,
+  bans: [Ban],
+  choices: Choices,
+  findings: [Finding],
+) -> JointAddition? {
   claim is_sound_joint(table.design, bans, findings, result)
 
   var comparisons = List<Comparison>(), suggested = List<Cell>()
@@ -140,7 +145,7 @@ fn joint_addition(table: Table, bans: [Ban], findings: [Finding]) -> JointAdditi
   }
 
   if comparisons.size < 2 { return none }
-  remedy.combine(table, bans, comparisons, suggested)
+  remedy.combine(table, bans, choices, comparisons, suggested)
 }
 
 fn plan_for_missed(plan: Study, table: Table, findings: [Finding]) -> TargetPlan? {

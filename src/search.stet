@@ -57,11 +57,46 @@ pub fn Choices.new(
   Choices { moves, cramped, roomy: allowed_moves(table, bans + cramped, comparisons) }
 }
 
-// The fewest groups, unless one of those is cramped and there's a list in which none is.
-pub fn Choices.best(self, shortfall: Vector, width: Size) -> Proposal? {
+// The fewest groups, unless roomy ones could take the place of one of those that's cramped.
+pub fn Choices.best(self, table: Table, comparison: Comparison) -> Proposal? {
+  (shortfall, width) = (table.shortfall(comparison), table.columns.width)
   found = try fewest(shortfall, @moves, width)
-  if not found.cells.any(cell => is_forbidden(@cramped, cell)) { return found }
-  fewest(shortfall, @roomy, width) else found
+  moves = @less_cramped(table, found.cells, [comparison]) else return found
+  fewest(shortfall, moves, width)
+}
+
+// One list for all of the comparisons. `suggested` has the groups that were suggested for each.
+pub fn Choices.joint(
+  self,
+  table: Table,
+  suggested: [Cell],
+  comparisons: [Comparison],
+) -> List<Cell> {
+  cells = pruned(table, suggested, comparisons)
+  moves = @less_cramped(table, cells, comparisons) else return cells
+  others = comparisons.flat_map(comparison => {
+    found = fewest(table.shortfall(comparison), moves, table.columns.width)
+    (found else panic("the cramped groups that it needs were kept")).cells
+  })
+
+  pruned(table, others, comparisons)
+}
+
+// Returns the roomy moves, and those of the cramped `cells` that the comparisons need even with all
+// of them. Returns none if they need every cramped one.
+fn Choices.less_cramped(
+  self,
+  table: Table,
+  cells: [Cell],
+  comparisons: [Comparison],
+) -> List<Move>? {
+  cramped = cells.filter(cell => is_forbidden(@cramped, cell))
+  if cramped.is_empty() { return none }
+  needed = pruned(table.with_groups(@roomy.map(move => move.cell)), cramped, comparisons)
+  if needed.size == cramped.size { return none }
+
+  kept = needed.map(cell => Move { cell, direction: table.echelon.reduce(table.columns.row(cell)) })
+  (@roomy + kept).sorted_by(move => (move.cell.site, move.cell.period, move.cell.treatment))
 }
 
 // Keeps the first of the moves that bring the same information, and none that bring nothing.
@@ -149,7 +184,7 @@ fn enough(shortfall: Vector, moves: [Move], width: Size) -> List<Cell>? {
 }
 
 // Leaves out each of `cells` that the comparisons can all do without.
-pub fn pruned(table: Table, cells: [Cell], comparisons: [Comparison]) -> List<Cell> {
+fn pruned(table: Table, cells: [Cell], comparisons: [Comparison]) -> List<Cell> {
   var kept = Set.of(cells).keys()
   for index in reverse 0..kept.size {
     others = kept[..index] + kept[index + 1..]
