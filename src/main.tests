@@ -895,3 +895,105 @@ test "the one list has part of a batch only in the line that needs it" with scen
     )
   })
 }
+
+test "a plan that passes the rounded-up total says so" with scenarios {
+  input = """
+    group North Placebo spring 25
+    group North Low spring 25
+    target 0.2001 Low - Placebo
+    cap North Placebo * 44
+    batch 20
+    """
+  expected = """
+    A study of 2 groups
+      sites       North
+      treatments  Placebo Low
+      periods     spring
+      Effects are taken to add up, with no interaction or carry-over.
+
+    SEPARABLE: Low - Placebo
+      These weights on the group averages cancel every site and period exactly:
+        line  site   treatment  period  size  weight
+           1  North  Placebo    spring    25  -1
+           2  North  Low        spring    25  +1
+      Standard error: about 0.2828 times one patient's standard deviation.
+      Target 0.2001: missed.
+
+    Adding 24,980 patients would meet every missed target:
+      group North Low spring 24980
+    Without batches, 52 patients would do. A cap leaves no room to round that plan up.
+
+    Targets met: 0 of 1.
+    Separable: 1 of 1 comparison.
+
+    """
+  expect_report(input, 1, expected)
+}
+
+test "the line about the plan without batches counts 1 patient" with scenarios {
+  input = """
+    group North Placebo spring 10
+    group North Low spring 100
+    target 0.322 Low - Placebo
+    cap North Placebo * 11
+    batch 10
+    """
+  expected = """
+    A study of 2 groups
+      sites       North
+      treatments  Placebo Low
+      periods     spring
+      Effects are taken to add up, with no interaction or carry-over.
+
+    SEPARABLE: Low - Placebo
+      These weights on the group averages cancel every site and period exactly:
+        line  site   treatment  period  size  weight
+           1  North  Placebo    spring    10  -1
+           2  North  Low        spring   100  +1
+      Standard error: about 0.3317 times one patient's standard deviation.
+      Target 0.322: missed.
+
+    Adding 180 patients would meet every missed target:
+      group North Low spring 180
+    Without batches, 1 patient would do. A cap leaves no room to round that plan up.
+
+    Targets met: 0 of 1.
+    Separable: 1 of 1 comparison.
+
+    """
+  expect_report(input, 1, expected)
+}
+
+test "a plan that a cap moves, but keeps to the rounded-up total, has no added line"
+    with scenarios {
+  input = """
+    group North Placebo spring 40
+    group North Low spring 40
+    target 0.2 Low - Placebo
+    cap North Placebo * 47
+    batch 10
+    """
+  expected = """
+    A study of 2 groups
+      sites       North
+      treatments  Placebo Low
+      periods     spring
+      Effects are taken to add up, with no interaction or carry-over.
+
+    SEPARABLE: Low - Placebo
+      These weights on the group averages cancel every site and period exactly:
+        line  site   treatment  period  size  weight
+           1  North  Placebo    spring    40  -1
+           2  North  Low        spring    40  +1
+      Standard error: about 0.2236 times one patient's standard deviation.
+      Target 0.2: missed.
+
+    Adding 30 patients would meet every missed target:
+      group North Low spring 30
+
+    Targets met: 0 of 1.
+    Separable: 1 of 1 comparison.
+
+    """
+  expect_report(input, 1, expected)
+}
