@@ -20,11 +20,14 @@ fn plan_in(report: Str) -> Text? {
   if last.contains("every missed target") { last } else { none }
 }
 
-fn lines_of(plan: Str) -> Text { plan.lines()[1..].map(line => "{line}\n").join("") }
+// The indented lines, which are the ones to paste in.
+fn lines_of(plan: Str) -> Text {
+  plan.lines().filter(line => line.starts_with("  ")).map(line => "{line}\n").join("")
+}
 
 // The plan's groups, in the trial's own numbering.
 fn printed_cohorts(plan: Str) -> List<Cohort> {
-  plan.lines()[1..].map(line => {
+  lines_of(plan).lines().map(line => {
     words = line.cut('#').0.words().list()
     ["group", site, treatment, period, digits] = words else panic("it's a group")
     cell = Cell {
@@ -60,6 +63,7 @@ test "pasting in the plan meets every missed target, and breaks no cap or ban" (
   plan = plan_in(report) else return
   added = printed_cohorts(plan)
   expect plan.starts_with("Adding {added.sum(cohort => cohort.size).with_noun("patient")} would")
+  expect plan.lines().size == 1 + added.size
   expect Set.of(added.map(cohort => cohort.cell)).size == added.size
   for cohort in added {
     expect study.filling().any(space => space.cell == cohort.cell and space.size >= cohort.size)
@@ -135,7 +139,7 @@ fn room_for(study: TargetTrial, cohort: Cohort) -> Int {
 
 fn without_suggestions(report: Str) -> List<Str> {
   report.lines().filter(line => {
-    not line.trim().starts_with("group ") and not line.trim().starts_with("Adding ")
+    not ["group ", "Adding ", "Without batches, "].any(start => line.trim().starts_with(start))
   })
 }
 
@@ -237,6 +241,31 @@ test "no whole batches could take the place of a line that has part of one" (see
 
     expect study.may_be_unmet_by(fewer)
   }
+}
+
+// Expects the plan's groups to be followed by the line about the plan without batches exactly if
+// they pass its rounded-up total, and by nothing else.
+fn expect_cost_is_told(study: Str, batch: Int) {
+  plan = plan_in(report_on("{study}batch {batch}")) else return
+  usual = printed_cohorts(plan_in(report_on(study)) else panic("a target is missed"))
+  added = printed_cohorts(plan)
+  told = if total_of(added) > usual.sum(cohort => cohort.size.round_up(batch)) {
+    "Without batches, {total_of(usual).with_noun("patient")} would do. A cap leaves no room to round that plan up."
+  } else {
+    ""
+  }
+
+  expect plan.lines()[1 + added.size..].join("\n") == told
+}
+
+test "a plan says what would do without batches exactly if it passes the rounded-up total" (
+  study: TargetTrial,
+  batch: SampleBatch,
+  seed: u64,
+) {
+  expect_cost_is_told(study.text(), batch.patients())
+  cramped = CrampedStudy(seed)
+  expect_cost_is_told(cramped.text(), cramped.batch)
 }
 
 test "a target that only part of a batch can meet is still missed, and gets a plan within the caps" {
