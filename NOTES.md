@@ -26,6 +26,8 @@ the cap wins, and we keep to whole batches wherever that's still possible.
 13. Every accepted study gets a report, whatever the order of its lines, unless memory runs out.
 14. I'm asked for part of a batch only where it's needed, and that line says so. It's needed if no whole
     batches within the caps and bans could take its place, with the list's other such lines kept.
+15. A plan says so if it passes the rounded-up total, which is that of the plan without batches after
+    rounding up each line.
 
 ## Other rules that a user would notice
 - A group's expected average is its site's effect plus its period's plus its treatment's. A time trend

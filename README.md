@@ -160,7 +160,8 @@ and on a tie the first.
 - An untangling group is rounded down. If not even one batch fits, groups that have room for one are
   suggested instead, even if it takes more of them. If none could take its place, it keeps its usual size.
 - The plan adds whole batches elsewhere, which can take more patients than rounding up would have, and
-  sometimes far more. It first searches briefly for a plan that doesn't.
+  sometimes far more. It first searches briefly for a plan that doesn't. A plan that does is followed by a
+  line such as "Without batches, 52 patients would do. A cap leaves no room to round that plan up."
 
 In the plan and in every untangling list, a line has part of a batch only if no whole batches within the
 caps and bans could take its place, with the list's other such lines kept. It says so in a comment, and can

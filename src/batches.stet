@@ -9,6 +9,11 @@ pub fn rounded_up(patients: GroupSize, batch: GroupSize, most: Int) -> GroupSize
   GroupSize(patients.round_up(batch))
 }
 
+// The total after rounding up each cohort, whatever the caps.
+pub fn rounded_total(cohorts: [Cohort], batch: GroupSize) -> i128 {
+  cohorts.sum(cohort => i128(cohort.size.ceil_div(batch)) * i128(batch))
+}
+
 // Rounds each cohort down, and leaves out those that have less than a batch.
 pub fn whole_batches(cohorts: [Cohort], batch: GroupSize) -> List<Cohort> {
   cohorts.filter_map(cohort => {

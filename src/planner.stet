@@ -9,8 +9,12 @@ import ./study { Cell, Cohort, GroupSize }
 // Caps can add up to more than an Int holds.
 pub fn total(cohorts: [Cohort]) -> i128 { cohorts.sum(cohort => i128(cohort.size)) }
 
-// `is_near_fewest` is false if the search gave up before it had ruled out a much smaller plan.
-pub data Proposal { added: List<Cohort>, is_near_fewest: Bool }
+// `unbatched` is the plan with no batch size. `is_near_fewest` is false if the search gave up
+// before it had ruled out a much smaller plan.
+pub data Proposal { added: List<Cohort>, unbatched: List<Cohort>, is_near_fewest: Bool }
+
+// The best plan that a search found. It isn't settled if the search ran out of effort.
+data Outcome { best: List<Cohort>, is_settled: Bool }
 
 // Finding the fewest whole patients is NP-hard in general. This is how many combinations the
 // branches of a search may have between them. It takes a few seconds.
@@ -23,12 +27,18 @@ fn Branch.lower_bound(self) -> F64 { F64(total(@forced)) + @relaxed.lower_bound 
 
 // `table` is for the planned groups, which meet none of the goals.
 pub fn search(table: Table, problem: Problem, effort: Int = default_effort) -> Proposal {
-  found = by_patients(table, Problem { ..problem, batch: 1 }, effort)
-  if problem.batch == 1 { return found }
-  Proposal { ..found, added: in_order(by_batches(table, problem, found.added, effort / 4)) }
+  Outcome { best: unbatched, is_settled } =
+    by_patients(table, Problem { ..problem, batch: 1 }, effort)
+  added = if problem.batch == 1 {
+    unbatched
+  } else {
+    by_batches(table, problem, unbatched, effort / 4)
+  }
+
+  Proposal { added: in_order(added), unbatched, is_near_fewest: is_settled }
 }
 
-fn by_patients(table: Table, problem: Problem, effort: Int) -> Proposal {
+fn by_patients(table: Table, problem: Problem, effort: Int) -> Outcome {
   relaxed = relaxation.solve(problem)
   best = or_single(table, problem, whole_patients(problem, relaxed))
 
@@ -62,13 +72,13 @@ fn by_batches(table: Table, problem: Problem, unbatched: [Cohort], effort: Int) 
 
   // That can take more patients than rounding up would have. If so, this branches until a plan
   // doesn't, or it's shown that they all do.
-  allowed = lines.sum(line => i128(line.size.ceil_div(batch)) * i128(batch)) - total(parts)
+  allowed = batches.rounded_total(unbatched, batch) - total(parts)
   if total(best) <= allowed { return merged(best + parts) }
   found = improved(rest, relaxation.solve(rest), best, effort, (cohorts, bound) => {
     total(cohorts) <= allowed or bound * (1.0 - 1e-9) > F64(allowed)
   })
 
-  merged(found.added + parts)
+  merged(found.best + parts)
 }
 
 // Leaves out each of the parts of a batch that wouldn't be needed if all of the room were filled.
@@ -96,14 +106,12 @@ fn improved(
   take best: List<Cohort>,
   effort: Int,
   is_settled: fn([Cohort], F64) -> Bool,
-) -> Proposal {
+) -> Outcome {
   var open: List<Branch> = [Branch { forced: [], problem, relaxed }], effort_left = effort
   while open.find_min_by(branch => branch.lower_bound()) is some(weakest)
       and not is_settled(best, open[weakest].lower_bound()) {
     effort_left -= 2 * problem.room.size
-    if effort_left < 0 {
-      return Proposal { added: in_order(best), is_near_fewest: false }
-    }
+    if effort_left < 0 { return Outcome { best: in_order(best), is_settled: false } }
 
     for branch in take open.swap_remove(weakest).split() {
       found =
@@ -113,7 +121,7 @@ fn improved(
     }
   }
 
-  Proposal { added: in_order(best), is_near_fewest: true }
+  Outcome { best: in_order(best), is_settled: true }
 }
 
 // Splits on the size that's furthest from a whole number of batches, into the plans with fewer

@@ -1,13 +1,13 @@
 // Puts a review into words.
 import unicode
-import ./batches { untangling_size }
+import ./batches { rounded_total, untangling_size }
 import ./evidence { Tangle, Weights }
 import ./fraction { Fraction }
 import ./planner
 import ./remedy { JointAddition, Remedy }
 import ./review { Finding, Review, separable_count }
 import ./standing { Standing }
-import ./study { Cell, Comparison, Factor, GroupSize, Study, Target, cap_on, is_forbidden }
+import ./study { Cell, Cohort, Comparison, Factor, GroupSize, Study, Target, cap_on, is_forbidden }
 import ./target_plan { TargetPlan }
 import ./weights { standard_error }
 import ./words { quote }
@@ -46,6 +46,15 @@ spec fn states_standing(text: [u8], finding: Finding) -> Bool {
   }
 }
 
+// A plan says so if its total is above that of the plan without batches, with each line rounded up.
+spec fn states_cost(text: [u8], plan: Study, target_plan: TargetPlan) -> Bool {
+  rounded =
+    target_plan.unbatched.sum(line => (line.size + plan.batch - 1) / plan.batch * plan.batch)
+  if target_plan.added.sum(line => line.size) > rounded {
+    text.contains(" would do. A cap leaves no room to round that plan up.\n")
+  }
+}
+
 // Counts the targets that are met, and all of them.
 spec fn tally_line(findings: [Finding]) -> [u8] {
   "Targets met: "
@@ -59,6 +68,7 @@ pub fn write(plan: Study, review: Review, shows_table: Bool = false) -> Text {
   claim every finding in review.findings { result.contains(heading(finding)) }
   claim result.ends_with(last_line(review.findings))
   claim every finding in review.findings { states_standing(result.bytes, finding) }
+  claim if review.target_plan is some(found) { states_cost(result.bytes, plan, found) }
   claim if review.target_count() > 0 {
     result.ends_with(tally_line(review.findings) + last_line(review.findings))
   }
@@ -213,15 +223,26 @@ fn describe_joint(plan: Study, joint: JointAddition) -> Text {
 }
 
 fn describe_target_plan(plan: Study, target_plan: TargetPlan) -> Text {
-  total = planner.total(target_plan.added)
-  lines = target_plan.added.map(cohort => group_line(plan, cohort.cell, cohort.size))
-  "Adding {with_commas(total)} {if total == 1 { "patient" } else { "patients" }} would meet every missed target:\n"
-    + indent(lines.join(""))
-    + if target_plan.is_near_fewest {
-      ""
-    } else {
-      "Each of those is needed, but a much smaller plan may exist.\n"
-    }
+  claim states_cost(result.bytes, plan, target_plan)
+
+  TargetPlan { added, unbatched, is_near_fewest, .. } = target_plan
+  lines = added.map(cohort => group_line(plan, cohort.cell, cohort.size))
+  var text = "Adding {patients(added)} would meet every missed target:\n" + indent(lines.join(""))
+  if planner.total(added) > rounded_total(unbatched, plan.batch) {
+    text.add("Without batches, {patients(unbatched)}")
+    text.add(" would do. A cap leaves no room to round that plan up.\n")
+  }
+
+  if not is_near_fewest {
+    text.add("Each of those is needed, but a much smaller plan may exist.\n")
+  }
+
+  text
+}
+
+fn patients(cohorts: [Cohort]) -> Text {
+  total = planner.total(cohorts)
+  "{with_commas(total)} {if total == 1 { "patient" } else { "patients" }}"
 }
 
 fn with_commas(count: i128) -> Text {

@@ -492,3 +492,18 @@ test "a plan that may be far above the fewest says so" {
   expect not describe_target_plan(plan, found).contains(caveat)
   expect describe_target_plan(plan, TargetPlan { ..found, is_near_fewest: false }).contains(caveat)
 }
+
+test "the plan without batches is counted as the heading is, and comes before the caveat" {
+  plan =
+    study_file.read("group N A 1 50\ngroup N B 1 50\ntarget 0.05 B - A\ncap * A * 849\nbatch 400")
+  found = Review(plan).target_plan else panic("the target is missed")
+  unbatched = found.added.map(cohort => Cohort { ..cohort, size: 600 })
+  expect describe_target_plan(plan, TargetPlan { ..found, unbatched, is_near_fewest: false }) == """
+    Adding 4,000 patients would meet every missed target:
+      group N A 1 400
+      group N B 1 3600
+    Without batches, 1,200 patients would do. A cap leaves no room to round that plan up.
+    Each of those is needed, but a much smaller plan may exist.
+
+    """
+}

@@ -8,9 +8,11 @@ import ./study { Cohort, Enrollment, Goal, Study }
 import ./target_evidence { check_meets, meets }
 import ./weights { Precision }
 
-// Each goal has weights, for the planned groups followed by the added ones.
+// `unbatched` is what would be added with no batch size. Each goal has weights, for the planned
+// groups followed by the added ones.
 pub data TargetPlan {
   added: List<Cohort>,
+  unbatched: List<Cohort>,
   is_near_fewest: Bool,
   goals: List<Goal>,
   weights: List<Weights>,
@@ -38,7 +40,7 @@ pub fn TargetPlan.new(plan: Study, table: Table, goals: [Goal]) -> TargetPlan {
     batch: plan.batch,
   }
 
-  Proposal { added, is_near_fewest } = planner.search(table, problem)
+  Proposal { added, unbatched, is_near_fewest } = planner.search(table, problem)
   if not check_allowed(plan, added) { panic("the search keeps within the room") }
   if not check_batches(plan, added) { panic("the search rounds up where there's room") }
 
@@ -46,7 +48,7 @@ pub fn TargetPlan.new(plan: Study, table: Table, goals: [Goal]) -> TargetPlan {
   amended_table = Table(amended.design())
   precision = Precision(amended_table, amended.cohorts.map(cohort => cohort.size))
   found = goals.map(goal => checked_weights(amended, amended_table, precision, goal))
-  TargetPlan { added, is_near_fewest, goals, weights: found }
+  TargetPlan { added, unbatched, is_near_fewest, goals, weights: found }
 }
 
 fn checked_weights(amended: Enrollment, table: Table, precision: Precision, goal: Goal) -> Weights {
