@@ -997,3 +997,52 @@ test "a plan that a cap moves, but keeps to the rounded-up total, has no added l
     """
   expect_report(input, 1, expected)
 }
+
+test "spare sites and periods don't make a plan pass the rounded-up total" with scenarios {
+  input = """
+    group North Placebo 1 55
+    group North Low 1 13
+    group North High 1 22
+    target 0.25 Low - Placebo
+    target 0.243 High - Placebo
+    cap * High * 40
+    batch 20
+    periods 2 3 4 5 6 7 8 9 10 11 12
+    sites S2 S3 S4 S5 S6 S7 S8 S9 S10 S11 S12 S13 S14 S15 S16 S17 S18 S19 S20
+    sites S21 S22 S23 S24 S25 S26 S27 S28 S29 S30
+    """
+  expected = """
+    A study of 3 groups
+      sites       North S2 S3 S4 S5 S6 S7 S8 S9 S10 S11 S12 S13 S14 S15 S16 S17 S18 S19 S20 S21 S22 S23 S24 S25 S26 S27 S28 S29 S30
+      treatments  Placebo Low High
+      periods     1 2 3 4 5 6 7 8 9 10 11 12
+      Effects are taken to add up, with no interaction or carry-over.
+
+    SEPARABLE: Low - Placebo
+      These weights on the group averages cancel every site and period exactly:
+        line  site   treatment  period  size  weight
+           1  North  Placebo    1         55  -1
+           2  North  Low        1         13  +1
+      Every other group has a weight of 0.
+      Standard error: about 0.3084 times one patient's standard deviation.
+      Target 0.25: missed.
+
+    SEPARABLE: High - Placebo
+      These weights on the group averages cancel every site and period exactly:
+        line  site   treatment  period  size  weight
+           1  North  Placebo    1         55  -1
+           3  North  High       1         22  +1
+      Every other group has a weight of 0.
+      Standard error: about 0.2523 times one patient's standard deviation.
+      Target 0.243: missed.
+
+    Adding 40 patients would meet every missed target:
+      group North Placebo 1 20
+      group North Low 1 20
+
+    Targets met: 0 of 2.
+    Separable: 2 of 2 comparisons.
+
+    """
+  expect_report(input, 1, expected)
+}
