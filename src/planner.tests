@@ -1,7 +1,7 @@
 import ./room { filling }
 import ./samples { SampleGroup, Trial }
 import ./study_file
-import ./target_samples { SampleTarget }
+import ./target_samples { CrampedStudy, SampleTarget }
 
 // Calls `visit` with ways to add about `patients` in all: every way if there are few, and otherwise
 // those that go by tenths.
@@ -156,4 +156,23 @@ test "if making up for a cap takes more than rounding up would, a plan that does
   expect sizes_in(study).map(size => size.round_up(25)).sum() == 75
   expect total(proposal_for(study + "batch 25", 0).added) == 100
   expect total(search_in(study + "batch 25")) == 75
+}
+
+test "a plan passes the rounded-up total only if no whole batches keep to it, or it says it gave up" (
+  seed: u64,
+) {
+  set_time_limit(120s)
+  var study = CrampedStudy(seed).with_spares(seed)
+  study.targets.retain(target => not target.may_be_met(study.planned))
+  if study.targets.is_empty() { return }
+
+  // A small effort stands in for a large study. The usual one has to be enough for a small study.
+  for effort in [0, 100, default_effort] {
+    found = proposal_for(study.text() + "batch {study.batch}", effort)
+    allowed = found.unbatched.sum(line => line.size.round_up(study.batch))
+    expect found.is_near_fewest or effort < default_effort
+    if found.is_near_fewest and total(found.added) > allowed {
+      expect not study.has_plan_within(allowed)
+    }
+  }
 }

@@ -1,7 +1,7 @@
 // Small generated studies with targets and caps, and a slow model of which targets are met.
 import random
 import ./samples {
-  SampleCap, SampleComparison, Trial, model_filling, model_least_variance, model_separates,
+  SampleCap, SampleComparison, Trial, model_allowed, model_filling, model_least_variance, model_separates,
 }
 import ./study { Cell, Cohort, GroupSize }
 
@@ -90,17 +90,33 @@ pub fn CrampedStudy.new(seed: u64) -> CrampedStudy {
   CrampedStudy { planned, room, targets, batch }
 }
 
+// Brings it up to four sites and two periods. Each treatment has the same room in all of its new
+// combinations.
+pub fn CrampedStudy.with_spares(take self, seed: u64) -> CrampedStudy {
+  var rng = random.new(~seed)
+  sizes = List.filled_by(3, _ => 1 + rng.below(2 * @batch))
+  for cell in model_allowed([]) {
+    if cell.treatment > 2 or cell.period > 1 or @room.any(space => space.cell == cell) { continue }
+    @room.push(Cohort { cell, size: sizes[cell.treatment] })
+  }
+
+  self
+}
+
 // The file, without its batch line.
 pub fn CrampedStudy.text(self) -> Text {
-  groups =
-    @planned.map(cohort => "group S{cohort.cell.site} T{cohort.cell.treatment} P0 {cohort.size}\n")
-  caps = @room.map(space => {
+  var text = "treatments T0 T1 T2\n"
+  for cohort in @planned { text.add("group {names_of(cohort.cell)} {cohort.size}\n") }
+  for space in @room {
     taken = @planned.filter(cohort => cohort.cell == space.cell).sum(cohort => cohort.size)
-    "sites S{space.cell.site}\ncap S{space.cell.site} T{space.cell.treatment} P0 {taken + space.size}\n"
-  })
+    text.add("sites S{space.cell.site}\nperiods P{space.cell.period}\n")
+    text.add("cap {names_of(space.cell)} {taken + space.size}\n")
+  }
 
-  "treatments T0 T1 T2\n" + (groups + caps + @targets.map(target => target.text())).join("")
+  text + @targets.map(target => target.text()).join("")
 }
+
+fn names_of(cell: Cell) -> Text { "S{cell.site} T{cell.treatment} P{cell.period}" }
 
 // As many whole batches as each combination can take.
 pub fn CrampedStudy.whole_room(self) -> List<Cohort> {
@@ -116,4 +132,19 @@ pub fn CrampedStudy.may_be_met_by(self, added: [Cohort]) -> Bool {
 
 pub fn CrampedStudy.may_be_unmet_by(self, added: [Cohort]) -> Bool {
   @targets.any(target => target.may_be_unmet(@planned + added))
+}
+
+// Tries every way to add whole batches, of at most `most` patients in all.
+pub fn CrampedStudy.has_plan_within(self, most: Int) -> Bool {
+  @can_finish([], @whole_room(), most)
+}
+
+fn CrampedStudy.can_finish(self, added: [Cohort], room: [Cohort], most: Int) -> Bool {
+  if most < @batch or room.is_empty() { return not @may_be_unmet_by(added) }
+  if @may_be_unmet_by(added + room) { return false }
+  for size in @batch..=min(room[0].size, most) by @batch {
+    if @can_finish(added + [Cohort { ..room[0], size }], room[1..], most - size) { return true }
+  }
+
+  @can_finish(added, room[1..], most)
 }

@@ -1,6 +1,6 @@
 #!/bin/sh
 # Plans for 50 sites, 12 periods, 4 treatments and 3 targets, each time in under ten seconds.
-# Then plans for 9 targets that are all just missed.
+# Then plans for 9 targets that are all just missed, and for batches among many spare levels.
 set -eu
 
 # Runs the awk statement $1 for each site s, period p and treatment t. `group` prints a group line.
@@ -79,4 +79,17 @@ for seed in 389 519; do
   if grep 'may exist' report; then exit 1; fi
   grep '^  group ' report > plan
   cat close plan | "$PROGRAM" - > report || { echo "close $seed: the plan isn't enough"; exit 1; }
+done
+
+# A cap leaves High no room for a batch, but 40 patients keep to the rounded-up total. That has to
+# be found among 50 sites and 12 periods.
+for low_and_limit in '13 0.243' '15 0.243' '9 0.244'; do
+  set -- $low_and_limit
+  {
+    printf 'group S1 Placebo P1 55\ngroup S1 Low P1 %s\ngroup S1 High P1 22\n' "$1"
+    printf 'target 0.25 Low - Placebo\ntarget %s High - Placebo\ncap * High * 40\nbatch 20\n' "$2"
+    awk 'BEGIN { for (s = 2; s <= 50; s++) print "sites S" s; for (p = 2; p <= 12; p++) print "periods P" p }'
+  } > spares
+  timeout 10 "$PROGRAM" spares | grep -q '^Adding 40 patients ' ||
+    { echo "spares $*: expected 40 patients"; exit 1; }
 done
