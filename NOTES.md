@@ -1,11 +1,7 @@
 # Notes
 
 ## Open questions about the spec
-Rounding up to whole batches can pass a cap, which rule 7 forbids. The ticket doesn't mention caps, so
-the cap wins, and we keep to whole batches wherever that's still possible.
-- **What if the plan can't be rounded up within the caps?** We add whole batches elsewhere. That can take
-  more patients than rounding up would have, sometimes far more. We first search briefly for a plan
-  within that total.
+None.
 
 ## Rules that must always hold
 1. A comparison is approved only with weights that cancel every site and period effect exactly,
@@ -58,9 +54,12 @@ the cap wins, and we keep to whole batches wherever that's still possible.
   in batches.
 - A target that only part of a batch can meet is still missed, by rule 11, and gets a plan. A line with
   part of a batch has the size that it has in the plan without batches.
-- With batches, no whole batch could be left out of the plan, and its total is at most that of the plan
-  without batches after rounding up each line. If one group of whole batches would do with no more
-  patients, the plan is the smallest such group, and on a tie the first.
+- With batches, no whole batch could be left out of the plan. If one group of whole batches would do with
+  no more patients, the plan is the smallest such group, and on a tie the first.
+- If a cap stops the plan from being rounded up, we add whole batches elsewhere. The plan may pass the
+  rounded-up total only if no whole batches within the caps and bans could keep to it, or if it says that a
+  much smaller plan may exist. Any lines with part of a batch are kept as they are in that search. A plan
+  that has to pass the total may not be the smallest that does.
 - A target's number is read as a coefficient is, so it can't be in quotes. A cap may be above 100,000.
 - Among plans of nearly the same size, we lean to one with fewer lines, and to names that come early.
 - A suggestion may give a site a second treatment in one period, or use a period in which it has no

@@ -160,8 +160,7 @@ and on a tie the first.
 - An untangling group is rounded down. If not even one batch fits, groups that have room for one are
   suggested instead, even if it takes more of them. If none could take its place, it keeps its usual size.
 - The plan adds whole batches elsewhere, which can take more patients than rounding up would have, and
-  sometimes far more. It first searches briefly for a plan that doesn't. A plan that does is followed by a
-  line such as "Without batches, 52 patients would do. A cap leaves no room to round that plan up."
+  sometimes far more.
 
 In the plan and in every untangling list, a line has part of a batch only if no whole batches within the
 caps and bans could take its place, with the list's other such lines kept. It says so in a comment, and can
@@ -169,12 +168,26 @@ still be pasted in:
 
     group North High spring 5  # part of a batch
 
-Planning in batches takes about a tenth longer, and up to about twice as long where caps get in the way.
+That holds whatever it costs, so doing without a part can add many patients. A plan whose total is above
+what rounding up would give is followed by a line such as this, which is the cue to look at the caps:
+
+    Without batches, 52 patients would do. A cap leaves no room to round that plan up.
+
+A plan only passes that total if no whole batches within the caps and bans could keep to it, or if the search
+for them reaches its limit. Then the report adds "Each of those is needed, but a much smaller plan may exist."
+
+**The limit** is 16,000 units of work. The search splits the possible plans into branches, and each branch
+costs a unit for each combination that it leaves open, and one for each level of the study. That allows about
+500 branches with 20 combinations and 10 levels, and 7 with 2,400 combinations. Sites or periods that have the
+same groups, caps and bans are only tried as far as the total could use them, so spare ones add little. About
+1 in 1,000 of the studies with tight caps that were tried reached the limit, after 1 to 10 seconds.
+
+Otherwise planning in batches takes about a tenth longer, and a few times as long where caps get in the way.
 
 ## How sure it is
 
 The proofs say that an answer is right if there is one. **It isn't proved that every study gets a
-report.** That's only tested. Each search for a plan has a limit on its steps, and at that limit it gives
+report.** That's only tested. Each search for a plan has a limit on its work, and at that limit it gives
 the best plan so far.
 
 **Checked on every run.** Elimination or a search only proposes an answer. A separate check in exact
@@ -229,6 +242,11 @@ makes a new level. The report begins by listing every name, so that you can look
   comparisons and all of them.
 - It has a line with each target's number and verdict, and the line above the last counts the targets
   that are met and all of them.
+- A suggested group's line is written with the comment "part of a batch" exactly when its size isn't whole
+  batches. Putting those lines into the report is only tested.
+- If the plan's total is above the rounded-up total of the plan without batches, the report has the line
+  that says a cap leaves no room. The number in it, its place, that it's left out otherwise, and that the
+  plan without batches is the one that a file with no `batch` line gets, are only tested.
 - With a report, the exit code is 0 if every comparison is separable and every target is met, 1 if not,
   and 3 if the write failed. It's 2 for a file that can't be read or accepted. The code for a wrong
   command line is only tested.
@@ -243,8 +261,8 @@ printed, and the comparison that a heading quotes. Also that the weights are pre
 error, that suggestions are the fewest, and that the one list has no needless group. For targets:
 which section a verdict is printed in, the best possible standard error, the plan as it's printed, and
 all three rules about how small it is, with or without batches. For batches: that they change no weight
-or standard error, that `batch 1` changes nothing, and that a list or a plan is all whole batches whenever
-it could be. If one of its groups has to be part of a batch, others may be too when they needn't be.
+or standard error, that `batch 1` changes nothing, that each part of a batch is needed, and that a plan
+only passes the rounded-up total where it has to.
 
 The tests generate studies with up to four comparisons, fractions for coefficients, and bans, and then
 read the report back. They compare its verdicts with a textbook rank test and its variances with a
@@ -252,6 +270,8 @@ textbook formula, add up its weights, apply its tangles to the groups, and paste
 With targets and caps, they hold each verdict against that formula, paste in the plan, take out each
 line's last patient, and try every single group. Where four combinations have room, they also look for a
 much smaller plan. With batches, they take out each line's last batch, try every single group, and
-compare the report and the plan's total with those that have no `batch` line. These studies have four
-levels of each kind and about a dozen groups at most. Larger ones, with up to 4,800 groups, are only
-tried as fixed examples.
+compare the report and the plan's total with those that have no `batch` line. Under tight caps, they
+try whole batches in place of each part of one, and every plan of whole batches within the rounded-up total.
+These studies have four levels of each kind and about a dozen groups at most. Others have up to 11 targets
+that are nearly alike, in shuffled lines, and have to get a plan. Larger ones, with up to 4,800 groups, are
+only tried as fixed examples.

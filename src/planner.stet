@@ -5,6 +5,7 @@ import ./problem { Problem }
 import ./relaxation { Relaxed }
 import ./room { in_order }
 import ./study { Cell, Cohort, GroupSize }
+import ./twins
 
 // Caps can add up to more than an Int holds.
 pub fn total(cohorts: [Cohort]) -> i128 { cohorts.sum(cohort => i128(cohort.size)) }
@@ -17,25 +18,38 @@ pub data Proposal { added: List<Cohort>, unbatched: List<Cohort>, is_near_fewest
 data Outcome { best: List<Cohort>, is_settled: Bool }
 
 // Finding the fewest whole patients is NP-hard in general. This is how many combinations the
-// branches of a search may have between them. It takes a few seconds.
+// branches of a search may have between them. It takes a few seconds. README.md gives twice this
+// as the limit of the search within a rounded-up total.
 pub const default_effort = 8_000
 
 // The plans that have all of `forced`, and for the rest keep within the room of `problem`.
 data Branch { forced: List<Cohort>, problem: Problem, relaxed: Relaxed }
 
+// A branch that hasn't been solved yet. All of its room may not meet the goals.
+data Bud { forced: List<Cohort>, problem: Problem }
+
+// Returns none if it has no plan.
+fn Bud.solved(self) -> Branch? {
+  if not @problem.is_met_by(@problem.room) { return none }
+  Branch { forced: @forced, problem: @problem, relaxed: relaxation.solve(@problem) }
+}
+
 fn Branch.lower_bound(self) -> F64 { F64(total(@forced)) + @relaxed.lower_bound }
+
+// One of the branch's plans, trimmed for the problem that the search began with.
+fn Branch.plan(self, original: Problem) -> List<Cohort> {
+  trimmed(original, merged(whole_patients(@problem, @relaxed) + @forced))
+}
 
 // `table` is for the planned groups, which meet none of the goals.
 pub fn search(table: Table, problem: Problem, effort: Int = default_effort) -> Proposal {
-  Outcome { best: unbatched, is_settled } =
-    by_patients(table, Problem { ..problem, batch: 1 }, effort)
-  added = if problem.batch == 1 {
-    unbatched
-  } else {
-    by_batches(table, problem, unbatched, effort / 4)
+  usual = by_patients(table, Problem { ..problem, batch: 1 }, effort)
+  found = if problem.batch == 1 { usual } else { by_batches(table, problem, usual.best, effort) }
+  Proposal {
+    added: in_order(found.best),
+    unbatched: usual.best,
+    is_near_fewest: usual.is_settled and found.is_settled,
   }
-
-  Proposal { added: in_order(added), unbatched, is_near_fewest: is_settled }
 }
 
 fn by_patients(table: Table, problem: Problem, effort: Int) -> Outcome {
@@ -50,7 +64,7 @@ fn by_patients(table: Table, problem: Problem, effort: Int) -> Outcome {
 
 // Rounds up each line of a plan, and then leaves out the batches that aren't needed, beginning with
 // the lines that gained the most.
-fn by_batches(table: Table, problem: Problem, unbatched: [Cohort], effort: Int) -> List<Cohort> {
+fn by_batches(table: Table, problem: Problem, unbatched: [Cohort], effort: Int) -> Outcome {
   batch = problem.batch
   room = sizes_of(problem.room)
   lines = unbatched.reversed().sorted_by(line => -(-line.size).floor_mod(batch))
@@ -60,7 +74,9 @@ fn by_batches(table: Table, problem: Problem, unbatched: [Cohort], effort: Int) 
   })
 
   fitting = whole_batches(rounded, batch)
-  if fitting == rounded { return or_single(table, problem, trimmed(problem, rounded)) }
+  if fitting == rounded {
+    return Outcome { best: or_single(table, problem, trimmed(problem, rounded)), is_settled: true }
+  }
 
   // Some lines have no room to be rounded up. Each is rounded down, unless whole batches elsewhere
   // can't make up for that. The parts of a batch that are kept then count as planned.
@@ -70,16 +86,56 @@ fn by_batches(table: Table, problem: Problem, unbatched: [Cohort], effort: Int) 
   var best = trimmed(rest, topped_up(rest, fitting))
   if parts.is_empty() { best = or_single(table, rest, best) }
 
-  // That can take more patients than rounding up would have. If so, this branches until a plan
-  // doesn't, or it's shown that they all do.
   allowed = batches.rounded_total(unbatched, batch) - total(parts)
-  if total(best) <= allowed { return merged(best + parts) }
-  found = improved(rest, relaxation.solve(rest), best, effort, (cohorts, bound) => {
-    total(cohorts) <= allowed or bound * (1.0 - 1e-9) > F64(allowed)
+  found = kept_to(allowed, rest, best, effort)
+  Outcome { ..found, best: merged(found.best + parts) }
+}
+
+// Making up for a cap can take more than the `allowed` patients. If `best` does, this branches
+// until a plan doesn't, or it's shown that they all do.
+fn kept_to(allowed: i128, problem: Problem, take best: List<Cohort>, effort: Int) -> Outcome {
+  if total(best) <= allowed { return Outcome { best, is_settled: true } }
+
+  // A brief look among all plans often finds a smaller one, even if none is small enough.
+  brief = improved(problem, relaxation.solve(problem), best, effort / 4, (cohorts, bound) => {
+    total(cohorts) <= allowed or is_above(bound, allowed)
   })
 
-  merged(found.best + parts)
+  if brief.is_settled { brief } else { searched_within(allowed, problem, brief.best, 2 * effort) }
 }
+
+// Branches among just the plans of at most `allowed` patients. Those can only use a few of the
+// sites and periods that are twins, so spare levels hardly add to the work.
+fn searched_within(
+  allowed: i128,
+  problem: Problem,
+  take best: List<Cohort>,
+  effort: Int,
+) -> Outcome {
+  var buds: List<Bud> = [Bud { forced: [], problem }], open = List<Branch>(), effort_left = effort
+  loop {
+    for bud in buds {
+      spare = allowed - total(bud.forced)
+      if spare < 0 { continue }
+      branch = Bud { ..bud, problem: twins.narrowed(bud.problem, spare) }.solved() else continue
+      found = branch.plan(problem)
+      if total(found) < total(best) { best = found }
+      if total(best) <= allowed { return Outcome { best, is_settled: true } }
+
+      // A branch with few combinations still has a column for every level.
+      effort_left -= branch.problem.room.size + problem.columns.width
+      if not is_above(branch.lower_bound(), allowed) { open.push(branch) }
+    }
+
+    if open.is_empty() or effort_left < 0 { return Outcome { best, is_settled: open.is_empty() } }
+    weakest =
+      open.swap_remove(open.find_min_by(branch => branch.lower_bound()) else panic("one is open"))
+    buds = weakest.split(cell => twins.alike(weakest.problem, cell))
+  }
+}
+
+// This allows for the bound's own rounding errors.
+fn is_above(lower_bound: F64, patients: i128) -> Bool { lower_bound * (1.0 - 1e-9) > F64(patients) }
 
 // Leaves out each of the parts of a batch that wouldn't be needed if all of the room were filled.
 fn needed_parts(whole: Problem, take parts: List<Cohort>) -> List<Cohort> {
@@ -113,9 +169,9 @@ fn improved(
     effort_left -= 2 * problem.room.size
     if effort_left < 0 { return Outcome { best: in_order(best), is_settled: false } }
 
-    for branch in take open.swap_remove(weakest).split() {
-      found =
-        trimmed(problem, merged(whole_patients(branch.problem, branch.relaxed) + branch.forced))
+    for bud in open.swap_remove(weakest).split(cell => Set.of([cell])) {
+      branch = bud.solved() else continue
+      found = branch.plan(problem)
       if total(found) < total(best) { best = found }
       if not branch.problem.room.is_empty() { open.push(branch) }
     }
@@ -124,9 +180,10 @@ fn improved(
   Outcome { best: in_order(best), is_settled: true }
 }
 
-// Splits on the size that's furthest from a whole number of batches, into the plans with fewer
-// patients there and those with more. The first kind may have none that meet the goals.
-fn Branch.split(self) -> List<Branch> {
+// Splits on the size that's furthest from a whole number of batches, into the plans with more
+// patients there and those with fewer. A plan with more in a combination that's `alike` can be
+// turned into one of the first kind, so the second kind has fewer in all of those.
+fn Branch.split(self, alike: fn(Cell) -> Set<Cell>) -> List<Bud> {
   batch = @problem.batch
   sizes = @relaxed.sizes.map(size => size / F64(batch))
   index = sizes.find_max_by(size => (size - size.round()).abs())
@@ -134,32 +191,22 @@ fn Branch.split(self) -> List<Branch> {
   space = @problem.room[index]
   cut = sizes[index].to_int_clamped(0, space.size / batch - 1) * batch
   raised = [Cohort { ..space, size: cut + batch }]
-  fewer = Problem { ..@problem, room: resized(@problem.room, index, cut) }
   more = Problem {
     ..@problem,
     planned: @problem.planned + raised,
-    room: resized(@problem.room, index, space.size - cut - batch),
+    room: resized(@problem.room, Set.of([space.cell]), space.size - cut - batch),
   }
 
-  var branches: List<Branch> = [
-    Branch { forced: @forced + raised, problem: more, relaxed: relaxation.solve(more) },
-  ]
-  if fewer.is_met_by(fewer.room) {
-    branches.push(Branch { forced: @forced, problem: fewer, relaxed: relaxation.solve(fewer) })
-  }
-
-  branches
+  fewer = Problem { ..@problem, room: resized(@problem.room, alike(space.cell), cut) }
+  [Bud { forced: @forced + raised, problem: more }, Bud { forced: @forced, problem: fewer }]
 }
 
-// A size of 0 removes the cohort.
-fn resized(take cohorts: List<Cohort>, index: Size, patients: Int) -> List<Cohort> {
-  if GroupSize.of(patients) is some(size) {
-    cohorts[index].size = size
-  } else {
-    _ = cohorts.remove(index)
-  }
-
-  cohorts
+// A size of 0 removes the cohorts.
+fn resized(cohorts: [Cohort], cells: Set<Cell>, patients: Int) -> List<Cohort> {
+  cohorts.filter_map(cohort => {
+    if not cells.has(cohort.cell) { return cohort }
+    Cohort { ..cohort, size: try GroupSize.of(patients) }
+  })
 }
 
 fn merged(cohorts: [Cohort]) -> List<Cohort> {

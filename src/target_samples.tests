@@ -1,7 +1,8 @@
 // Small generated studies with targets and caps, and a slow model of which targets are met.
 import random
 import ./samples {
-  SampleCap, SampleComparison, Trial, model_allowed, model_filling, model_least_variance, model_separates,
+  SampleCap, SampleComparison, Trial, model_allowed, model_filling, model_least_variance,
+  model_separates,
 }
 import ./study { Cell, Cohort, GroupSize }
 
