@@ -179,8 +179,9 @@ for them reaches its limit. Then the report adds "Each of those is needed, but a
 **The limit** is 16,000 units of work. The search splits the possible plans into branches, and each branch
 costs a unit for each combination that it leaves open, and one for each level of the study. That allows about
 500 branches with 20 combinations and 10 levels, and 7 with 2,400 combinations. Sites or periods that have the
-same groups, caps and bans are only tried as far as the total could use them, so spare ones add little. About
-1 in 1,000 of the studies with tight caps that were tried reached the limit, after 1 to 10 seconds.
+same groups, caps and bans are only tried as far as the total could use them, so spare ones add little.
+Reaching the limit takes 1 to 10 seconds. Of the studies with tight caps that were tried, about 1 in 2,000
+did with up to 3 targets, and 1 in 100 with 3 to 11.
 
 Otherwise planning in batches takes about a tenth longer, and a few times as long where caps get in the way.
 
