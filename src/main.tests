@@ -39,6 +39,48 @@ test "--table prints the table of effects" with scenarios {
   })
 }
 
+test "the table and the weights go by the file's own lines, and quote a name with spaces"
+    with scenarios {
+  input = """
+    # A crossover.
+    group North Placebo spring 20
+    group North Drug autumn 20
+    group "St Mary's" Drug spring 30  # This site starts on the drug.
+    group "St Mary's" Placebo autumn 30
+    compare Drug - Placebo
+    """
+  expected = """
+    A study of 4 groups
+      sites       North "St Mary's"
+      treatments  Placebo Drug
+      periods     spring autumn
+      Effects are taken to add up, with no interaction or carry-over.
+
+    Table of effects, with a 1 for each effect that's part of a group's average:
+            site                treatment        period
+      line  North  "St Mary's"  Placebo    Drug  spring  autumn
+         2  1      .            1          .     1       .
+         3  1      .            .          1     .       1
+         4  .      1            .          1     1       .
+         5  .      1            1          .     .       1
+
+    SEPARABLE: Drug - Placebo
+      These weights on the group averages cancel every site and period exactly:
+        line  site         treatment  period  size  weight
+           2  North        Placebo    spring    20  -0.5
+           3  North        Drug       autumn    20  +0.5
+           4  "St Mary's"  Drug       spring    30  +0.5
+           5  "St Mary's"  Placebo    autumn    30  -0.5
+      Standard error: about 0.2041 times one patient's standard deviation.
+
+    Separable: 1 of 1 comparison.
+
+    """
+  with_tool(() => {
+    expect run_command("--table -", input: input) == CommandResult { stdout: expected }
+  })
+}
+
 test "the exit code and the last line agree with the model's verdicts" (trial: Trial)
     with scenarios {
   total = trial.comparisons().size
@@ -67,6 +109,28 @@ test "bad input gets a message and no verdicts" with scenarios {
     expect run_command("-", input: "")
       == refusal("there are no groups. Add a line such as: group North Drug 1 40")
     expect run_command("").exit_code == 2
+  })
+}
+
+test "a name that's spelled in two ways stops the check" with scenarios {
+  input = "group North Placebo spring 40\ngroup north Drug spring 40\ncompare Drug - Placebo\n"
+  with_tool(() => {
+    expect run_command("-", input: input)
+      == refusal("line 2: the site north is written as North elsewhere")
+  })
+}
+
+test "coefficients that don't add up to 0 stop the check" with scenarios {
+  input = """
+    group North Placebo spring 40
+    group North Low spring 40
+    group North High spring 40
+    compare Low + High - Placebo
+    """
+  with_tool(() => {
+    expect run_command("-", input: input) == refusal(
+      "line 4: a comparison's coefficients have to add up to 0, as in: compare Drug - Placebo"
+    )
   })
 }
 

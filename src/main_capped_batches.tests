@@ -2,6 +2,34 @@
 import server/scenarios { run_command }
 import ./main { expect_report, with_tool }
 
+test "an untangling group is rounded down if rounding up would pass its cap" with scenarios {
+  input = """
+    group North Placebo spring 25
+    group South Drug spring 25
+    compare Drug - Placebo
+    cap * * * 29
+    batch 10
+    """
+  expected = """
+    A study of 2 groups
+      sites       North South
+      treatments  Placebo Drug
+      periods     spring
+      Effects are taken to add up, with no interaction or carry-over.
+
+    TANGLED: Drug - Placebo
+      Together these changes would move it by +1, yet no group's average would move:
+        treatment  Drug   +1
+        site       South  -1
+      Adding 1 group, of any size, would untangle it:
+        group North Drug spring 20
+
+    Separable: 0 of 1 comparison.
+
+    """
+  expect_report(input, 1, expected)
+}
+
 test "an untangling list has part of a batch only in the line that needs it" with scenarios {
   input = """
     group North Placebo spring 40

@@ -37,6 +37,36 @@ test "a weight without a decimal stays a fraction, and weights of 0 aren't liste
   })
 }
 
+test "two groups in one combination share its weight by their sizes" with scenarios {
+  input = """
+    group North Placebo spring 10
+    group North Placebo spring 20
+    group North Low spring 25
+    group North High spring 25
+    compare 1/2 Low + 0.5 High - Placebo
+    """
+  expected = """
+    A study of 4 groups
+      sites       North
+      treatments  Placebo Low High
+      periods     spring
+      Effects are taken to add up, with no interaction or carry-over.
+
+    SEPARABLE: 1/2 Low + 0.5 High - Placebo
+      These weights on the group averages cancel every site and period exactly:
+        line  site   treatment  period  size  weight
+           1  North  Placebo    spring    10  -1/3 (about -0.3333)
+           2  North  Placebo    spring    20  -2/3 (about -0.6667)
+           3  North  Low        spring    25  +0.5
+           4  North  High       spring    25  +0.5
+      Standard error: about 0.2309 times one patient's standard deviation.
+
+    Separable: 1 of 1 comparison.
+
+    """
+  expect_report(input, 0, expected)
+}
+
 test "a tangled comparison is printed with every effect in its way" with scenarios {
   input = "group North A 1 10\ngroup \"St Mary's\" B 2 30\ncompare B - A"
   expected = """
@@ -85,6 +115,36 @@ test "a ban changes the suggestion, or leaves none" with scenarios {
     stuck = run_command("-", input: tangled + "forbid S * *")
     expect stuck.exit_code == 1 and stuck.stdout.contains("No allowed groups would untangle it.")
   })
+}
+
+test "a spare site takes two groups if the planned sites can take none" with scenarios {
+  input = """
+    group North Placebo spring 30
+    group South Drug spring 40
+    compare Drug - Placebo
+    forbid North Drug *
+    forbid South Placebo *
+    sites East
+    """
+  expected = """
+    A study of 2 groups
+      sites       North South East
+      treatments  Placebo Drug
+      periods     spring
+      Effects are taken to add up, with no interaction or carry-over.
+
+    TANGLED: Drug - Placebo
+      Together these changes would move it by +1, yet no group's average would move:
+        treatment  Drug   +1
+        site       South  -1
+      Adding 2 groups, of any size, would untangle it:
+        group East Placebo spring 40
+        group East Drug spring 40
+
+    Separable: 0 of 1 comparison.
+
+    """
+  expect_report(input, 1, expected)
 }
 
 test "an untangling group is cut to its cap" with scenarios {

@@ -71,6 +71,35 @@ test "a target that no allowed groups would untangle is out of reach" with scena
   expect_report(input, 1, expected)
 }
 
+test "a target can be out of reach with a best possible that rounds to it" with scenarios {
+  input = """
+    group North Placebo spring 25
+    group North Low spring 25
+    treatments High
+    forbid * Placebo *
+    target 0.2 High - Placebo
+    """
+  expected = """
+    A study of 2 groups
+      sites       North
+      treatments  Placebo Low High
+      periods     spring
+      Effects are taken to add up, with no interaction or carry-over.
+      Note: the planned group on line 1 has a forbidden combination.
+
+    TANGLED: High - Placebo
+      No group has the treatment High.
+      Adding 1 group, of any size, would untangle it:
+        group North High spring 25
+      Target 0.2: out of reach. The best possible is about 0.2000.
+
+    Targets met: 0 of 1.
+    Separable: 0 of 1 comparison.
+
+    """
+  expect_report(input, 1, expected)
+}
+
 test "a target that's barely missed takes one patient, in the first place that would do"
     with scenarios {
   input = """
@@ -129,6 +158,51 @@ test "the plan keeps within the smallest cap" with scenarios {
     Adding 20 patients would meet every missed target:
       group North Placebo spring 10
       group North Low spring 10
+
+    Targets met: 0 of 1.
+    Separable: 1 of 1 comparison.
+
+    """
+  expect_report(input, 1, expected)
+}
+
+test "bans keep a stepped wedge's plan to its schedule" with scenarios {
+  input = """
+    group East Usual 1 20
+    group East New 2 10
+    group East New 3 20
+    group West Usual 1 20
+    group West Usual 2 20
+    group West New 3 20
+    target 0.4 New - Usual
+    forbid East New 1
+    forbid East Usual 2
+    forbid East Usual 3
+    forbid West New 1
+    forbid West New 2
+    forbid West Usual 3
+    """
+  expected = """
+    A study of 6 groups
+      sites       East West
+      treatments  Usual New
+      periods     1 2 3
+      Effects are taken to add up, with no interaction or carry-over.
+
+    SEPARABLE: New - Usual
+      These weights on the group averages cancel every site and period exactly:
+        line  site  treatment  period  size  weight
+           1  East  Usual      1         20  -0.5
+           2  East  New        2         10  +1
+           3  East  New        3         20  -0.5
+           4  West  Usual      1         20  +0.5
+           5  West  Usual      2         20  -1
+           6  West  New        3         20  +0.5
+      Standard error: about 0.4472 times one patient's standard deviation.
+      Target 0.4: missed.
+
+    Adding 7 patients would meet every missed target:
+      group East New 2 7
 
     Targets met: 0 of 1.
     Separable: 1 of 1 comparison.
