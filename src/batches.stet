@@ -27,8 +27,8 @@ pub fn parts(cohorts: [Cohort], batch: GroupSize) -> List<Cohort> {
 }
 
 // The combinations whose caps are too small for even one batch.
-pub fn cramped(plan: Study) -> List<Pattern> {
-  plan.caps.filter(cap => cap.size < plan.batch).map(cap => cap.pattern)
+pub fn cramped(study: Study) -> List<Pattern> {
+  study.caps.filter(cap => cap.size < study.batch).map(cap => cap.pattern)
 }
 
 // The size of an untangling group: `median` rounded up, or as many batches as the cap allows. If it

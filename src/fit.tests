@@ -4,11 +4,11 @@ import ./samples { Trial, model_least_variance, model_separates }
 import ./study_file
 
 test "the least variance is the textbook's, and a tangled comparison has none" (trial: Trial) {
-  plan = study_file.read(trial.text())
-  columns = Table(plan.design()).columns
-  fit = Fit(columns, plan.design().cells, plan.sizes().map(size => whole(size)))
+  study = study_file.read(trial.text())
+  columns = Table(study.design()).columns
+  fit = Fit(columns, study.design().cells, study.sizes().map(size => whole(size)))
   for index, written in trial.comparisons() {
-    comparison = plan.questions[index].comparison
+    comparison = study.questions[index].comparison
     found = fit.least_variance(comparison)
     expect (found is not none) == model_separates(trial.cells(), written.contrast())
     if found is some(variance) {
@@ -16,7 +16,7 @@ test "the least variance is the textbook's, and a tangled comparison has none" (
       expect (close / model_least_variance(trial.cohorts(), written.contrast()) - 1.0).abs() <= 1e-9
     } else {
       changes = fit.tangle(columns.target(comparison)) else panic("it's tangled")
-      expect evidence.check_tangle(plan.design(), comparison, columns.by_level(changes))
+      expect evidence.check_tangle(study.design(), comparison, columns.by_level(changes))
     }
   }
 }

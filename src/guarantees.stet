@@ -213,7 +213,7 @@ pub spec fn names_another(word: Word, names: [Text], level: Int) -> Bool {
 
 // Going by names and not numbers, no suggested group matches a `forbid` line of the file.
 pub proof fn no_suggestion_matches_a_forbid_line(
-  plan: Study,
+  study: Study,
   lines: [Line],
   comparison: Comparison,
   added: [Cell],
@@ -221,13 +221,13 @@ pub proof fn no_suggestion_matches_a_forbid_line(
   cell: Cell,
   line: Line,
 ) {
-  require transcribes(plan, lines), helps(plan.design(), plan.bans, comparison, added, weights)
+  require transcribes(study, lines), helps(study.design(), study.bans, comparison, added, weights)
   require added.has(cell), lines.has(line), line.keyword is :forbid
 
   claim line.words is [site, treatment, period]
-    and (names_another(site, plan.names.site, cell.site)
-      or names_another(treatment, plan.names.treatment, cell.treatment)
-      or names_another(period, plan.names.period, cell.period))
+    and (names_another(site, study.names.site, cell.site)
+      or names_another(treatment, study.names.treatment, cell.treatment)
+      or names_another(period, study.names.period, cell.period))
 
   prove lines_of(:forbid, lines).has(line)
 }

@@ -37,14 +37,14 @@ Options is cli.Cli { file as "FILE", shows_table as "--table" }
 
 fn main() -> u8 {
   // The study that's reviewed and reported is the one in the input.
-  claim before Review.new(plan) {
+  claim before Review.new(study) {
     any study_file.read(text) returned read {
-      read == plan and any io.Reader.read_all(_, _) returned bytes { bytes == text.bytes }
+      read == study and any io.Reader.read_all(_, _) returned bytes { bytes == text.bytes }
     }
   }
 
-  claim before report.write(plan, written, _) {
-    any Review.new(reviewed) returned review { reviewed == plan and review == written }
+  claim before report.write(study, written, _) {
+    any Review.new(reviewed) returned review { reviewed == study and review == written }
   }
 
   // With a report, the exit code is 0 if every verdict in it is separable and every target is met,
@@ -72,15 +72,15 @@ fn main() -> u8 {
   }
 
   text = bytes.utf8() else return stop(:bad_input, "the study isn't UTF-8 text")
-  plan = study_file.read(text) catch mistake {
+  study = study_file.read(text) catch mistake {
     place = if mistake.line is some(line) { "line {line}: " } else { "" }
     return stop(:bad_input, place + mistake.message)
   }
 
-  review = Review(plan)
+  review = Review(study)
 
   // Other ways of printing would choose their own exit code if the reader has gone.
-  io.write_stdout(report.write(plan, review, options.shows_table)) catch e {
+  io.write_stdout(report.write(study, review, options.shows_table)) catch e {
     return stop(:output_lost, "the report is incomplete: {e}")
   }
 

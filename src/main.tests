@@ -163,10 +163,10 @@ test "a damaged file gets a report or a message, and never a crash" (position: u
   var input = copy "{crossover}\nperiods \"3 a\"\nforbid * Drug 2 # no\ncompare 1/2 Drug - 0.5 Placebo{targets}".bytes
   index = Int(position) % input.size
   if new_byte is some(byte) { input[index] = byte } else { input.truncate(index) }
-  plan = study_file.read(input.utf8_lossy()) catch mistake {
+  study = study_file.read(input.utf8_lossy()) catch mistake {
     expect not mistake.message.is_empty()
     return
   }
 
-  expect report.write(plan, Review(plan)).contains("Separable: ")
+  expect report.write(study, Review(study)).contains("Separable: ")
 }

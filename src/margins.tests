@@ -13,11 +13,11 @@ fn with_size(cohorts: [Cohort], cell: Cell, patients: Int) -> List<Cohort> {
   cohorts + [Cohort { cell, size }]
 }
 
-test "a new fit agrees on how many patients each group could lose" (study: TargetTrial) {
-  plan = study_file.read(study.text())
-  columns = Table(plan.design()).columns
-  cohorts = plan.enrollment().cohorts
-  goals = plan.questions
+test "a new fit agrees on how many patients each group could lose" (sample: TargetTrial) {
+  study = study_file.read(sample.text())
+  columns = Table(study.design()).columns
+  cohorts = study.enrollment().cohorts
+  goals = study.questions
     .filter_map(question => question.goal())
     .filter(goal => is_met(columns, cohorts, goal))
 
@@ -31,11 +31,11 @@ test "a new fit agrees on how many patients each group could lose" (study: Targe
   }
 }
 
-test "a new fit agrees on how many patients each combination would need" (study: TargetTrial) {
-  plan = study_file.read(study.text())
-  table = Table(plan.design())
-  cohorts = plan.enrollment().cohorts
-  goal = plan.questions[0].goal() else panic("it's a target")
+test "a new fit agrees on how many patients each combination would need" (sample: TargetTrial) {
+  study = study_file.read(sample.text())
+  table = Table(study.design())
+  cohorts = study.enrollment().cohorts
+  goal = study.questions[0].goal() else panic("it's a target")
   if is_met(table.columns, cohorts, goal) { return }
 
   var margins = Margins(table.columns, cohorts, [goal])

@@ -42,12 +42,12 @@ test "the model finds no plan that's more than 10% smaller, and one for each lin
   if targets.is_empty() { return }
 
   // Naming the levels first keeps the sample's own numbering.
-  plan = study_file.read(
+  study = study_file.read(
     Trial { ..trial, begins_with_spares: true }.text()
       + targets.map(target => target.text()).join("")
   )
-  table = Table(plan.design())
-  goals = plan.questions.filter_map(question => question.goal())
+  table = Table(study.design())
+  goals = study.questions.filter_map(question => question.goal())
   found =
     search(table, Problem { columns: table.columns, planned, room: in_order(room), goals }).added
 
@@ -62,12 +62,16 @@ test "the model finds no plan that's more than 10% smaller, and one for each lin
 fn search_in(text: Str) -> List<Cohort> { proposal_for(text, default_effort).added }
 
 fn proposal_for(text: Str, effort: Int) -> Proposal {
-  plan = study_file.read(text)
-  table = Table(plan.design())
-  goals = plan.questions.filter_map(question => question.goal())
-  planned = plan.enrollment().cohorts
-  room = filling(plan)
-  search(table, Problem { columns: table.columns, planned, room, goals, batch: plan.batch }, effort)
+  study = study_file.read(text)
+  table = Table(study.design())
+  goals = study.questions.filter_map(question => question.goal())
+  planned = study.enrollment().cohorts
+  room = filling(study)
+  search(
+    table,
+    Problem { columns: table.columns, planned, room, goals, batch: study.batch },
+    effort,
+  )
 }
 
 fn expect_near_fewest(text: Str, fewest: Int) {
@@ -134,16 +138,16 @@ test "a search that runs out of effort says so" {
 fn sizes_in(text: Str) -> List<GroupSize> { search_in(text).map(cohort => cohort.size) }
 
 test "a line that can't be rounded up within its cap is rounded down, and others make up for it" {
-  study = "group N A 1 35\ngroup N B 1 20\ntarget 0.2 B - A\ncap * A * 50\n"
-  expect sizes_in(study) == [14, 32]
-  expect sizes_in(study + "batch 10") == [10, 40]
+  text = "group N A 1 35\ngroup N B 1 20\ntarget 0.2 B - A\ncap * A * 50\n"
+  expect sizes_in(text) == [14, 32]
+  expect sizes_in(text + "batch 10") == [10, 40]
 
   // Rounding up would give 16 + 32, but no batch fits A, and B alone needs 68.
-  expect sizes_in(study + "batch 16") == [80]
+  expect sizes_in(text + "batch 16") == [80]
 }
 
 test "if making up for a cap takes more than rounding up would, a plan that doesn't is found" {
-  study = """
+  text = """
     sites N S
     treatments A
     group E B 1 6
@@ -153,26 +157,26 @@ test "if making up for a cap takes more than rounding up would, a plan that does
     cap E A 1 13
 
     """
-  expect sizes_in(study).map(size => size.round_up(25)).sum() == 75
-  expect total(proposal_for(study + "batch 25", 0).added) == 100
-  expect total(search_in(study + "batch 25")) == 75
+  expect sizes_in(text).map(size => size.round_up(25)).sum() == 75
+  expect total(proposal_for(text + "batch 25", 0).added) == 100
+  expect total(search_in(text + "batch 25")) == 75
 }
 
 test "a plan passes the rounded-up total only if no whole batches keep to it, or it says it gave up" (
   seed: u64,
 ) {
   set_time_limit(120s)
-  var study = CrampedStudy(seed).with_spares(seed)
-  study.targets.retain(target => not target.may_be_met(study.planned))
-  if study.targets.is_empty() { return }
+  var sample = CrampedStudy(seed).with_spares(seed)
+  sample.targets.retain(target => not target.may_be_met(sample.planned))
+  if sample.targets.is_empty() { return }
 
   // A small effort stands in for a large study. The usual one has to be enough for a small study.
   for effort in [0, 100, default_effort] {
-    found = proposal_for(study.text() + "batch {study.batch}", effort)
-    allowed = found.unbatched.sum(line => line.size.round_up(study.batch))
+    found = proposal_for(sample.text() + "batch {sample.batch}", effort)
+    allowed = found.unbatched.sum(line => line.size.round_up(sample.batch))
     expect found.is_near_fewest or effort < default_effort
     if found.is_near_fewest and total(found.added) > allowed {
-      expect not study.has_plan_within(allowed)
+      expect not sample.has_plan_within(allowed)
     }
   }
 }

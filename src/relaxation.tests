@@ -6,15 +6,15 @@ import ./target_samples { TargetTrial }
 type FewSteps = Int where 0 <= it <= 6
 
 test "a descent that runs out of steps still has sizes that meet the goals, and a true bound" (
-  study: TargetTrial,
+  sample: TargetTrial,
   steps: FewSteps,
 ) {
-  plan = study_file.read(study.text())
+  study = study_file.read(sample.text())
   all = Problem {
-    columns: Table(plan.design()).columns,
-    planned: plan.enrollment().cohorts,
-    room: filling(plan),
-    goals: plan.questions.filter_map(question => question.goal()),
+    columns: Table(study.design()).columns,
+    planned: study.enrollment().cohorts,
+    room: filling(study),
+    goals: study.questions.filter_map(question => question.goal()),
   }
 
   problem = Problem {

@@ -2,18 +2,18 @@ import ./samples { Sample, SampleBan, model_allowed, model_separates, sample_cel
 import ./study { Factor, Study }
 import ./study_file
 
-fn remedy_for(plan: Study) -> Remedy {
-  table = Table(plan.design())
-  comparison = plan.questions[0].comparison
-  suggest(table, plan.bans, Choices(table, plan.bans, [], [comparison]), comparison)
+fn remedy_for(study: Study) -> Remedy {
+  table = Table(study.design())
+  comparison = study.questions[0].comparison
+  suggest(table, study.bans, Choices(table, study.bans, [], [comparison]), comparison)
 }
 
 // Writes the suggested groups as `short_study` reads them.
 fn suggestion(groups: Str, rest: Str) -> Text {
-  plan = short_study(groups, rest)
-  :add(addition) = remedy_for(plan) else return "hopeless"
+  study = short_study(groups, rest)
+  :add(addition) = remedy_for(study) else return "hopeless"
   names = addition.cells.map(
-    cell => Factor.all.map(factor => plan.names.of(factor)[cell.of(factor)]).join("")
+    cell => Factor.all.map(factor => study.names.of(factor)[cell.of(factor)]).join("")
   )
   names.join(" ")
 }
@@ -34,12 +34,12 @@ test "suggestions are allowed, enough and all needed, and none is missed" (
 ) {
   contrast = sample.contrast()
   if model_separates(sample.cells(), contrast) { return }
-  plan = study_file.read(sample.text() + bans.map(ban => ban.text()).join(""))
+  study = study_file.read(sample.text() + bans.map(ban => ban.text()).join(""))
   allowed = model_allowed(bans)
-  match remedy_for(plan) {
+  match remedy_for(study) {
     :hopeless(_) => expect not model_separates(sample.cells() + allowed, contrast)
     :add(addition) => {
-      added = addition.cells.map(cell => sample_cell(plan, cell))
+      added = addition.cells.map(cell => sample_cell(study, cell))
       expect added.all(cell => allowed.has(cell))
       expect model_separates(sample.cells() + added, contrast)
       for left_out in added {
@@ -53,9 +53,9 @@ test "suggestions are allowed, enough and all needed, and none is missed" (
 }
 
 test "the check refuses a tangle that an allowed group would show" {
-  plan = short_study("NA1 SB1", "compare B - A\nforbid N B *\nforbid S A *")
-  comparison = plan.questions[0].comparison
-  tangle = tangles.find(Table(plan.design()), comparison)[0]
-  expect check_hopeless(plan.design(), plan.bans, comparison, tangle)
-  expect not check_hopeless(plan.design(), plan.bans[..1], comparison, tangle)
+  study = short_study("NA1 SB1", "compare B - A\nforbid N B *\nforbid S A *")
+  comparison = study.questions[0].comparison
+  tangle = tangles.find(Table(study.design()), comparison)[0]
+  expect check_hopeless(study.design(), study.bans, comparison, tangle)
+  expect not check_hopeless(study.design(), study.bans[..1], comparison, tangle)
 }

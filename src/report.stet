@@ -47,10 +47,9 @@ spec fn states_standing(text: [u8], finding: Finding) -> Bool {
 }
 
 // A plan says so if its total is above that of the plan without batches, with each line rounded up.
-spec fn states_cost(text: [u8], plan: Study, target_plan: TargetPlan) -> Bool {
-  rounded =
-    target_plan.unbatched.sum(line => (line.size + plan.batch - 1) / plan.batch * plan.batch)
-  if target_plan.added.sum(line => line.size) > rounded {
+spec fn states_cost(text: [u8], study: Study, plan: TargetPlan) -> Bool {
+  rounded = plan.unbatched.sum(line => (line.size + study.batch - 1) / study.batch * study.batch)
+  if plan.added.sum(line => line.size) > rounded {
     text.contains(" would do. A cap leaves no room to round that plan up.\n")
   }
 }
@@ -64,20 +63,20 @@ spec fn tally_line(findings: [Finding]) -> [u8] {
     + "."
 }
 
-pub fn write(plan: Study, review: Review, shows_table: Bool = false) -> Text {
+pub fn write(study: Study, review: Review, shows_table: Bool = false) -> Text {
   claim every finding in review.findings { result.contains(heading(finding)) }
   claim result.ends_with(last_line(review.findings))
   claim every finding in review.findings { states_standing(result.bytes, finding) }
-  claim if review.target_plan is some(found) { states_cost(result.bytes, plan, found) }
+  claim if review.target_plan is some(found) { states_cost(result.bytes, study, found) }
   claim if review.target_count() > 0 {
     result.ends_with(tally_line(review.findings) + last_line(review.findings))
   }
 
-  var sections: List<Text> = [overview(plan)]
-  if shows_table { sections.push(table_of_effects(plan)) }
-  for finding in review.findings { sections.push(describe(plan, finding)) }
-  if review.joint is some(joint) { sections.push(describe_joint(plan, joint)) }
-  if review.target_plan is some(found) { sections.push(describe_target_plan(plan, found)) }
+  var sections: List<Text> = [overview(study)]
+  if shows_table { sections.push(table_of_effects(study)) }
+  for finding in review.findings { sections.push(describe(study, finding)) }
+  if review.joint is some(joint) { sections.push(describe_joint(study, joint)) }
+  if review.target_plan is some(found) { sections.push(describe_target_plan(study, found)) }
 
   separable = review.findings.size - review.tangled_count()
   sections.push(
@@ -93,17 +92,17 @@ fn target_tally(review: Review) -> Text {
 }
 
 // Lists every name, so that a misspelled one stands out.
-fn overview(plan: Study) -> Text {
+fn overview(study: Study) -> Text {
   names = Factor.all.map(factor => {
-    row: List<Text> = [factor.plural, plan.names.of(factor).map(name => quote(name)).join(" ")]
+    row: List<Text> = [factor.plural, study.names.of(factor).map(name => quote(name)).join(" ")]
     row
   })
 
-  var text = "A study of {plan.groups.size.with_noun("group", "groups")}\n"
+  var text = "A study of {study.groups.size.with_noun("group", "groups")}\n"
   text.add(indent(unicode.format_table(names, [])))
   text.add("  Effects are taken to add up, with no interaction or carry-over.\n")
-  for group in plan.groups {
-    if is_forbidden(plan.bans, group.cell) {
+  for group in study.groups {
+    if is_forbidden(study.bans, group.cell) {
       text.add("  Note: the planned group on line {group.line} has a forbidden combination.\n")
     }
   }
@@ -111,14 +110,14 @@ fn overview(plan: Study) -> Text {
   text
 }
 
-fn table_of_effects(plan: Study) -> Text {
+fn table_of_effects(study: Study) -> Text {
   var factors: List<Text> = [""], names: List<Text> = ["line"]
-  var rows = plan.groups.map(group => List.filled(1, "{group.line}"))
+  var rows = study.groups.map(group => List.filled(1, "{group.line}"))
   for factor in Factor.all {
-    for level, name in plan.names.of(factor) {
+    for level, name in study.names.of(factor) {
       factors.push(if level == 0 { factor.name } else { "" })
       names.push(quote(name))
-      for index, group in plan.groups {
+      for index, group in study.groups {
         rows[index].push(if group.cell.of(factor) == level { "1" } else { "." })
       }
     }
@@ -128,16 +127,16 @@ fn table_of_effects(plan: Study) -> Text {
     + indent(unicode.format_table([factors, names] + rows, [:right]))
 }
 
-fn describe(plan: Study, finding: Finding) -> Text {
+fn describe(study: Study, finding: Finding) -> Text {
   claim result.starts_with(heading(finding))
   claim states_standing(result.bytes, finding)
 
   title = finding.question.title
   section = match finding.answer {
-    :separable(weights) => "SEPARABLE: {title}\n" + indent(describe_weights(plan, weights))
+    :separable(weights) => "SEPARABLE: {title}\n" + indent(describe_weights(study, weights))
     :tangled(tangles, remedy) => {
-      reasons = tangles.map(tangle => describe_tangle(plan, finding.question.comparison, tangle))
-      "TANGLED: {title}\n" + indent(reasons.join("") + describe_remedy(plan, remedy))
+      reasons = tangles.map(tangle => describe_tangle(study, finding.question.comparison, tangle))
+      "TANGLED: {title}\n" + indent(reasons.join("") + describe_remedy(study, remedy))
     }
   }
 
@@ -157,12 +156,12 @@ fn describe_standing(standing: Standing) -> Text {
   }
 }
 
-fn describe_weights(plan: Study, weights: Weights) -> Text {
+fn describe_weights(study: Study, weights: Weights) -> Text {
   var rows: List<List<Text>> = [["line", "site", "treatment", "period", "size", "weight"]]
-  for index, group in plan.groups {
+  for index, group in study.groups {
     if weights.numerators[index].is_zero() { continue }
     weight = weight_text(Fraction(weights.numerators[index], weights.denominator))
-    rows.push(["{group.line}"] + cell_names(plan, group.cell) + ["{group.size}", weight])
+    rows.push(["{group.line}"] + cell_names(study, group.cell) + ["{group.size}", weight])
   }
 
   var text = "These weights on the group averages cancel every site and period exactly:\n"
@@ -171,7 +170,7 @@ fn describe_weights(plan: Study, weights: Weights) -> Text {
     text.add("Every other group has a weight of 0.\n")
   }
 
-  error = standard_error(weights, plan.sizes()).approximate_text()
+  error = standard_error(weights, study.sizes()).approximate_text()
   text + "Standard error: about {error} times one patient's standard deviation.\n"
 }
 
@@ -180,12 +179,12 @@ fn weight_text(weight: Fraction) -> Text {
   "{signed(weight)} (about {weight.approximate_text()})"
 }
 
-fn describe_tangle(plan: Study, comparison: Comparison, tangle: Tangle) -> Text {
+fn describe_tangle(study: Study, comparison: Comparison, tangle: Tangle) -> Text {
   var rows = List<List<Text>>()
   for factor in [Factor.treatment, Factor.site, Factor.period] {
     for level, change in tangle.of(factor) {
       if change.is_zero() { continue }
-      name = quote(plan.names.of(factor)[level])
+      name = quote(study.names.of(factor)[level])
       rows.push([factor.name, name, signed(Fraction(change, fraction.whole(1)))])
     }
   }
@@ -197,7 +196,7 @@ fn describe_tangle(plan: Study, comparison: Comparison, tangle: Tangle) -> Text 
     + indent(unicode.format_table(rows, []))
 }
 
-fn describe_remedy(plan: Study, remedy: Remedy) -> Text {
+fn describe_remedy(study: Study, remedy: Remedy) -> Text {
   match remedy {
     :add(addition) => {
       count = addition.cells.size.with_noun("group", "groups")
@@ -208,7 +207,7 @@ fn describe_remedy(plan: Study, remedy: Remedy) -> Text {
       }
 
       "Adding {count}, of any size, would untangle it:\n"
-        + indent(group_lines(plan, addition.cells))
+        + indent(group_lines(study, addition.cells))
         + caveat
     }
     :hopeless(_) =>
@@ -216,19 +215,19 @@ fn describe_remedy(plan: Study, remedy: Remedy) -> Text {
   }
 }
 
-fn describe_joint(plan: Study, joint: JointAddition) -> Text {
+fn describe_joint(study: Study, joint: JointAddition) -> Text {
   count = joint.cells.size.with_noun("group", "groups")
   "Adding {count} would untangle the {joint.comparisons.size.with_commas()} comparisons that have suggestions:\n"
-    + indent(group_lines(plan, joint.cells))
+    + indent(group_lines(study, joint.cells))
 }
 
-fn describe_target_plan(plan: Study, target_plan: TargetPlan) -> Text {
-  claim states_cost(result.bytes, plan, target_plan)
+fn describe_target_plan(study: Study, plan: TargetPlan) -> Text {
+  claim states_cost(result.bytes, study, plan)
 
-  TargetPlan { added, unbatched, is_near_fewest, .. } = target_plan
-  lines = added.map(cohort => group_line(plan, cohort.cell, cohort.size))
+  TargetPlan { added, unbatched, is_near_fewest, .. } = plan
+  lines = added.map(cohort => group_line(study, cohort.cell, cohort.size))
   var text = "Adding {patients(added)} would meet every missed target:\n" + indent(lines.join(""))
-  if planner.total(added) > rounded_total(unbatched, plan.batch) {
+  if planner.total(added) > rounded_total(unbatched, study.batch) {
     text.add("Without batches, {patients(unbatched)}")
     text.add(" would do. A cap leaves no room to round that plan up.\n")
   }
@@ -256,26 +255,26 @@ fn with_commas(count: i128) -> Text {
 // Lines to paste into the study. Each group is given the median of the planned sizes, in whole
 // batches and within its cap. A group only untangles if its combination is new, so none of that cap
 // is used yet. With no cap, it still has to be a size that a file can have.
-fn group_lines(plan: Study, cells: [Cell]) -> Text {
-  median = plan.sizes().sorted()[plan.groups.size / 2]
+fn group_lines(study: Study, cells: [Cell]) -> Text {
+  median = study.sizes().sorted()[study.groups.size / 2]
   lines = cells.map(cell => {
-    cap = cap_on(plan.caps, cell) else Int.max_value()
-    group_line(plan, cell, untangling_size(median, plan.batch, cap))
+    cap = cap_on(study.caps, cell) else Int.max_value()
+    group_line(study, cell, untangling_size(median, study.batch, cap))
   })
 
   lines.join("")
 }
 
 // Every suggested group is written here. The remark is a comment, so the line can still be pasted.
-fn group_line(plan: Study, cell: Cell, size: GroupSize) -> Text {
-  claim result.ends_with("  # part of a batch\n") == (size % plan.batch != 0)
+fn group_line(study: Study, cell: Cell, size: GroupSize) -> Text {
+  claim result.ends_with("  # part of a batch\n") == (size % study.batch != 0)
 
-  remark = if size % plan.batch == 0 { "" } else { "  # part of a batch" }
-  "group {cell_names(plan, cell).join(" ")} {size}{remark}\n"
+  remark = if size % study.batch == 0 { "" } else { "  # part of a batch" }
+  "group {cell_names(study, cell).join(" ")} {size}{remark}\n"
 }
 
-fn cell_names(plan: Study, cell: Cell) -> List<Text> {
-  Factor.all.map(factor => quote(plan.names.of(factor)[cell.of(factor)]))
+fn cell_names(study: Study, cell: Cell) -> List<Text> {
+  Factor.all.map(factor => quote(study.names.of(factor)[cell.of(factor)]))
 }
 
 fn signed(number: Fraction) -> Text {

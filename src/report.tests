@@ -10,8 +10,8 @@ import ./study_file
 import ./target_samples { TargetTrial }
 
 fn report_on(text: Str) -> Text {
-  plan = study_file.read(text)
-  write(plan, Review(plan))
+  study = study_file.read(text)
+  write(study, Review(study))
 }
 
 data PrintedWeight { line: Int, names: List<Text>, size: Text, weight: Fraction }
@@ -47,9 +47,9 @@ test "pasting the suggested groups gives printed weights that cancel exactly" (
   suggested = first_report.lines().filter(line => line.trim().starts_with("group "))
   amended = text + suggested.join("\n")
 
-  plan = study_file.read(amended)
-  for group in plan.groups[sample.groups().size..] {
-    expect model_allowed(few_bans).has(sample_cell(plan, group.cell))
+  study = study_file.read(amended)
+  for group in study.groups[sample.groups().size..] {
+    expect model_allowed(few_bans).has(sample_cell(study, group.cell))
   }
 
   report = report_on(amended)
@@ -253,11 +253,11 @@ test "an untangling group is rounded down if it would pass its cap, or the large
 }
 
 test "an untangling group goes where a batch fits, and is part of one only if there's no such place" {
-  study = "group N A 1 40\ngroup S B 1 40\ncompare B - A\nbatch 10\n"
-  expect report_on(study + "cap N * * 10").contains("it:\n    group N B 1 10\n\n")
-  expect report_on(study + "cap N * * 9").contains("it:\n    group S A 1 40\n\n")
-  expect report_on(study + "cap * * * 9").contains("it:\n    group N B 1 9  # part of a batch\n\n")
-  expect report_on(study + "cap * * 1 9\nperiods 2")
+  text = "group N A 1 40\ngroup S B 1 40\ncompare B - A\nbatch 10\n"
+  expect report_on(text + "cap N * * 10").contains("it:\n    group N B 1 10\n\n")
+  expect report_on(text + "cap N * * 9").contains("it:\n    group S A 1 40\n\n")
+  expect report_on(text + "cap * * * 9").contains("it:\n    group N B 1 9  # part of a batch\n\n")
+  expect report_on(text + "cap * * 1 9\nperiods 2")
     .contains("it:\n    group N A 2 40\n    group N B 2 40\n\n")
 }
 
@@ -385,11 +385,11 @@ test "a printed tangle moves no group's average, and raises the comparison by wh
 }
 
 test "a suggestion that may not be the shortest says so" {
-  plan = study_file.read("group N A 1 10\ngroup S B 1 10\ncompare B - A")
-  :tangled(_, :add(addition)) = Review(plan).findings[0].answer else panic("one group would do")
+  study = study_file.read("group N A 1 10\ngroup S B 1 10\ncompare B - A")
+  :tangled(_, :add(addition)) = Review(study).findings[0].answer else panic("one group would do")
   caveat = "a shorter list may exist"
-  expect not describe_remedy(plan, :add(addition)).contains(caveat)
-  expect describe_remedy(plan, :add(remedy.Addition { ..addition, is_fewest: false }))
+  expect not describe_remedy(study, :add(addition)).contains(caveat)
+  expect describe_remedy(study, :add(remedy.Addition { ..addition, is_fewest: false }))
     .contains(caveat)
 }
 
@@ -432,28 +432,28 @@ test "counts of a thousand or more all have commas" {
 }
 
 test "each target gets the model's verdict, and a met one has printed weights that meet it" (
-  study: TargetTrial,
+  sample: TargetTrial,
 ) {
-  report = report_on(study.text())
-  planned = study.trial.cohorts()
-  for index, target in study.targets() {
+  report = report_on(sample.text())
+  planned = sample.trial.cohorts()
+  for index, target in sample.targets() {
     section = sections_of(report)[index]
     (_, some(verdict)) =
       section.cut_text("\n  Target {target.limit_text()}: ") else panic("it's printed")
     if verdict == "met." {
-      expect_exact_weights(study.text(), section, target.comparison.contrast())
+      expect_exact_weights(sample.text(), section, target.comparison.contrast())
       expect printed_variance(section) <= target.limit().powi(2) * (1.0 + 1e-9)
       continue
     }
 
     expect target.may_be_unmet(planned)
     if verdict == "missed." {
-      expect target.may_be_met(planned + study.filling())
+      expect target.may_be_met(planned + sample.filling())
       continue
     }
 
-    expect target.may_be_unmet(planned + study.filling())
-    best = target.model_error(planned + study.filling()) else {
+    expect target.may_be_unmet(planned + sample.filling())
+    best = target.model_error(planned + sample.filling()) else {
       expect verdict == "out of reach."
       continue
     }
@@ -463,16 +463,16 @@ test "each target gets the model's verdict, and a met one has printed weights th
     expect (float_in(stated.trim_suffix(".")) - best).abs() <= min(0.00005, best * 0.005) + 1e-9
   }
 
-  tally = "Targets met: {report.count(": met.\n")} of {study.targets().size}."
+  tally = "Targets met: {report.count(": met.\n")} of {sample.targets().size}."
   expect report.contains("\n\n{tally}\nSeparable: ")
 }
 
 test "a target's section is a comparison's and one more line, unless it's met" (
-  study: TargetTrial,
+  sample: TargetTrial,
 ) {
-  caps = study.caps.map(cap => cap.text()).join("")
-  plain = sections_of(report_on(study.trial.text() + caps))
-  for index, section in sections_of(report_on(study.text())).first_items(plain.size) {
+  caps = sample.caps.map(cap => cap.text()).join("")
+  plain = sections_of(report_on(sample.trial.text() + caps))
+  for index, section in sections_of(report_on(sample.text())).first_items(plain.size) {
     if not section.ends_with(": met.") { expect section.cut_text("\n  Target ").0 == plain[index] }
   }
 }
@@ -486,24 +486,25 @@ test "the best possible counts spare levels, and 100,000 patients where there's 
 }
 
 test "a plan that may be far above the fewest says so" {
-  plan = study_file.read("group N A 1 10\ngroup N B 1 10\ntarget 0.4 B - A")
-  found = Review(plan).target_plan else panic("the target is missed")
+  study = study_file.read("group N A 1 10\ngroup N B 1 10\ntarget 0.4 B - A")
+  found = Review(study).target_plan else panic("the target is missed")
   caveat = "a much smaller plan may exist"
-  expect not describe_target_plan(plan, found).contains(caveat)
-  expect describe_target_plan(plan, TargetPlan { ..found, is_near_fewest: false }).contains(caveat)
+  expect not describe_target_plan(study, found).contains(caveat)
+  expect describe_target_plan(study, TargetPlan { ..found, is_near_fewest: false }).contains(caveat)
 }
 
 test "the plan without batches is counted as the heading is, and comes before the caveat" {
-  plan =
+  study =
     study_file.read("group N A 1 50\ngroup N B 1 50\ntarget 0.05 B - A\ncap * A * 849\nbatch 400")
-  found = Review(plan).target_plan else panic("the target is missed")
+  found = Review(study).target_plan else panic("the target is missed")
   unbatched = found.added.map(cohort => Cohort { ..cohort, size: 600 })
-  expect describe_target_plan(plan, TargetPlan { ..found, unbatched, is_near_fewest: false }) == """
-    Adding 4,000 patients would meet every missed target:
-      group N A 1 400
-      group N B 1 3600
-    Without batches, 1,200 patients would do. A cap leaves no room to round that plan up.
-    Each of those is needed, but a much smaller plan may exist.
+  expect describe_target_plan(study, TargetPlan { ..found, unbatched, is_near_fewest: false })
+    == """
+      Adding 4,000 patients would meet every missed target:
+        group N A 1 400
+        group N B 1 3600
+      Without batches, 1,200 patients would do. A cap leaves no room to round that plan up.
+      Each of those is needed, but a much smaller plan may exist.
 
-    """
+      """
 }

@@ -29,10 +29,10 @@ pub spec fn is_sound(design: Design, bans: [Ban], finding: Finding) -> Bool {
 }
 
 // Each target has a verdict with its evidence. The weights that meet one are those of the answer.
-pub spec fn is_sound_standing(plan: Study, finding: Finding) -> Bool {
+pub spec fn is_sound_standing(study: Study, finding: Finding) -> Bool {
   goal = finding.question.goal() else return finding.standing is none
   finding.standing is some(standing)
-    and is_earned(plan, goal, standing)
+    and is_earned(study, goal, standing)
     and if standing is :met(found) { finding.answer == :separable(found) }
 }
 
@@ -63,10 +63,10 @@ pub spec fn is_missed(finding: Finding, goal: Goal) -> Bool {
 
 // There's a plan exactly when a target is missed. It breaks no cap or ban, is in batches as far as
 // the caps allow, and meets each of those.
-pub spec fn is_sound_plan(plan: Study, findings: [Finding], target_plan: TargetPlan?) -> Bool {
-  match target_plan {
+pub spec fn is_sound_plan(study: Study, findings: [Finding], plan: TargetPlan?) -> Bool {
+  match plan {
     none => every finding in findings { finding.standing is not :missed(_) }
-    some(found) => works(plan, found)
+    some(found) => works(study, found)
       and (any finding in findings { finding.standing is :missed(_) })
       and every finding in findings {
         if finding.standing is :missed(_) {
@@ -76,43 +76,43 @@ pub spec fn is_sound_plan(plan: Study, findings: [Finding], target_plan: TargetP
   }
 }
 
-pub fn Review.new(plan: Study) -> Review {
+pub fn Review.new(study: Study) -> Review {
   // Every question gets a sound answer, for the study's own groups and bans.
-  claim result.findings.size == plan.questions.size
+  claim result.findings.size == study.questions.size
   claim every index, finding in result.findings {
-    finding.question == plan.questions[index] and is_sound(plan.design(), plan.bans, finding)
+    finding.question == study.questions[index] and is_sound(study.design(), study.bans, finding)
   }
 
-  claim every finding in result.findings { is_sound_standing(plan, finding) }
-  claim is_sound_joint(plan.design(), plan.bans, result.findings, result.joint)
-  claim is_sound_plan(plan, result.findings, result.target_plan)
+  claim every finding in result.findings { is_sound_standing(study, finding) }
+  claim is_sound_joint(study.design(), study.bans, result.findings, result.joint)
+  claim is_sound_plan(study, result.findings, result.target_plan)
 
-  table = Table(plan.design())
-  precision = Precision(table, plan.sizes())
-  comparisons = plan.questions.map(question => question.comparison)
-  choices = Choices(table, plan.bans, batches.cramped(plan), comparisons)
+  table = Table(study.design())
+  precision = Precision(table, study.sizes())
+  comparisons = study.questions.map(question => question.comparison)
+  choices = Choices(table, study.bans, batches.cramped(study), comparisons)
 
-  findings = plan.questions.map(question => examine(plan, table, precision, choices, question))
+  findings = study.questions.map(question => examine(study, table, precision, choices, question))
   Review {
     findings,
-    joint: joint_addition(table, plan.bans, choices, findings),
-    target_plan: plan_for_missed(plan, table, findings),
+    joint: joint_addition(table, study.bans, choices, findings),
+    target_plan: plan_for_missed(study, table, findings),
   }
 }
 
 fn examine(
-  plan: Study,
+  study: Study,
   table: Table,
   precision: Precision,
   choices: Choices,
   question: Question,
 ) -> Finding {
-  proved require table.design == plan.design()
+  proved require table.design == study.design()
 
-  claim result.question == question and is_sound(table.design, plan.bans, result)
-  claim is_sound_standing(plan, result)
+  claim result.question == question and is_sound(table.design, study.bans, result)
+  claim is_sound_standing(study, result)
 
-  standing = question.goal().map(goal => assess(plan, table, precision, goal))
+  standing = question.goal().map(goal => assess(study, table, precision, goal))
   if standing is :met(found) {
     return Finding { question, answer: :separable(found), standing }
   }
@@ -120,7 +120,7 @@ fn examine(
   answer: Answer = match judge(table, precision, question.comparison) {
     :separable(found) => :separable(found)
     :tangled(tangles) =>
-      :tangled(tangles, remedy.suggest(table, plan.bans, choices, question.comparison))
+      :tangled(tangles, remedy.suggest(table, study.bans, choices, question.comparison))
   }
 
   Finding { question, answer, standing }
@@ -148,13 +148,13 @@ fn joint_addition(
   remedy.combine(table, bans, choices, comparisons, suggested)
 }
 
-fn plan_for_missed(plan: Study, table: Table, findings: [Finding]) -> TargetPlan? {
-  claim is_sound_plan(plan, findings, result)
+fn plan_for_missed(study: Study, table: Table, findings: [Finding]) -> TargetPlan? {
+  claim is_sound_plan(study, findings, result)
 
   missed = findings.filter(finding => finding.standing is :missed(_))
   if missed.is_empty() { return none }
   TargetPlan(
-    plan,
+    study,
     table,
     missed.map(finding => finding.question.goal() else panic("it's a target")),
   )

@@ -41,16 +41,16 @@ test "renaming and reordering change no verdict, nor how many groups are needed"
 
 // The last line of each target's section, in alphabetical order.
 fn target_verdicts(text: Str) -> List<Text> {
-  plan = study_file.read(text)
-  lines = report.write(plan, Review(plan)).lines().map(line => "{line}")
+  study = study_file.read(text)
+  lines = report.write(study, Review(study)).lines().map(line => "{line}")
   lines.filter(line => line.starts_with("  Target ")).sorted()
 }
 
 test "renaming and reordering change no target's verdict, nor the best possible" (
-  study: TargetTrial,
+  sample: TargetTrial,
   seed: u64,
 ) {
-  expect target_verdicts(rewritten(study.text(), seed)) == target_verdicts(study.text())
+  expect target_verdicts(rewritten(sample.text(), seed)) == target_verdicts(sample.text())
 }
 
 // Gives every level an odd name, and shuffles the lines.

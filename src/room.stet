@@ -12,49 +12,51 @@ pub spec fn patients_in(cohorts: [Cohort], cell: Cell) -> Int {
 }
 
 // The combination could take `added` patients on top of those that are planned.
-pub spec fn has_room(plan: Study, cell: Cell, added: Int) -> Bool {
-  total = patients_in(plan.enrollment().cohorts, cell) + added
-  is_inside(plan.enrollment().level_counts, cell)
-    and avoids(plan.bans, cell)
-    and (every cap in plan.caps {
+pub spec fn has_room(study: Study, cell: Cell, added: Int) -> Bool {
+  total = patients_in(study.enrollment().cohorts, cell) + added
+  is_inside(study.enrollment().level_counts, cell)
+    and avoids(study.bans, cell)
+    and (every cap in study.caps {
       if applies(cap, cell) { total <= cap.size }
     })
-    and (total <= 100_000 or any cap in plan.caps { applies(cap, cell) })
+    and (total <= 100_000 or any cap in study.caps { applies(cap, cell) })
 }
 
 // Adding all of these breaks no cap or ban.
-pub spec fn is_allowed(plan: Study, added: [Cohort]) -> Bool {
-  every cohort in added { has_room(plan, cohort.cell, patients_in(added, cohort.cell)) }
+pub spec fn is_allowed(study: Study, added: [Cohort]) -> Bool {
+  every cohort in added {
+    has_room(study, cohort.cell, patients_in(added, cohort.cell))
+  }
 }
 
 // Each of these is whole batches, unless its combination has no room to finish the last one.
-pub spec fn is_in_batches(plan: Study, added: [Cohort]) -> Bool {
+pub spec fn is_in_batches(study: Study, added: [Cohort]) -> Bool {
   every cohort in added {
-    part = cohort.size % plan.batch
-    part == 0 or not has_room(plan, cohort.cell, cohort.size - part + plan.batch)
+    part = cohort.size % study.batch
+    part == 0 or not has_room(study, cohort.cell, cohort.size - part + study.batch)
   }
 }
 
 // After adding these, no combination could take another patient.
-pub spec fn leaves_no_room(plan: Study, added: [Cohort]) -> Bool {
-  every cell: Cell { not has_room(plan, cell, patients_in(added, cell) + 1) }
+pub spec fn leaves_no_room(study: Study, added: [Cohort]) -> Bool {
+  every cell: Cell { not has_room(study, cell, patients_in(added, cell) + 1) }
 }
 
 // Returns what fills each allowed combination to its cap, by site, then treatment, then period.
-pub fn filling(plan: Study) -> List<Cohort> {
-  claim leaves_no_room(plan, result)
+pub fn filling(study: Study) -> List<Cohort> {
+  claim leaves_no_room(study, result)
 
-  enrollment = plan.enrollment()
+  enrollment = study.enrollment()
   planned = totals(enrollment.cohorts)
-  cells = allowed_cells(enrollment.level_counts, plan.bans).sorted_by(cell => place(cell))
+  cells = allowed_cells(enrollment.level_counts, study.bans).sorted_by(cell => place(cell))
 
   var cohorts = List<Cohort>()
   for index, cell in cells {
     invariant every done in cells[..index] {
-      not has_room(plan, done, patients_in(cohorts, done) + 1)
+      not has_room(study, done, patients_in(cohorts, done) + 1)
     }
 
-    room = room_in(plan.caps, planned, cell)
+    room = room_in(study.caps, planned, cell)
     if room > 0 { cohorts.push(Cohort { cell, size: Int(room) }) }
   }
 
@@ -67,10 +69,10 @@ pub fn in_order(cohorts: [Cohort]) -> List<Cohort> {
 
 fn place(cell: Cell) -> (Size, Size, Size) { (cell.site, cell.treatment, cell.period) }
 
-pub fn check_allowed(plan: Study, added: [Cohort]) -> Bool {
-  claim if result { is_allowed(plan, added) }
+pub fn check_allowed(study: Study, added: [Cohort]) -> Bool {
+  claim if result { is_allowed(study, added) }
 
-  enrollment = plan.enrollment()
+  enrollment = study.enrollment()
   counts = enrollment.level_counts
   planned = totals(enrollment.cohorts)
   wanted = totals(added)
@@ -79,18 +81,18 @@ pub fn check_allowed(plan: Study, added: [Cohort]) -> Bool {
     cell.site < counts.site
       and cell.treatment < counts.treatment
       and cell.period < counts.period
-      and not is_forbidden(plan.bans, cell)
-      and (wanted.get(cell) else 0) <= room_in(plan.caps, planned, cell)
+      and not is_forbidden(study.bans, cell)
+      and (wanted.get(cell) else 0) <= room_in(study.caps, planned, cell)
   })
 }
 
-pub fn check_batches(plan: Study, added: [Cohort]) -> Bool {
-  claim if result { is_in_batches(plan, added) }
+pub fn check_batches(study: Study, added: [Cohort]) -> Bool {
+  claim if result { is_in_batches(study, added) }
 
-  planned = totals(plan.enrollment().cohorts)
+  planned = totals(study.enrollment().cohorts)
   added.all(cohort => {
-    part = cohort.size % plan.batch
-    part == 0 or room_in(plan.caps, planned, cohort.cell) - cohort.size < plan.batch - part
+    part = cohort.size % study.batch
+    part == 0 or room_in(study.caps, planned, cohort.cell) - cohort.size < study.batch - part
   })
 }
 

@@ -4,9 +4,9 @@ import ./study_file
 
 // Writes each cohort as `short_study` reads a group, and then its size.
 fn filling_of(groups: Str, rest: Str) -> Text {
-  plan = short_study(groups, "compare B - A\n{rest}")
-  lines = filling(plan).map(cohort => {
-    names = Factor.all.map(factor => plan.names.of(factor)[cohort.cell.of(factor)])
+  study = short_study(groups, "compare B - A\n{rest}")
+  lines = filling(study).map(cohort => {
+    names = Factor.all.map(factor => study.names.of(factor)[cohort.cell.of(factor)])
     "{names.join("")}:{cohort.size}"
   })
 
@@ -30,20 +30,20 @@ test "the filling is the model's, and the check refuses one patient more" (
   trial: Trial,
   caps: [SampleCap; 3],
 ) {
-  plan = study_file.read(trial.text() + caps.map(cap => cap.text()).join(""))
-  found = filling(plan)
-  renumbered = found.map(cohort => Cohort { ..cohort, cell: sample_cell(plan, cohort.cell) })
+  study = study_file.read(trial.text() + caps.map(cap => cap.text()).join(""))
+  found = filling(study)
+  renumbered = found.map(cohort => Cohort { ..cohort, cell: sample_cell(study, cohort.cell) })
   expect in_order(renumbered) == model_filling(trial.cohorts(), trial.bans(), caps)
-  expect check_allowed(plan, found)
-  for cell in allowed_cells(plan.enrollment().level_counts, []) {
-    expect not check_allowed(plan, found + [Cohort { cell, size: 1 }])
+  expect check_allowed(study, found)
+  for cell in allowed_cells(study.enrollment().level_counts, []) {
+    expect not check_allowed(study, found + [Cohort { cell, size: 1 }])
   }
 }
 
 test "the check allows part of a batch only where there's no room to finish it" {
-  plan = short_study("NA1 NB1", "compare B - A\ncap * A * 30\ncap * B * 29\nbatch 10")
+  study = short_study("NA1 NB1", "compare B - A\ncap * A * 30\ncap * B * 29\nbatch 10")
   (a, b) = (Cell { site: 0, treatment: 0, period: 0 }, Cell { site: 0, treatment: 1, period: 0 })
-  expect check_batches(plan, [Cohort { cell: a, size: 20 }, Cohort { cell: b, size: 11 }])
-  expect not check_batches(plan, [Cohort { cell: a, size: 11 }])
-  expect not check_batches(plan, [Cohort { cell: b, size: 9 }])
+  expect check_batches(study, [Cohort { cell: a, size: 20 }, Cohort { cell: b, size: 11 }])
+  expect not check_batches(study, [Cohort { cell: a, size: 11 }])
+  expect not check_batches(study, [Cohort { cell: b, size: 9 }])
 }

@@ -3,13 +3,13 @@ import ./room { filling }
 import ./study_file
 import ./target_samples { TargetTrial }
 
-test "rough slopes are close to exact ones" (study: TargetTrial, shares: [u8; 64]) {
-  plan = study_file.read(study.text())
+test "rough slopes are close to exact ones" (sample: TargetTrial, shares: [u8; 64]) {
+  study = study_file.read(sample.text())
   all = Problem {
-    columns: Table(plan.design()).columns,
-    planned: plan.enrollment().cohorts,
-    room: filling(plan),
-    goals: plan.questions.filter_map(question => question.goal()),
+    columns: Table(study.design()).columns,
+    planned: study.enrollment().cohorts,
+    room: filling(study),
+    goals: study.questions.filter_map(question => question.goal()),
   }
 
   problem = Problem {

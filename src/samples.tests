@@ -86,11 +86,11 @@ pub fn model_allowed(bans: [SampleBan]) -> List<Cell> {
 }
 
 // The reader numbers levels as it meets them. This goes back to the numbers in their names.
-pub fn sample_cell(plan: Study, cell: Cell) -> Cell {
+pub fn sample_cell(study: Study, cell: Cell) -> Cell {
   Cell {
-    site: number_in(plan.names.site[cell.site]),
-    treatment: number_in(plan.names.treatment[cell.treatment]),
-    period: number_in(plan.names.period[cell.period]),
+    site: number_in(study.names.site[cell.site]),
+    treatment: number_in(study.names.treatment[cell.treatment]),
+    period: number_in(study.names.period[cell.period]),
   }
 }
 

@@ -2,10 +2,10 @@ import ./fraction
 import ./samples { short_study }
 import ./study { Study }
 
-fn propose(plan: Study, effort: Int) -> Proposal? {
-  table = Table(plan.design())
-  comparison = plan.questions[0].comparison
-  moves = allowed_moves(table, plan.bans, [comparison])
+fn propose(study: Study, effort: Int) -> Proposal? {
+  table = Table(study.design())
+  comparison = study.questions[0].comparison
+  moves = allowed_moves(table, study.bans, [comparison])
   fewest(table.shortfall(comparison), moves, table.columns.width, effort)
 }
 
@@ -58,9 +58,9 @@ test "no subset of the moves is shorter than the proposal" (
 }
 
 test "pruning drops a repeated group, and one that the others make unnecessary" {
-  plan = short_study("NA1 SB1 EC1", "compare B - A\ncompare C - A")
+  study = short_study("NA1 SB1 EC1", "compare B - A\ncompare C - A")
   cells =
     [(0, 1), (0, 1), (1, 2), (0, 2)].map(((site, treatment)) => Cell { site, treatment, period: 0 })
-  comparisons = plan.questions.map(question => question.comparison)
-  expect pruned(Table(plan.design()), cells, comparisons) == [cells[0], cells[2]]
+  comparisons = study.questions.map(question => question.comparison)
+  expect pruned(Table(study.design()), cells, comparisons) == [cells[0], cells[2]]
 }

@@ -14,26 +14,26 @@ pub data Ceiling { filling: List<Cohort>, blur: Blur, best: Fraction? }
 
 pub type Standing = met(Weights) | missed(Blur) | out_of_reach(Ceiling)
 
-pub spec fn is_earned(plan: Study, goal: Goal, standing: Standing) -> Bool {
-  planned = plan.enrollment()
+pub spec fn is_earned(study: Study, goal: Goal, standing: Standing) -> Bool {
+  planned = study.enrollment()
   match standing {
     :met(found) => meets(planned, goal, found)
     :missed(blur) => blurs(planned.cohorts, goal, blur)
-    :out_of_reach(ceiling) => leaves_no_room(plan, ceiling.filling)
+    :out_of_reach(ceiling) => leaves_no_room(study, ceiling.filling)
       and blurs(planned.cohorts + ceiling.filling, goal, ceiling.blur)
   }
 }
 
-pub fn assess(plan: Study, table: Table, precision: Precision, goal: Goal) -> Standing {
-  claim is_earned(plan, goal, result)
+pub fn assess(study: Study, table: Table, precision: Precision, goal: Goal) -> Standing {
+  claim is_earned(study, goal, result)
 
-  planned = plan.enrollment()
+  planned = study.enrollment()
   if weights.meeting(table, precision, planned.cohorts, goal) is some(found) {
     if not check_meets(planned, goal, found) { panic("the weights meet the target") }
     return :met(found)
   }
 
-  filling = room.filling(plan)
+  filling = room.filling(study)
   filled = planned.cohorts + filling
   fit = Fit.of_cohorts(table.columns, filled)
   if fit.can_meet(goal) {

@@ -8,20 +8,20 @@ fn mistake_in(rest: Str) -> Text {
 }
 
 test "reads groups, spare levels and bans, in any order" {
-  plan = read(
+  study = read(
     "\u{feff}forbid East * 2\r\n\r\n# A comment\r\ngroup \"St Mary's\" A 1 40\r\nsites East\r\ngroup East A 2 7\ntreatments B\ncompare A - B"
   )
-  expect plan.names.site == ["St Mary's", "East"] and plan.names.period == ["1", "2"]
-  expect plan.groups == [
+  expect study.names.site == ["St Mary's", "East"] and study.names.period == ["1", "2"]
+  expect study.groups == [
     Group { cell: Cell { site: 0, treatment: 0, period: 0 }, size: 40, line: 4 },
     Group { cell: Cell { site: 1, treatment: 0, period: 1 }, size: 7, line: 6 },
   ]
-  expect plan.bans == [Ban { site: 1, treatment: none, period: 1 }]
+  expect study.bans == [Ban { site: 1, treatment: none, period: 1 }]
 }
 
 test "a site and a period may share a name, and a name in quotes isn't a wildcard" {
-  plan = read("group 1 \"*\" 2 5\ngroup 2 B 1 5\nforbid 1 \"*\" 1\ncompare B - \"*\"")
-  expect plan.bans == [Ban { site: 0, treatment: 0, period: 1 }]
+  study = read("group 1 \"*\" 2 5\ngroup 2 B 1 5\nforbid 1 \"*\" 1\ncompare B - \"*\"")
+  expect study.bans == [Ban { site: 0, treatment: 0, period: 1 }]
 }
 
 test "a line that can't be understood is refused" {
@@ -35,8 +35,8 @@ test "a line that can't be understood is refused" {
 }
 
 test "a cap has a ban's names and a group's size" {
-  plan = read("cap * B 1 25\ngroup N A 1 5\ngroup N B 1 5\ncompare B - A")
-  expect plan.caps == [Cap { pattern: Pattern { site: none, treatment: 1, period: 0 }, size: 25 }]
+  study = read("cap * B 1 25\ngroup N A 1 5\ngroup N B 1 5\ncompare B - A")
+  expect study.caps == [Cap { pattern: Pattern { site: none, treatment: 1, period: 0 }, size: 25 }]
   expect mistake_in(each("cap North A 1", "cap North A 1 5 5")).starts_with("3: expected: cap SITE")
   expect mistake_in("cap * * * {each("0", "-3", "2.5", "*")}").starts_with("3: a size is a whole")
   expect mistake_in("cap Nroth * * 50").starts_with("3: no group has the site Nroth.")
@@ -44,10 +44,10 @@ test "a cap has a ban's names and a group's size" {
 }
 
 test "a target is a number above 0 and a comparison" {
-  plan = read("target 2/10 2 B - 2 A\ncompare B - A\ngroup N A 1 5\ngroup N B 1 5")
-  expect plan.questions.map(question => question.title) == ["2 B - 2 A", "B - A"]
-  expect plan.questions[0].target?.written == "2/10" and plan.questions[1].target is none
-  expect plan.questions[0].target?.limit == fraction.parse("0.2")
+  study = read("target 2/10 2 B - 2 A\ncompare B - A\ngroup N A 1 5\ngroup N B 1 5")
+  expect study.questions.map(question => question.title) == ["2 B - 2 A", "B - A"]
+  expect study.questions[0].target?.written == "2/10" and study.questions[1].target is none
+  expect study.questions[0].target?.limit == fraction.parse("0.2")
 
   number = each("", "0", "0.00", "-0.2", "1/0", "20%", "1e-2", `"0.2"`)
   expect mistake_in("target {number} B - A").starts_with("3: expected a number above 0")
@@ -58,8 +58,8 @@ test "a target is a number above 0 and a comparison" {
 
 test "a batch line has one size, and may stand anywhere" {
   rest = "group N A 1 5\ngroup N B 1 7\ncompare B - A\n"
-  plan = read(each("batch 10\n" + rest, rest + "batch 10  # one pack"))
-  expect plan.batch == 10 and plan.sizes() == [5, 7]
+  study = read(each("batch 10\n" + rest, rest + "batch 10  # one pack"))
+  expect study.batch == 10 and study.sizes() == [5, 7]
   expect read(rest).batch == 1
   expect mistake_in(each("batch", "batch 10 10", "batch North 10")) == "3: expected: batch SIZE"
 }
@@ -84,9 +84,9 @@ test "a misspelled name is refused" {
 }
 
 test "a comparison is read with its title, and a study needs one" {
-  plan = read("compare  \"High dose\"   -  A  # main\ngroup N A 1 5\ntreatments \"High dose\"")
-  expect plan.questions.map(question => question.title) == [`"High dose" - A`]
-  expect plan.questions[0].comparison.numerators.map(n => n.to_int()) == [-1, 1]
+  study = read("compare  \"High dose\"   -  A  # main\ngroup N A 1 5\ntreatments \"High dose\"")
+  expect study.questions.map(question => question.title) == [`"High dose" - A`]
+  expect study.questions[0].comparison.numerators.map(n => n.to_int()) == [-1, 1]
   expect mistake_in("").starts_with("0: there are no comparisons")
   expect mistake_in("compare A + B")
     .starts_with("3: a comparison's coefficients have to add up to 0")
@@ -179,7 +179,7 @@ test "a list of spare levels gives just the levels that were meant, or is refuse
 ) {
   (open, close) = quotes[Int(quote_style) % quotes.size]
   list = ["X", "Y"].map(name => "{open}{name}{close}").join(separators[separator])
-  plan = read(
+  study = read(
     "{factor.plural} {list}{comments[comment]}\ngroup A A A 5\ngroup B B B 5\ncompare A - B"
   ) catch e {
     is_as_documented = separator <= 1 and comment <= 2 and open is "" | "\""
@@ -187,7 +187,7 @@ test "a list of spare levels gives just the levels that were meant, or is refuse
     return
   }
 
-  expect plan.names.of(factor) == ["X", "Y", "A", "B"]
+  expect study.names.of(factor) == ["X", "Y", "A", "B"]
 }
 
 test "a name with punctuation can be in a group, and the line that's offered makes it a spare" {

@@ -2,12 +2,12 @@ import ./samples { short_study }
 
 // Writes each tangle as its changes, such as "B:1 S:-1".
 fn tangles_in(groups: Str, rest: Str) -> List<Text> {
-  plan = short_study(groups, rest)
-  find(Table(plan.design()), plan.questions[0].comparison).map(tangle => {
+  study = short_study(groups, rest)
+  find(Table(study.design()), study.questions[0].comparison).map(tangle => {
     var changes = List<Text>()
     for factor in [Factor.treatment, Factor.site, Factor.period] {
       for level, change in tangle.of(factor) {
-        if not change.is_zero() { changes.push("{plan.names.of(factor)[level]}:{change}") }
+        if not change.is_zero() { changes.push("{study.names.of(factor)[level]}:{change}") }
       }
     }
 

@@ -10,16 +10,16 @@ import ./target_plan { TargetPlan, works }
 
 // A target is met exactly when there are weights that meet it.
 pub proof fn only_a_met_target_has_weights(
-  plan: Study,
+  study: Study,
   goal: Goal,
   standing: Standing,
   weights: Weights,
 ) {
-  require is_earned(plan, goal, standing), meets(plan.enrollment(), goal, weights)
+  require is_earned(study, goal, standing), meets(study.enrollment(), goal, weights)
 
   claim standing is :met(_)
 
-  planned = plan.enrollment()
+  planned = study.enrollment()
   match standing {
     :met(_) => {}
     :missed(blur) => a_blur_rules_out_weights(planned, goal, blur, weights)
@@ -37,51 +37,51 @@ pub proof fn only_a_met_target_has_weights(
 
 // Once the plan is pasted in, each of its targets is called met.
 pub proof fn the_plan_settles_the_verdict(
-  plan: Study,
-  proposal: TargetPlan,
+  study: Study,
+  plan: TargetPlan,
   index: Size,
   amended: Study,
   standing: Standing,
 ) {
-  require works(plan, proposal), index < proposal.goals.size
-  require amended.enrollment() == plan.enrollment().with_cohorts(proposal.added)
-  require is_earned(amended, proposal.goals[index], standing)
+  require works(study, plan), index < plan.goals.size
+  require amended.enrollment() == study.enrollment().with_cohorts(plan.added)
+  require is_earned(amended, plan.goals[index], standing)
 
   claim standing is :met(_)
 
-  only_a_met_target_has_weights(amended, proposal.goals[index], standing, proposal.weights[index])
+  only_a_met_target_has_weights(amended, plan.goals[index], standing, plan.weights[index])
 }
 
 // If a target is out of reach, no groups within the caps and bans would meet it, with any weights.
 pub proof fn out_of_reach_rules_out_every_plan(
-  plan: Study,
+  study: Study,
   goal: Goal,
   standing: Standing,
   added: [Cohort],
   amended: Enrollment,
   weights: Weights,
 ) {
-  require is_earned(plan, goal, standing), standing is :out_of_reach(_)
-  require is_allowed(plan, added), amended == plan.enrollment().with_cohorts(added)
+  require is_earned(study, goal, standing), standing is :out_of_reach(_)
+  require is_allowed(study, added), amended == study.enrollment().with_cohorts(added)
 
   claim not meets(amended, goal, weights)
 
   if standing is :out_of_reach(ceiling) {
-    nothing_allowed_is_clearer(plan, goal, ceiling, added)
+    nothing_allowed_is_clearer(study, goal, ceiling, added)
     a_blur_rules_out_weights(amended, goal, ceiling.blur, weights)
   }
 }
 
 // A blur that holds with every combination full holds with any groups that are allowed.
 pub proof fn nothing_allowed_is_clearer(
-  plan: Study,
+  study: Study,
   goal: Goal,
   ceiling: Ceiling,
   added: [Cohort],
 ) {
-  require is_earned(plan, goal, :out_of_reach(ceiling)), is_allowed(plan, added)
+  require is_earned(study, goal, :out_of_reach(ceiling)), is_allowed(study, added)
 
-  spec planned = plan.enrollment().cohorts
+  spec planned = study.enrollment().cohorts
   claim blurs(planned + added, goal, ceiling.blur)
 
   // The filling leaves no room, so it has at least as many patients in each combination.

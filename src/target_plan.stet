@@ -18,31 +18,31 @@ pub data TargetPlan {
   weights: List<Weights>,
 }
 
-pub spec fn works(plan: Study, proposal: TargetPlan) -> Bool {
-  is_allowed(plan, proposal.added)
-    and is_in_batches(plan, proposal.added)
-    and proposal.weights.size == proposal.goals.size
-    and every index, goal in proposal.goals {
-      meets(plan.enrollment().with_cohorts(proposal.added), goal, proposal.weights[index])
+pub spec fn works(study: Study, plan: TargetPlan) -> Bool {
+  is_allowed(study, plan.added)
+    and is_in_batches(study, plan.added)
+    and plan.weights.size == plan.goals.size
+    and every index, goal in plan.goals {
+      meets(study.enrollment().with_cohorts(plan.added), goal, plan.weights[index])
     }
 }
 
 // `table` is for the study's groups.
-pub fn TargetPlan.new(plan: Study, table: Table, goals: [Goal]) -> TargetPlan {
-  claim result.goals == goals and works(plan, result)
+pub fn TargetPlan.new(study: Study, table: Table, goals: [Goal]) -> TargetPlan {
+  claim result.goals == goals and works(study, result)
 
-  planned = plan.enrollment()
+  planned = study.enrollment()
   problem = Problem {
     columns: table.columns,
     planned: planned.cohorts,
-    room: room.filling(plan),
+    room: room.filling(study),
     goals,
-    batch: plan.batch,
+    batch: study.batch,
   }
 
   Proposal { added, unbatched, is_near_fewest } = planner.search(table, problem)
-  if not check_allowed(plan, added) { panic("the search keeps within the room") }
-  if not check_batches(plan, added) { panic("the search rounds up where there's room") }
+  if not check_allowed(study, added) { panic("the search keeps within the room") }
+  if not check_batches(study, added) { panic("the search rounds up where there's room") }
 
   amended = planned.with_cohorts(added)
   amended_table = Table(amended.design())

@@ -9,8 +9,8 @@ import ./target_samples { CrampedStudy, SampleTarget, TargetTrial }
 import ./transcription
 
 fn report_on(text: Str) -> Text {
-  plan = study_file.read(text)
-  report.write(plan, Review(plan))
+  study = study_file.read(text)
+  report.write(study, Review(study))
 }
 
 // The plan's section, which has to be the last before the counts.
@@ -45,10 +45,10 @@ fn verdicts_in(report: Str) -> List<Text> {
   lines.map(line => "{line.cut_text(": ").1 else panic("a verdict follows")}")
 }
 
-fn missed_in(study: TargetTrial, report: Str) -> List<SampleTarget> {
+fn missed_in(sample: TargetTrial, report: Str) -> List<SampleTarget> {
   verdicts = verdicts_in(report)
   var missed = List<SampleTarget>()
-  for index, target in study.targets() {
+  for index, target in sample.targets() {
     if verdicts[index] == "missed." { missed.push(target) }
   }
 
@@ -56,46 +56,46 @@ fn missed_in(study: TargetTrial, report: Str) -> List<SampleTarget> {
 }
 
 test "pasting in the plan meets every missed target, and breaks no cap or ban" (
-  study: TargetTrial,
+  sample: TargetTrial,
 ) {
-  report = report_on(study.text())
-  expect (plan_in(report) is none) == missed_in(study, report).is_empty()
+  report = report_on(sample.text())
+  expect (plan_in(report) is none) == missed_in(sample, report).is_empty()
   plan = plan_in(report) else return
   added = printed_cohorts(plan)
   expect plan.starts_with("Adding {added.sum(cohort => cohort.size).with_noun("patient")} would")
   expect plan.lines().size == 1 + added.size
   expect Set.of(added.map(cohort => cohort.cell)).size == added.size
   for cohort in added {
-    expect study.filling().any(space => space.cell == cohort.cell and space.size >= cohort.size)
+    expect sample.filling().any(space => space.cell == cohort.cell and space.size >= cohort.size)
   }
 
-  amended = study.trial.cohorts() + added
-  expect missed_in(study, report).all(target => target.may_be_met(amended))
-  expect verdicts_in(report_on(study.text() + lines_of(plan)))
+  amended = sample.trial.cohorts() + added
+  expect missed_in(sample, report).all(target => target.may_be_met(amended))
+  expect verdicts_in(report_on(sample.text() + lines_of(plan)))
     == verdicts_in(report).map(verdict => verdict.replace("missed", "met"))
 }
 
 test "no patient could be left out of the plan, and no one group would do as well" (
-  study: TargetTrial,
+  sample: TargetTrial,
 ) {
-  report = report_on(study.text())
+  report = report_on(sample.text())
   added = printed_cohorts(plan_in(report) else return)
-  missed = missed_in(study, report)
+  missed = missed_in(sample, report)
   for index, cohort in added {
-    var fewer = study.trial.cohorts() + added[..index] + added[index + 1..]
+    var fewer = sample.trial.cohorts() + added[..index] + added[index + 1..]
     if GroupSize.of(cohort.size - 1) is some(size) { fewer.push(Cohort { ..cohort, size }) }
     expect missed.any(target => target.may_be_unmet(fewer))
   }
 
   // Only a later group may tie with a plan of one group.
-  names = study_file.read(study.text()).names
+  names = study_file.read(sample.text()).names
   var may_tie = false
-  for space in study.filling().sorted_by(space => place_of(names, space.cell)) {
+  for space in sample.filling().sorted_by(space => place_of(names, space.cell)) {
     may_tie = may_tie or (added is [only] and only.cell == space.cell)
     most = added.sum(cohort => cohort.size) - if may_tie { 1 } else { 0 }
     size = GroupSize.of(min(most, space.size)) else continue
     expect missed.any(
-      target => target.may_be_unmet(study.trial.cohorts() + [Cohort { ..space, size }])
+      target => target.may_be_unmet(sample.trial.cohorts() + [Cohort { ..space, size }])
     )
   }
 
@@ -133,8 +133,8 @@ fn SampleBatch.text(self) -> Text { "batch {@patients()}\n" }
 
 fn total_of(cohorts: [Cohort]) -> Int { cohorts.sum(cohort => cohort.size) }
 
-fn room_for(study: TargetTrial, cohort: Cohort) -> Int {
-  study.filling().filter(space => space.cell == cohort.cell).sum(space => space.size)
+fn room_for(sample: TargetTrial, cohort: Cohort) -> Int {
+  sample.filling().filter(space => space.cell == cohort.cell).sum(space => space.size)
 }
 
 fn without_suggestions(report: Str) -> List<Str> {
@@ -144,50 +144,50 @@ fn without_suggestions(report: Str) -> List<Str> {
 }
 
 test "a batch size changes only the suggestions, and a batch of 1 changes nothing" (
-  study: TargetTrial,
+  sample: TargetTrial,
   batch: SampleBatch,
 ) {
-  usual = report_on(study.text())
-  expect report_on(study.text() + "batch 1") == usual
-  expect without_suggestions(report_on(study.text() + batch.text())) == without_suggestions(usual)
+  usual = report_on(sample.text())
+  expect report_on(sample.text() + "batch 1") == usual
+  expect without_suggestions(report_on(sample.text() + batch.text())) == without_suggestions(usual)
 }
 
 test "a plan in batches meets its targets within the caps, and no batch could be left out" (
-  study: TargetTrial,
+  sample: TargetTrial,
   batch: SampleBatch,
 ) {
-  report = report_on(study.text() + batch.text())
-  missed = missed_in(study, report)
+  report = report_on(sample.text() + batch.text())
+  missed = missed_in(sample, report)
   expect (plan_in(report) is none) == missed.is_empty()
   plan = plan_in(report) else return
   added = printed_cohorts(plan)
   expect plan.starts_with("Adding {total_of(added).with_noun("patient")} would")
   expect Set.of(added.map(cohort => cohort.cell)).size == added.size
-  expect missed.all(target => target.may_be_met(study.trial.cohorts() + added))
-  names = study_file.read(study.text()).names
+  expect missed.all(target => target.may_be_met(sample.trial.cohorts() + added))
+  names = study_file.read(sample.text()).names
   expect added.map(cohort => place_of(names, cohort.cell)).is_sorted()
 
   // Part of a batch is a last resort.
   if added.any(cohort => cohort.size % batch.patients() != 0) {
-    whole = study.filling().filter_map(space => {
+    whole = sample.filling().filter_map(space => {
       Cohort { ..space, size: try GroupSize.of(space.size / batch.patients() * batch.patients()) }
     })
 
-    expect missed.any(target => target.may_be_unmet(study.trial.cohorts() + whole))
+    expect missed.any(target => target.may_be_unmet(sample.trial.cohorts() + whole))
   }
 
-  expect verdicts_in(report_on(study.text() + batch.text() + lines_of(plan)))
+  expect verdicts_in(report_on(sample.text() + batch.text() + lines_of(plan)))
     == verdicts_in(report).map(verdict => verdict.replace("missed", "met"))
 
   for index, cohort in added {
     remark = if cohort.size % batch.patients() == 0 { "" } else { "  # part of a batch" }
     expect plan.lines()[index + 1].ends_with(" {cohort.size}{remark}")
 
-    room = room_for(study, cohort)
+    room = room_for(sample, cohort)
     expect cohort.size <= room
     expect cohort.size % batch.patients() == 0 or cohort.size.round_up(batch.patients()) > room
 
-    var fewer = study.trial.cohorts() + added[..index] + added[index + 1..]
+    var fewer = sample.trial.cohorts() + added[..index] + added[index + 1..]
     if GroupSize.of(cohort.size - batch.patients()) is some(size) {
       fewer.push(Cohort { ..cohort, size })
     }
@@ -197,57 +197,57 @@ test "a plan in batches meets its targets within the caps, and no batch could be
 }
 
 test "a plan in batches is no larger than the usual one rounded up, or than one group" (
-  study: TargetTrial,
-  sample: SampleBatch,
+  sample: TargetTrial,
+  batch_size: SampleBatch,
 ) {
-  batch = sample.patients()
-  report = report_on(study.text() + sample.text())
+  batch = batch_size.patients()
+  report = report_on(sample.text() + batch_size.text())
   added = printed_cohorts(plan_in(report) else return)
-  usual = printed_cohorts(plan_in(report_on(study.text())) else panic("a target is missed"))
+  usual = printed_cohorts(plan_in(report_on(sample.text())) else panic("a target is missed"))
   rounded = usual.map(cohort => Cohort { ..cohort, size: cohort.size.round_up(batch) })
-  if rounded.all(cohort => cohort.size <= room_for(study, cohort)) {
+  if rounded.all(cohort => cohort.size <= room_for(sample, cohort)) {
     expect total_of(added) <= total_of(rounded)
   }
 
   // Only a later group may tie with a plan of one group.
-  names = study_file.read(study.text()).names
+  names = study_file.read(sample.text()).names
   var may_tie = false
-  for space in study.filling().sorted_by(space => place_of(names, space.cell)) {
+  for space in sample.filling().sorted_by(space => place_of(names, space.cell)) {
     may_tie = may_tie or (added is [only] and only.cell == space.cell)
     most = min(total_of(added) - if may_tie { 1 } else { 0 }, space.size)
     size = GroupSize.of(most / batch * batch) else continue
-    amended = study.trial.cohorts() + [Cohort { ..space, size }]
-    expect missed_in(study, report).any(target => target.may_be_unmet(amended))
+    amended = sample.trial.cohorts() + [Cohort { ..space, size }]
+    expect missed_in(sample, report).any(target => target.may_be_unmet(amended))
   }
 }
 
 test "no whole batches could take the place of a line that has part of one" (seed: u64) {
-  study = CrampedStudy(seed)
-  added = printed_cohorts(plan_in(report_on(study.text() + "batch {study.batch}")) else return)
-  expect study.may_be_met_by(added)
+  sample = CrampedStudy(seed)
+  added = printed_cohorts(plan_in(report_on(sample.text() + "batch {sample.batch}")) else return)
+  expect sample.may_be_met_by(added)
 
-  parts = added.filter(cohort => cohort.size % study.batch != 0)
+  parts = added.filter(cohort => cohort.size % sample.batch != 0)
   for part in parts {
     kept = parts.filter(other => other != part)
-    whole = study.whole_room().filter(space => not kept.any(other => other.cell == space.cell))
-    expect study.may_be_unmet_by(kept + whole)
+    whole = sample.whole_room().filter(space => not kept.any(other => other.cell == space.cell))
+    expect sample.may_be_unmet_by(kept + whole)
   }
 
   for index, cohort in added {
     var fewer = added[..index] + added[index + 1..]
-    if GroupSize.of(cohort.size - study.batch) is some(size) {
+    if GroupSize.of(cohort.size - sample.batch) is some(size) {
       fewer.push(Cohort { ..cohort, size })
     }
 
-    expect study.may_be_unmet_by(fewer)
+    expect sample.may_be_unmet_by(fewer)
   }
 }
 
 // Expects the plan's groups to be followed by the line about the plan without batches exactly if
 // they pass its rounded-up total, and by nothing else.
-fn expect_cost_is_told(study: Str, batch: Int) {
-  plan = plan_in(report_on("{study}batch {batch}")) else return
-  usual = printed_cohorts(plan_in(report_on(study)) else panic("a target is missed"))
+fn expect_cost_is_told(text: Str, batch: Int) {
+  plan = plan_in(report_on("{text}batch {batch}")) else return
+  usual = printed_cohorts(plan_in(report_on(text)) else panic("a target is missed"))
   added = printed_cohorts(plan)
   told = if total_of(added) > usual.sum(cohort => cohort.size.round_up(batch)) {
     "Without batches, {total_of(usual).with_noun("patient")} would do. A cap leaves no room to round that plan up."
@@ -259,20 +259,20 @@ fn expect_cost_is_told(study: Str, batch: Int) {
 }
 
 test "a plan says what would do without batches exactly if it passes the rounded-up total" (
-  study: TargetTrial,
+  sample: TargetTrial,
   batch: SampleBatch,
   seed: u64,
 ) {
-  expect_cost_is_told(study.text(), batch.patients())
+  expect_cost_is_told(sample.text(), batch.patients())
   cramped = CrampedStudy(seed)
   expect_cost_is_told(cramped.text(), cramped.batch)
 }
 
 test "a target that only part of a batch can meet is still missed, and gets a plan within the caps" {
-  study = "group N A 1 40\ngroup N B 1 40\ntarget 0.2 B - A\ncap * * * 55\n"
-  report = report_on(study + "batch {each(8, 25, Int.max_value())}")
+  text = "group N A 1 40\ngroup N B 1 40\ntarget 0.2 B - A\ncap * * * 55\n"
+  report = report_on(text + "batch {each(8, 25, Int.max_value())}")
   expect verdicts_in(report) == ["missed."]
-  expect report == report_on(study).replace(" 1 10\n", " 1 10  # part of a batch\n")
+  expect report == report_on(text).replace(" 1 10\n", " 1 10  # part of a batch\n")
 
   // The line that has the room is still rounded up.
   expect plan_in(report_on("group N A 1 2\ngroup N B 1 2\ntarget 0.5 B - A\ncap * A * 8\nbatch 10"))
@@ -280,12 +280,12 @@ test "a target that only part of a batch can meet is still missed, and gets a pl
 }
 
 test "rounding up passes neither the cap of 100,000 nor the largest size" {
-  study = "group N A 1 1\ngroup N B 1 1\n"
-  expect report_on(study + "target 0.2 B - A\nbatch 100000")
-    == report_on(study + "target 0.2 B - A").replace(" 1 49\n", " 1 49  # part of a batch\n")
+  text = "group N A 1 1\ngroup N B 1 1\n"
+  expect report_on(text + "target 0.2 B - A\nbatch 100000")
+    == report_on(text + "target 0.2 B - A").replace(" 1 49\n", " 1 49  # part of a batch\n")
 
   most = Int.max_value()
-  expect plan_in(report_on(study + "target 1/2000000000 B - A\ncap * * * {most}\nbatch {most - 1}"))
+  expect plan_in(report_on(text + "target 1/2000000000 B - A\ncap * * * {most}\nbatch {most - 1}"))
     == """
       Adding 18,446,744,073,709,551,612 patients would meet every missed target:
         group N A 1 {most - 1}
@@ -313,8 +313,8 @@ test "many close targets get a plan that's near the fewest, whatever the order o
   seed: u64,
 ) {
   set_time_limit(120s)
-  study = study_with_close_targets(seed)
-  plan = plan_in(report_on(study)) else panic("the targets are missed")
+  text = study_with_close_targets(seed)
+  plan = plan_in(report_on(text)) else panic("the targets are missed")
   expect not plan.contains("may exist")
-  expect verdicts_in(report_on(study + lines_of(plan))).all(verdict => verdict == "met.")
+  expect verdicts_in(report_on(text + lines_of(plan))).all(verdict => verdict == "met.")
 }

@@ -9,14 +9,14 @@ import ./words { Word }
 
 pub type Names = ByFactor<List<Text>>
 
-pub spec fn transcribes(plan: Study, lines: [Line]) -> Bool {
-  are_distinct(plan.names)
-    and are_the_names(plan.names, lines)
-    and are_the_groups(plan.names, plan.groups, lines)
-    and are_the_bans(plan.names, plan.bans, lines)
-    and are_the_caps(plan.names, plan.caps, lines)
-    and are_the_questions(plan.names, plan.questions, lines)
-    and is_the_batch(plan.batch, lines)
+pub spec fn transcribes(study: Study, lines: [Line]) -> Bool {
+  are_distinct(study.names)
+    and are_the_names(study.names, lines)
+    and are_the_groups(study.names, study.groups, lines)
+    and are_the_bans(study.names, study.bans, lines)
+    and are_the_caps(study.names, study.caps, lines)
+    and are_the_questions(study.names, study.questions, lines)
+    and is_the_batch(study.batch, lines)
 }
 
 // Each line of the file that has any words is one of `lines`, in order, with its number and all of

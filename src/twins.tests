@@ -3,14 +3,20 @@ import ./room { filling }
 import ./samples { short_study }
 import ./study { Study }
 
-fn problem_of(plan: Study) -> Problem {
-  columns = Table(plan.design()).columns
-  Problem { columns, planned: plan.enrollment().cohorts, room: filling(plan), goals: [], batch: 10 }
+fn problem_of(study: Study) -> Problem {
+  columns = Table(study.design()).columns
+  Problem {
+    columns,
+    planned: study.enrollment().cohorts,
+    room: filling(study),
+    goals: [],
+    batch: 10,
+  }
 }
 
 // The names of the levels that the combinations use, as one word.
-fn levels_in(plan: Study, factor: Factor, cells: [Cell]) -> Text {
-  Set.of(cells.map(cell => plan.names.of(factor)[cell.of(factor)])).keys().join("")
+fn levels_in(study: Study, factor: Factor, cells: [Cell]) -> Text {
+  Set.of(cells.map(cell => study.names.of(factor)[cell.of(factor)])).keys().join("")
 }
 
 // N and S are twins, and so are W, X and Y. E has another planned group, and Z has another cap.
@@ -19,24 +25,24 @@ fn sites_with_twins() -> Study {
 }
 
 test "combinations are alike only at levels with the same planned groups and room" {
-  plan = sites_with_twins()
+  study = sites_with_twins()
   for site, expected in ["NS", "NS", "E", "WXY", "WXY", "WXY", "Z"] {
-    cells = alike(problem_of(plan), Cell { site, treatment: 1, period: 0 }).keys()
-    expect levels_in(plan, :site, cells) == expected and levels_in(plan, :treatment, cells) == "B"
+    cells = alike(problem_of(study), Cell { site, treatment: 1, period: 0 }).keys()
+    expect levels_in(study, :site, cells) == expected and levels_in(study, :treatment, cells) == "B"
   }
 }
 
 test "narrowing keeps a planned twin for each batch, and a spare one for every two" {
-  plan = sites_with_twins()
+  study = sites_with_twins()
   for (most, expected) in [(9, ""), (19, "NE"), (20, "NSEWZ"), (39, "NSEWZ"), (40, "NSEWXZ")] {
-    left = narrowed(problem_of(plan), i128(most)).room
-    expect levels_in(plan, :site, left.map(space => space.cell)) == expected
+    left = narrowed(problem_of(study), i128(most)).room
+    expect levels_in(study, :site, left.map(space => space.cell)) == expected
     expect left.all(space => space.size <= most and space.size % 10 == 0)
   }
 }
 
 test "periods are narrowed as sites are" {
-  plan = short_study("NA1 NB1", "compare B - A\nperiods 2 3 4")
-  left = narrowed(problem_of(plan), 40).room
-  expect levels_in(plan, :period, left.map(space => space.cell)) == "123"
+  study = short_study("NA1 NB1", "compare B - A\nperiods 2 3 4")
+  left = narrowed(problem_of(study), 40).room
+  expect levels_in(study, :period, left.map(space => space.cell)) == "123"
 }

@@ -2,9 +2,9 @@ import ./samples { Sample, model_separates, short_study }
 import ./study { Study }
 import ./study_file
 
-fn is_separable(plan: Study) -> Bool {
-  table = Table(plan.design())
-  judge(table, Precision(table, plan.sizes()), plan.questions[0].comparison) is :separable(_)
+fn is_separable(study: Study) -> Bool {
+  table = Table(study.design())
+  judge(table, Precision(table, study.sizes()), study.questions[0].comparison) is :separable(_)
 }
 
 fn separates_b_from_a(groups: Str) -> Bool {

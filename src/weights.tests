@@ -2,9 +2,9 @@ import ./samples { Sample }
 import ./study { Study }
 import ./study_file
 
-fn weights_in(plan: Study) -> Weights? {
-  table = Table(plan.design())
-  most_precise(table, Precision(table, plan.sizes()), plan.questions[0].comparison)
+fn weights_in(study: Study) -> Weights? {
+  table = Table(study.design())
+  most_precise(table, Precision(table, study.sizes()), study.questions[0].comparison)
 }
 
 fn written_weights(text: Str) -> Text {
@@ -28,19 +28,19 @@ test "groups with the same combination are pooled by size, and a lone group gets
 test "no weights on the basis beat least squares, and shortening costs at most 0.1%" (
   sample: Sample,
 ) {
-  plan = study_file.read(sample.text())
-  table = Table(plan.design())
-  comparison = plan.questions[0].comparison
+  study = study_file.read(sample.text())
+  table = Table(study.design())
+  comparison = study.questions[0].comparison
   plain = on_basis(table, comparison)
-  expect (plain is none) == (weights_in(plan) is none)
-  if (plain, weights_in(plan)) is (some(other), some(chosen)) {
-    expect evidence.check_weights(plan.design(), comparison, other)
-    best = least_squares(table, Precision(table, plan.sizes()), comparison)
-    least = scaled_variance(best, plan.sizes())
+  expect (plain is none) == (weights_in(study) is none)
+  if (plain, weights_in(study)) is (some(other), some(chosen)) {
+    expect evidence.check_weights(study.design(), comparison, other)
+    best = least_squares(table, Precision(table, study.sizes()), comparison)
+    least = scaled_variance(best, study.sizes())
 
     // Each variance may be a unit out for each group, from rounding.
-    expect least.compare(scaled_variance(other, plan.sizes()).add_int(plan.groups.size)) <= 0
-    expect scaled_variance(chosen, plan.sizes()).mul_int(1000).compare(least.mul_int(1001)) <= 0
+    expect least.compare(scaled_variance(other, study.sizes()).add_int(study.groups.size)) <= 0
+    expect scaled_variance(chosen, study.sizes()).mul_int(1000).compare(least.mul_int(1001)) <= 0
   }
 }
 
@@ -59,13 +59,13 @@ fn uneven_wedge(formula: Str) -> Study {
 }
 
 test "an uneven stepped wedge gets short weights that still cancel exactly" {
-  plan = uneven_wedge(each("B - A", "1/3 B - 1/3 A"))
-  table = Table(plan.design())
-  comparison = plan.questions[0].comparison
-  best = least_squares(table, Precision(table, plan.sizes()), comparison)
-  chosen = weights_in(plan) else panic("a stepped wedge is separable")
+  study = uneven_wedge(each("B - A", "1/3 B - 1/3 A"))
+  table = Table(study.design())
+  comparison = study.questions[0].comparison
+  best = least_squares(table, Precision(table, study.sizes()), comparison)
+  chosen = weights_in(study) else panic("a stepped wedge is separable")
   expect best.denominator.decimal().size > 30 and chosen.denominator.decimal().size <= 7
-  expect evidence.check_weights(plan.design(), comparison, chosen)
+  expect evidence.check_weights(study.design(), comparison, chosen)
 }
 
 test "small coefficients get more decimal places, so that shortening still costs at most 0.1%" {
@@ -82,22 +82,22 @@ test "small coefficients get more decimal places, so that shortening still costs
 }
 
 test "weights keep as many decimal places as it takes to meet a target" {
-  plan = uneven_wedge("B - A")
-  table = Table(plan.design())
-  precision = Precision(table, plan.sizes())
-  comparison = plan.questions[0].comparison
+  study = uneven_wedge("B - A")
+  table = Table(study.design())
+  precision = Precision(table, study.sizes())
+  comparison = study.questions[0].comparison
   least = (precision.fit.least_variance(comparison) else panic("it's separable")).square_root()
   scale = power_of_ten(20)
   nearest = divide_rounded(least.numerator.mul(scale), least.denominator)
 
   just_below = Goal { comparison, limit: Fraction(nearest.sub_int(1), scale) }
-  expect meeting(table, precision, plan.enrollment().cohorts, just_below) is none
+  expect meeting(table, precision, study.enrollment().cohorts, just_below) is none
 
   just_above = Goal { comparison, limit: Fraction(nearest.add_int(1), scale) }
-  usual = weights_in(plan) else panic("it's separable")
-  found = meeting(table, precision, plan.enrollment().cohorts, just_above) else panic("it's met")
-  expect not target_evidence.check_meets(plan.enrollment(), just_above, usual)
-  expect target_evidence.check_meets(plan.enrollment(), just_above, found)
+  usual = weights_in(study) else panic("it's separable")
+  found = meeting(table, precision, study.enrollment().cohorts, just_above) else panic("it's met")
+  expect not target_evidence.check_meets(study.enrollment(), just_above, usual)
+  expect target_evidence.check_meets(study.enrollment(), just_above, found)
   expect found.denominator.decimal().size <= 15
 }
 
