@@ -10,12 +10,12 @@ import ./twins
 // Caps can add up to more than an Int holds.
 pub fn total(cohorts: [Cohort]) -> i128 { cohorts.sum(cohort => i128(cohort.size)) }
 
-// `unbatched` is the plan with no batch size. `is_near_fewest` is false if the search gave up
-// before it had ruled out a much smaller plan.
-pub data Proposal { added: List<Cohort>, unbatched: List<Cohort>, is_near_fewest: Bool }
+// `unbatched` is the plan with no batch size. `is_cut_short` is true if a search ran out of effort,
+// with or without batches, so that a much smaller plan may exist.
+pub data ProposedPlan { added: List<Cohort>, unbatched: List<Cohort>, is_cut_short: Bool }
 
-// The best plan that a search found. It isn't settled if the search ran out of effort.
-data Outcome { best: List<Cohort>, is_settled: Bool }
+// The best plan that a search found, and whether it ran out of effort before it was done.
+data Outcome { best: List<Cohort>, is_cut_short: Bool }
 
 // Finding the fewest whole patients is NP-hard in general. This is how many combinations the
 // branches of a search may have between them. It takes a few seconds. README.md gives twice this
@@ -42,13 +42,13 @@ fn Branch.plan(self, original: Problem) -> List<Cohort> {
 }
 
 // `table` is for the planned groups, which meet none of the goals.
-pub fn search(table: Table, problem: Problem, effort: Int = default_effort) -> Proposal {
+pub fn propose(table: Table, problem: Problem, effort: Int = default_effort) -> ProposedPlan {
   usual = by_patients(table, Problem { ..problem, batch: 1 }, effort)
   found = if problem.batch == 1 { usual } else { by_batches(table, problem, usual.best, effort) }
-  Proposal {
+  ProposedPlan {
     added: in_order(found.best),
     unbatched: usual.best,
-    is_near_fewest: usual.is_settled and found.is_settled,
+    is_cut_short: usual.is_cut_short or found.is_cut_short,
   }
 }
 
@@ -75,7 +75,10 @@ fn by_batches(table: Table, problem: Problem, unbatched: [Cohort], effort: Int) 
 
   fitting = whole_batches(rounded, batch)
   if fitting == rounded {
-    return Outcome { best: or_single(table, problem, trimmed(problem, rounded)), is_settled: true }
+    return Outcome {
+      best: or_single(table, problem, trimmed(problem, rounded)),
+      is_cut_short: false,
+    }
   }
 
   // Some lines have no room to be rounded up. Each is rounded down, unless whole batches elsewhere
@@ -94,14 +97,15 @@ fn by_batches(table: Table, problem: Problem, unbatched: [Cohort], effort: Int) 
 // Making up for a cap can take more than the `allowed` patients. If `best` does, this branches
 // until a plan doesn't, or it's shown that they all do.
 fn kept_to(allowed: i128, problem: Problem, take best: List<Cohort>, effort: Int) -> Outcome {
-  if total(best) <= allowed { return Outcome { best, is_settled: true } }
+  if total(best) <= allowed { return Outcome { best, is_cut_short: false } }
 
   // A brief look among all plans often finds a smaller one, even if none is small enough.
   brief = improved(problem, relaxation.solve(problem), best, effort / 4, (cohorts, bound) => {
     total(cohorts) <= allowed or is_above(bound, allowed)
   })
 
-  if brief.is_settled { brief } else { searched_within(allowed, problem, brief.best, 2 * effort) }
+  if not brief.is_cut_short { return brief }
+  searched_within(allowed, problem, brief.best, 2 * effort)
 }
 
 // Branches among just the plans of at most `allowed` patients. Those can only use a few of the
@@ -120,14 +124,17 @@ fn searched_within(
       branch = Bud { ..bud, problem: twins.narrowed(bud.problem, spare) }.solved() else continue
       found = branch.plan(problem)
       if total(found) < total(best) { best = found }
-      if total(best) <= allowed { return Outcome { best, is_settled: true } }
+      if total(best) <= allowed { return Outcome { best, is_cut_short: false } }
 
       // A branch with few combinations still has a column for every level.
       effort_left -= branch.problem.room.size + problem.columns.width
       if not is_above(branch.lower_bound(), allowed) { open.push(branch) }
     }
 
-    if open.is_empty() or effort_left < 0 { return Outcome { best, is_settled: open.is_empty() } }
+    if open.is_empty() or effort_left < 0 {
+      return Outcome { best, is_cut_short: not open.is_empty() }
+    }
+
     weakest =
       open.swap_remove(open.find_min_by(branch => branch.lower_bound()) else panic("one is open"))
     buds = weakest.split(cell => twins.alike(weakest.problem, cell))
@@ -155,19 +162,19 @@ fn topped_up(problem: Problem, take start: List<Cohort>) -> List<Cohort> {
   merged(start + whole_patients(rest, relaxation.solve(rest)))
 }
 
-// Branches until the best plan so far `is_settled`, given a lower bound on those left to try.
+// Branches until it `is_done`, given the best plan so far and a lower bound on those left to try.
 fn improved(
   problem: Problem,
   relaxed: Relaxed,
   take best: List<Cohort>,
   effort: Int,
-  is_settled: fn([Cohort], F64) -> Bool,
+  is_done: fn([Cohort], F64) -> Bool,
 ) -> Outcome {
   var open: List<Branch> = [Branch { forced: [], problem, relaxed }], effort_left = effort
   while open.find_min_by(branch => branch.lower_bound()) is some(weakest)
-      and not is_settled(best, open[weakest].lower_bound()) {
+      and not is_done(best, open[weakest].lower_bound()) {
     effort_left -= 2 * problem.room.size
-    if effort_left < 0 { return Outcome { best: in_order(best), is_settled: false } }
+    if effort_left < 0 { return Outcome { best: in_order(best), is_cut_short: true } }
 
     for bud in open.swap_remove(weakest).split(cell => Set.of([cell])) {
       branch = bud.solved() else continue
@@ -177,7 +184,7 @@ fn improved(
     }
   }
 
-  Outcome { best: in_order(best), is_settled: true }
+  Outcome { best: in_order(best), is_cut_short: false }
 }
 
 // Splits on the size that's furthest from a whole number of batches, into the plans with more
@@ -256,7 +263,7 @@ fn is_near(cohorts: [Cohort], lower_bound: F64, batch: GroupSize = 1) -> Bool {
 
 // The problem's room has to be in whole batches, and the result then is too.
 fn whole_patients(problem: Problem, relaxed: Relaxed) -> List<Cohort> {
-  gathered = rounded_up(problem, relaxed.gathered)
+  gathered = whole_cohorts(problem, relaxed.gathered)
   if problem.is_met_by(gathered) {
     found = trimmed(problem, gathered)
     if is_near(found, relaxed.lower_bound, problem.batch) { return found }
@@ -265,11 +272,11 @@ fn whole_patients(problem: Problem, relaxed: Relaxed) -> List<Cohort> {
   // Rounding up adds less than one batch for each group, and trimming takes at least one batch
   // with each group that it takes. So the total stays below that of `sizes` plus a batch for each
   // group.
-  trimmed(problem, rounded_up(problem, relaxed.sizes))
+  trimmed(problem, whole_cohorts(problem, relaxed.sizes))
 }
 
 // The smallest come first, and of those the last in the problem's room.
-fn rounded_up(problem: Problem, sizes: [F64]) -> List<Cohort> {
+fn whole_cohorts(problem: Problem, sizes: [F64]) -> List<Cohort> {
   smallest_first =
     List.filled_by(sizes.size, index => index).sorted_by(index => (sizes[index], -index))
   smallest_first.map(index => {

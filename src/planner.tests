@@ -49,7 +49,7 @@ test "the model finds no plan that's more than 10% smaller, and one for each lin
   table = Table(study.design())
   goals = study.questions.filter_map(question => question.goal())
   found =
-    search(table, Problem { columns: table.columns, planned, room: in_order(room), goals }).added
+    propose(table, Problem { columns: table.columns, planned, room: in_order(room), goals }).added
 
   // The plan would be too large if this many patients were enough.
   too_few = ((Int(total(found)) - found.size) * 10 - 1).floor_div(11)
@@ -59,15 +59,15 @@ test "the model finds no plan that's more than 10% smaller, and one for each lin
   })
 }
 
-fn search_in(text: Str) -> List<Cohort> { proposal_for(text, default_effort).added }
+fn plan_for(text: Str) -> List<Cohort> { proposal_for(text, default_effort).added }
 
-fn proposal_for(text: Str, effort: Int) -> Proposal {
+fn proposal_for(text: Str, effort: Int) -> ProposedPlan {
   study = study_file.read(text)
   table = Table(study.design())
   goals = study.questions.filter_map(question => question.goal())
   planned = study.enrollment().cohorts
   room = filling(study)
-  search(
+  propose(
     table,
     Problem { columns: table.columns, planned, room, goals, batch: study.batch },
     effort,
@@ -75,7 +75,7 @@ fn proposal_for(text: Str, effort: Int) -> Proposal {
 }
 
 fn expect_near_fewest(text: Str, fewest: Int) {
-  found = search_in(text)
+  found = plan_for(text)
   expect fewest <= total(found) and (total(found) - found.size) * 10 <= i128(fewest) * 11
 }
 
@@ -86,7 +86,7 @@ test "a control that's shared by four treatments gets twice their patients" {
 }
 
 test "a target that's just the best possible fills what helps, and nothing else" {
-  found = search_in("group N A 1 5\ngroup N B 1 5\ngroup N C 1 5\ncap * * * 50\ntarget 0.2 B - A")
+  found = plan_for("group N A 1 5\ngroup N B 1 5\ngroup N C 1 5\ncap * * * 50\ntarget 0.2 B - A")
   expect found.map(cohort => (cohort.cell.treatment, cohort.size)) == [(0, 45), (1, 45)]
 }
 
@@ -107,7 +107,7 @@ test "the plan is near the fewest even if floats can't tell the target from a fu
 
 test "when many sites are as good, the plan uses just the first" {
   spares = List.filled_by(20, site => "E{site}").join(" ")
-  found = search_in("group N A 1 50\ngroup N B 1 50\nsites {spares}\ntarget 0.1 B - A")
+  found = plan_for("group N A 1 50\ngroup N B 1 50\nsites {spares}\ntarget 0.1 B - A")
   expect found.map(cohort => (cohort.cell.site, cohort.size)) == [(0, 150), (0, 150)]
 }
 
@@ -122,20 +122,20 @@ fn overlapping_targets() -> Text {
 
 test "one group isn't the plan if it's too far above the fewest" {
   found = proposal_for(overlapping_targets(), default_effort)
-  expect found.is_near_fewest and found.added.size > 1 and total(found.added) <= 3
+  expect not found.is_cut_short and found.added.size > 1 and total(found.added) <= 3
 }
 
 test "one group is the plan once every much smaller plan is ruled out" {
   found = proposal_for(overlapping_targets() + "forbid * X *\nforbid * Y *", default_effort)
-  expect found.is_near_fewest and found.added.map(cohort => cohort.size) == [4]
+  expect not found.is_cut_short and found.added.map(cohort => cohort.size) == [4]
 }
 
 test "a search that runs out of effort says so" {
   found = proposal_for(overlapping_targets(), 0)
-  expect not found.is_near_fewest and found.added.map(cohort => cohort.size) == [4]
+  expect found.is_cut_short and found.added.map(cohort => cohort.size) == [4]
 }
 
-fn sizes_in(text: Str) -> List<GroupSize> { search_in(text).map(cohort => cohort.size) }
+fn sizes_in(text: Str) -> List<GroupSize> { plan_for(text).map(cohort => cohort.size) }
 
 test "a line that can't be rounded up within its cap is rounded down, and others make up for it" {
   text = "group N A 1 35\ngroup N B 1 20\ntarget 0.2 B - A\ncap * A * 50\n"
@@ -159,7 +159,7 @@ test "if making up for a cap takes more than rounding up would, a plan that does
     """
   expect sizes_in(text).map(size => size.round_up(25)).sum() == 75
   expect total(proposal_for(text + "batch 25", 0).added) == 100
-  expect total(search_in(text + "batch 25")) == 75
+  expect total(plan_for(text + "batch 25")) == 75
 }
 
 test "a plan passes the rounded-up total only if no whole batches keep to it, or it says it gave up" (
@@ -174,8 +174,8 @@ test "a plan passes the rounded-up total only if no whole batches keep to it, or
   for effort in [0, 100, default_effort] {
     found = proposal_for(sample.text() + "batch {sample.batch}", effort)
     allowed = found.unbatched.sum(line => line.size.round_up(sample.batch))
-    expect found.is_near_fewest or effort < default_effort
-    if found.is_near_fewest and total(found.added) > allowed {
+    expect not found.is_cut_short or effort < default_effort
+    if not found.is_cut_short and total(found.added) > allowed {
       expect not sample.has_plan_within(allowed)
     }
   }

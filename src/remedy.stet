@@ -4,7 +4,7 @@ import ./effects { Table }
 import ./evidence {
   Tangle, Weights, check_hidden, check_tangle, check_weights, confounds, is_hidden_from, separates,
 }
-import ./search { Choices }
+import ./untangling { Choices }
 import ./study { Ban, Cell, Comparison, Design, allowed_cells, avoids, is_forbidden, is_inside }
 import ./tangles
 import ./weights

@@ -224,7 +224,7 @@ fn describe_joint(study: Study, joint: JointAddition) -> Text {
 fn describe_target_plan(study: Study, plan: TargetPlan) -> Text {
   claim states_cost(result.bytes, study, plan)
 
-  TargetPlan { added, unbatched, is_near_fewest, .. } = plan
+  TargetPlan { added, unbatched, is_cut_short, .. } = plan
   lines = added.map(cohort => group_line(study, cohort.cell, cohort.size))
   var text = "Adding {patients(added)} would meet every missed target:\n" + indent(lines.join(""))
   if planner.total(added) > rounded_total(unbatched, study.batch) {
@@ -232,7 +232,7 @@ fn describe_target_plan(study: Study, plan: TargetPlan) -> Text {
     text.add(" would do. A cap leaves no room to round that plan up.\n")
   }
 
-  if not is_near_fewest {
+  if is_cut_short {
     text.add("Each of those is needed, but a much smaller plan may exist.\n")
   }
 

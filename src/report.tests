@@ -490,7 +490,7 @@ test "a plan that may be far above the fewest says so" {
   found = Review(study).target_plan else panic("the target is missed")
   caveat = "a much smaller plan may exist"
   expect not describe_target_plan(study, found).contains(caveat)
-  expect describe_target_plan(study, TargetPlan { ..found, is_near_fewest: false }).contains(caveat)
+  expect describe_target_plan(study, TargetPlan { ..found, is_cut_short: true }).contains(caveat)
 }
 
 test "the plan without batches is counted as the heading is, and comes before the caveat" {
@@ -498,13 +498,12 @@ test "the plan without batches is counted as the heading is, and comes before th
     study_file.read("group N A 1 50\ngroup N B 1 50\ntarget 0.05 B - A\ncap * A * 849\nbatch 400")
   found = Review(study).target_plan else panic("the target is missed")
   unbatched = found.added.map(cohort => Cohort { ..cohort, size: 600 })
-  expect describe_target_plan(study, TargetPlan { ..found, unbatched, is_near_fewest: false })
-    == """
-      Adding 4,000 patients would meet every missed target:
-        group N A 1 400
-        group N B 1 3600
-      Without batches, 1,200 patients would do. A cap leaves no room to round that plan up.
-      Each of those is needed, but a much smaller plan may exist.
+  expect describe_target_plan(study, TargetPlan { ..found, unbatched, is_cut_short: true }) == """
+    Adding 4,000 patients would meet every missed target:
+      group N A 1 400
+      group N B 1 3600
+    Without batches, 1,200 patients would do. A cap leaves no room to round that plan up.
+    Each of those is needed, but a much smaller plan may exist.
 
-      """
+    """
 }

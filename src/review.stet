@@ -3,7 +3,7 @@ import ./batches
 import ./effects { Table }
 import ./evidence { Tangle, Weights }
 import ./remedy { JointAddition, Remedy, helps_all, is_good_advice }
-import ./search { Choices }
+import ./untangling { Choices }
 import ./standing { Standing, assess, is_earned }
 import ./study { Ban, Cell, Comparison, Design, Goal, Question, Study }
 import ./target_plan { TargetPlan, works }

@@ -1,19 +1,19 @@
 // The one plan for all the missed targets. The search only proposes it, and it has to pass a check.
 import ./effects { Table }
 import ./evidence { Weights }
-import ./planner { Proposal }
+import ./planner { ProposedPlan }
 import ./problem { Problem }
 import ./room { check_allowed, check_batches, is_allowed, is_in_batches }
 import ./study { Cohort, Enrollment, Goal, Study }
 import ./target_evidence { check_meets, meets }
 import ./weights { Precision }
 
-// `unbatched` is what would be added with no batch size. Each goal has weights, for the planned
-// groups followed by the added ones.
+// `unbatched` is what would be added with no batch size. If a search `is_cut_short`, a much smaller
+// plan may exist. Each goal has weights, for the planned groups followed by the added ones.
 pub data TargetPlan {
   added: List<Cohort>,
   unbatched: List<Cohort>,
-  is_near_fewest: Bool,
+  is_cut_short: Bool,
   goals: List<Goal>,
   weights: List<Weights>,
 }
@@ -40,7 +40,7 @@ pub fn TargetPlan.new(study: Study, table: Table, goals: [Goal]) -> TargetPlan {
     batch: study.batch,
   }
 
-  Proposal { added, unbatched, is_near_fewest } = planner.search(table, problem)
+  ProposedPlan { added, unbatched, is_cut_short } = planner.propose(table, problem)
   if not check_allowed(study, added) { panic("the search keeps within the room") }
   if not check_batches(study, added) { panic("the search rounds up where there's room") }
 
@@ -48,7 +48,7 @@ pub fn TargetPlan.new(study: Study, table: Table, goals: [Goal]) -> TargetPlan {
   amended_table = Table(amended.design())
   precision = Precision(amended_table, amended.cohorts.map(cohort => cohort.size))
   found = goals.map(goal => checked_weights(amended, amended_table, precision, goal))
-  TargetPlan { added, unbatched, is_near_fewest, goals, weights: found }
+  TargetPlan { added, unbatched, is_cut_short, goals, weights: found }
 }
 
 fn checked_weights(amended: Enrollment, table: Table, precision: Precision, goal: Goal) -> Weights {

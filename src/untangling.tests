@@ -2,7 +2,7 @@ import ./fraction
 import ./samples { short_study }
 import ./study { Study }
 
-fn propose(study: Study, effort: Int) -> Proposal? {
+fn propose(study: Study, effort: Int) -> ProposedGroups? {
   table = Table(study.design())
   comparison = study.questions[0].comparison
   moves = allowed_moves(table, study.bans, [comparison])
@@ -16,12 +16,12 @@ test "finds the fewest groups, and not the first that would do" {
   expect propose(short_study(detour, "compare B - A"), 0)?.cells.size == 1
   expect propose(short_study(detour, "compare B + C - 2 A"), 0)?.cells.size == 2
   expect propose(short_study(detour, "compare B + C + D - 3 A"), default_effort)
-    is some(Proposal { cells: [_, _, _], is_fewest: true })
+    is some(ProposedGroups { cells: [_, _, _], is_fewest: true })
 }
 
 test "a search that gives up still has groups that work, and says that it gave up" {
   expect propose(short_study(detour, "compare B + C + D - 3 A"), 0)
-    is some(Proposal { cells: [_, _, _, _], is_fewest: false })
+    is some(ProposedGroups { cells: [_, _, _, _], is_fewest: false })
 }
 
 type Small = Int where -1 <= it <= 2

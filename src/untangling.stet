@@ -1,6 +1,6 @@
-// Searches for groups to add. Each candidate is reduced by the table first, which leaves just the
-// new information that it would bring. A comparison is then untangled by any candidates that
-// combine to give its shortfall.
+// Searches for groups that would untangle a comparison. Each candidate is reduced by the table
+// first, which leaves just the new information that it would bring. A comparison is then untangled
+// by any candidates that combine to give its shortfall.
 import ./effects { Table }
 import ./elimination
 import ./study { Ban, Cell, Comparison, Pattern, is_forbidden }
@@ -9,7 +9,7 @@ import ./vector { Vector }
 pub data Move { cell: Cell, direction: Vector }
 
 // `is_fewest` is false if the search gave up before it had ruled out every shorter list.
-pub data Proposal { cells: List<Cell>, is_fewest: Bool }
+pub data ProposedGroups { cells: List<Cell>, is_fewest: Bool }
 
 // Finding the fewest groups is NP-hard in general. This is how many moves may be reduced, for each
 // comparison, in looking for lists of three or more. It takes about a second.
@@ -58,7 +58,7 @@ pub fn Choices.new(
 }
 
 // The fewest groups, unless roomy ones could take the place of one of those that's cramped.
-pub fn Choices.best(self, table: Table, comparison: Comparison) -> Proposal? {
+pub fn Choices.best(self, table: Table, comparison: Comparison) -> ProposedGroups? {
   (shortfall, width) = (table.shortfall(comparison), table.columns.width)
   found = try fewest(shortfall, @moves, width)
   moves = @less_cramped(table, found.cells, [comparison]) else return found
@@ -112,24 +112,24 @@ pub fn fewest(
   moves: [Move],
   width: Size,
   effort: Int = default_effort,
-) -> Proposal? {
+) -> ProposedGroups? {
   require not shortfall.is_zero()
 
   if moves.first_where(move => move.direction == shortfall) is some(move) {
-    return Proposal { cells: [move.cell], is_fewest: true }
+    return ProposedGroups { cells: [move.cell], is_fewest: true }
   }
 
   fallback = try enough(shortfall, moves, width)
   var effort_left = effort
   for count in 2..fallback.size {
     found = exactly(count, shortfall, moves, edit effort_left) catch _ {
-      return Proposal { cells: fallback, is_fewest: false }
+      return ProposedGroups { cells: fallback, is_fewest: false }
     }
 
-    if found is some(cells) { return Proposal { cells, is_fewest: true } }
+    if found is some(cells) { return ProposedGroups { cells, is_fewest: true } }
   }
 
-  Proposal { cells: fallback, is_fewest: true }
+  ProposedGroups { cells: fallback, is_fewest: true }
 }
 
 // Looks for `count` moves that make up the shortfall, when it's known that fewer can't.
