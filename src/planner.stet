@@ -30,7 +30,7 @@ data Bud { forced: List<Cohort>, problem: Problem }
 
 // Returns none if it has no plan.
 fn Bud.solved(self) -> Branch? {
-  if not @problem.is_met_by(@problem.room) { return none }
+  if not @problem.has_a_plan() { return none }
   Branch { forced: @forced, problem: @problem, relaxed: relaxation.solve(@problem) }
 }
 
@@ -41,7 +41,7 @@ fn Branch.plan(self, original: Problem) -> List<Cohort> {
   trimmed(original, merged(whole_patients(@problem, @relaxed) + @forced))
 }
 
-// `table` is for the planned groups, which meet none of the goals.
+// `table` is for the planned groups, which meet none of the goals. The problem has to have a plan.
 pub fn propose(table: Table, problem: Problem, effort: Int = default_effort) -> ProposedPlan {
   usual = by_patients(table, Problem { ..problem, batch: 1 }, effort)
   found = if problem.batch == 1 { usual } else { by_batches(table, problem, usual.best, effort) }
@@ -146,7 +146,7 @@ fn is_above(lower_bound: F64, patients: i128) -> Bool { lower_bound * (1.0 - 1e-
 
 // Leaves out each of the parts of a batch that wouldn't be needed if all of the room were filled.
 fn needed_parts(whole: Problem, take parts: List<Cohort>) -> List<Cohort> {
-  if whole.is_met_by(whole.room) { return [] }
+  if whole.has_a_plan() { return [] }
   trimmed(Problem { ..whole, planned: whole.planned + whole.room }, parts)
 }
 

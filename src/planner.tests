@@ -1,4 +1,4 @@
-import ./room { filling }
+import ./problem { problem_of }
 import ./samples { SampleGroup, Trial }
 import ./study_file
 import ./target_samples { CrampedStudy, SampleTarget }
@@ -46,10 +46,8 @@ test "the model finds no plan that's more than 10% smaller, and one for each lin
     Trial { ..trial, begins_with_spares: true }.text()
       + targets.map(target => target.text()).join("")
   )
-  table = Table(study.design())
-  goals = study.questions.filter_map(question => question.goal())
-  found =
-    propose(table, Problem { columns: table.columns, planned, room: in_order(room), goals }).added
+  problem = Problem { ..problem_of(study), planned, room: in_order(room) }
+  found = propose(Table(study.design()), problem).added
 
   // The plan would be too large if this many patients were enough.
   too_few = ((Int(total(found)) - found.size) * 10 - 1).floor_div(11)
@@ -63,15 +61,7 @@ fn plan_for(text: Str) -> List<Cohort> { proposal_for(text, default_effort).adde
 
 fn proposal_for(text: Str, effort: Int) -> ProposedPlan {
   study = study_file.read(text)
-  table = Table(study.design())
-  goals = study.questions.filter_map(question => question.goal())
-  planned = study.enrollment().cohorts
-  room = filling(study)
-  propose(
-    table,
-    Problem { columns: table.columns, planned, room, goals, batch: study.batch },
-    effort,
-  )
+  propose(Table(study.design()), problem_of(study), effort)
 }
 
 fn expect_near_fewest(text: Str, fewest: Int) {

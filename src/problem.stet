@@ -2,16 +2,25 @@
 import ./effects { Columns }
 import ./fit { Fit }
 import ./margins { Margins }
-import ./study { Cohort, Goal, GroupSize }
+import ./room { filling }
+import ./study { Cohort, Goal, GroupSize, Study }
 
-// `room` has the most that each combination can take, and all of it would meet the goals.
+// `room` has the most that each combination can take. A search that cuts the room down may leave
+// too little to meet the goals, so it has to ask whether the problem still `has_a_plan`.
 pub data Problem {
   columns: Columns,
   planned: List<Cohort>,
   room: List<Cohort>,
   goals: List<Goal>,
-  batch: GroupSize = 1,
+  batch: GroupSize,
 }
+
+pub fn Problem.new(study: Study, columns: Columns, goals: [Goal]) -> Problem {
+  planned = study.enrollment().cohorts
+  Problem { columns, planned, room: filling(study), goals, batch: study.batch }
+}
+
+pub fn Problem.has_a_plan(self) -> Bool { @is_met_by(@room) }
 
 pub fn Problem.is_met_by(self, added: [Cohort]) -> Bool {
   fit = Fit.of_cohorts(@columns, @planned + added)

@@ -40,7 +40,8 @@ type Descent {
 // Sizes that meet the goals, and a number of patients that no plan is below.
 data Bracket { sizes: List<F64>, lower_bound: F64 }
 
-// `most_steps` is for each of the descent's two parts, in floats and then exact.
+// The problem has to have a plan. `most_steps` is for each of the descent's two parts, in floats
+// and then exact.
 pub fn solve(problem: Problem, most_steps: Int = 500) -> Relaxed {
   room = problem.room.map(space => F64(space.size))
   var descent = Descent {

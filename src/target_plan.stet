@@ -31,20 +31,12 @@ pub spec fn works(study: Study, plan: TargetPlan) -> Bool {
 pub fn TargetPlan.new(study: Study, table: Table, goals: [Goal]) -> TargetPlan {
   claim result.goals == goals and works(study, result)
 
-  planned = study.enrollment()
-  problem = Problem {
-    columns: table.columns,
-    planned: planned.cohorts,
-    room: room.filling(study),
-    goals,
-    batch: study.batch,
-  }
-
+  problem = Problem(study, table.columns, goals)
   ProposedPlan { added, unbatched, is_cut_short } = planner.propose(table, problem)
   if not check_allowed(study, added) { panic("the search keeps within the room") }
   if not check_batches(study, added) { panic("the search rounds up where there's room") }
 
-  amended = planned.with_cohorts(added)
+  amended = study.enrollment().with_cohorts(added)
   amended_table = Table(amended.design())
   precision = Precision(amended_table, amended.cohorts.map(cohort => cohort.size))
   found = goals.map(goal => checked_weights(amended, amended_table, precision, goal))

@@ -1,18 +1,6 @@
-import ./effects { Table }
-import ./room { filling }
+import ./problem { problem_of }
 import ./samples { short_study }
 import ./study { Study }
-
-fn problem_of(study: Study) -> Problem {
-  columns = Table(study.design()).columns
-  Problem {
-    columns,
-    planned: study.enrollment().cohorts,
-    room: filling(study),
-    goals: [],
-    batch: 10,
-  }
-}
 
 // The names of the levels that the combinations use, as one word.
 fn levels_in(study: Study, factor: Factor, cells: [Cell]) -> Text {
@@ -21,7 +9,7 @@ fn levels_in(study: Study, factor: Factor, cells: [Cell]) -> Text {
 
 // N and S are twins, and so are W, X and Y. E has another planned group, and Z has another cap.
 fn sites_with_twins() -> Study {
-  short_study("NA1 SA1 EB1", "compare B - A\nsites W X Y Z\ncap * * * 90\ncap Z B * 10")
+  short_study("NA1 SA1 EB1", "compare B - A\nsites W X Y Z\ncap * * * 90\ncap Z B * 10\nbatch 10")
 }
 
 test "combinations are alike only at levels with the same planned groups and room" {
@@ -42,7 +30,7 @@ test "narrowing keeps a planned twin for each batch, and a spare one for every t
 }
 
 test "periods are narrowed as sites are" {
-  study = short_study("NA1 NB1", "compare B - A\nperiods 2 3 4")
+  study = short_study("NA1 NB1", "compare B - A\nperiods 2 3 4\nbatch 10")
   left = narrowed(problem_of(study), 40).room
   expect levels_in(study, :period, left.map(space => space.cell)) == "123"
 }
