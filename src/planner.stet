@@ -1,14 +1,15 @@
 // Searches for few patients to add, so that some goals are met.
 import ./batches { whole_batches }
+import ./cohorts { merged, resized, sizes_of, total }
 import ./effects { Table }
 import ./problem { Problem }
 import ./relaxation { Relaxed }
 import ./room { in_order }
+import ./rounding { is_near, rounded_plan }
+import ./single_group { or_single }
 import ./study { Cell, Cohort, GroupSize }
+import ./trimming { trimmed }
 import ./twins
-
-// Caps can add up to more than an Int holds.
-pub fn total(cohorts: [Cohort]) -> i128 { cohorts.sum(cohort => i128(cohort.size)) }
 
 // `unbatched` is the plan with no batch size. `is_cut_short` is true if a search ran out of effort,
 // with or without batches, so that a much smaller plan may exist.
@@ -38,7 +39,7 @@ fn Branch.lower_bound(self) -> F64 { F64(total(@forced)) + @relaxed.lower_bound 
 
 // One of the branch's plans, trimmed for the problem that the search began with.
 fn Branch.plan(self, original: Problem) -> List<Cohort> {
-  trimmed(original, merged(whole_patients(@problem, @relaxed) + @forced))
+  trimmed(original, merged(rounded_plan(@problem, @relaxed) + @forced))
 }
 
 // `table` is for the planned groups, which meet none of the goals. The problem has to have a plan.
@@ -54,7 +55,7 @@ pub fn propose(table: Table, problem: Problem, effort: Int = default_effort) -> 
 
 fn by_patients(table: Table, problem: Problem, effort: Int) -> Outcome {
   relaxed = relaxation.solve(problem)
-  best = or_single(table, problem, whole_patients(problem, relaxed))
+  best = or_single(table, problem, rounded_plan(problem, relaxed))
 
   // The rounded plan is near the fewest, unless the descent ran out of steps. A single group that
   // takes its place has a smaller allowance, so it may not be. This branches until it's shown to
@@ -159,7 +160,7 @@ fn topped_up(problem: Problem, take start: List<Cohort>) -> List<Cohort> {
   })
 
   rest = Problem { ..problem, planned: problem.planned + start, room }
-  merged(start + whole_patients(rest, relaxation.solve(rest)))
+  merged(start + rounded_plan(rest, relaxation.solve(rest)))
 }
 
 // Branches until it `is_done`, given the best plan so far and a lower bound on those left to try.
@@ -206,119 +207,4 @@ fn Branch.split(self, alike: fn(Cell) -> Set<Cell>) -> List<Bud> {
 
   fewer = Problem { ..@problem, room: resized(@problem.room, alike(space.cell), cut) }
   [Bud { forced: @forced + raised, problem: more }, Bud { forced: @forced, problem: fewer }]
-}
-
-// A size of 0 removes the cohorts.
-fn resized(cohorts: [Cohort], cells: Set<Cell>, patients: Int) -> List<Cohort> {
-  cohorts.filter_map(cohort => {
-    if not cells.has(cohort.cell) { return cohort }
-    Cohort { ..cohort, size: try GroupSize.of(patients) }
-  })
-}
-
-fn merged(cohorts: [Cohort]) -> List<Cohort> {
-  sizes_of(cohorts).map((cell, size) => Cohort { cell, size })
-}
-
-fn sizes_of(cohorts: [Cohort]) -> Map<Cell, Int> {
-  var sizes = Map<Cell, Int>()
-  for cohort in cohorts { sizes.get_or_insert(cohort.cell, 0) += cohort.size }
-  sizes
-}
-
-fn or_single(table: Table, problem: Problem, take cohorts: List<Cohort>) -> List<Cohort> {
-  if best_single(table, problem) is some(single) and single.size <= total(cohorts) {
-    return [single]
-  }
-
-  cohorts
-}
-
-// Returns the smallest group of whole batches that would do by itself, and the first of those that
-// tie.
-fn best_single(table: Table, problem: Problem) -> Cohort? {
-  [shortfall] =
-    Set.of(problem.goals.map(goal => table.shortfall(goal.comparison))).keys() else return none
-
-  var margins = problem.margins_with([]), best: Cohort? = none
-  for space in problem.room {
-    // A group that brings any other new information spends all of its patients on that.
-    if table.echelon.reduce(table.columns.row(space.cell)) != shortfall { continue }
-    most = if best is some(found) { min(space.size, found.size - 1) } else { space.size }
-    needed = margins.needed(space.cell, most) else continue
-    size = batches.rounded_up(needed, problem.batch, most) else continue
-    best = Cohort { cell: space.cell, size }
-  }
-
-  best
-}
-
-// The total is at most 10% above the fewest, plus a batch for each group. The fewest is a whole
-// number, so the bound is rounded up, after allowing for its own rounding errors. It's at least 2,
-// since a single patient who would do is always found, and is the plan.
-fn is_near(cohorts: [Cohort], lower_bound: F64, batch: GroupSize = 1) -> Bool {
-  fewest = max((lower_bound * (1.0 - 1e-9)).ceil(), 2.0)
-  F64(total(cohorts) - i128(cohorts.size) * i128(batch)) * 10.0 <= fewest * 11.0
-}
-
-// The problem's room has to be in whole batches, and the result then is too.
-fn whole_patients(problem: Problem, relaxed: Relaxed) -> List<Cohort> {
-  gathered = whole_cohorts(problem, relaxed.gathered)
-  if problem.is_met_by(gathered) {
-    found = trimmed(problem, gathered)
-    if is_near(found, relaxed.lower_bound, problem.batch) { return found }
-  }
-
-  // Rounding up adds less than one batch for each group, and trimming takes at least one batch
-  // with each group that it takes. So the total stays below that of `sizes` plus a batch for each
-  // group.
-  trimmed(problem, whole_cohorts(problem, relaxed.sizes))
-}
-
-// The smallest come first, and of those the last in the problem's room.
-fn whole_cohorts(problem: Problem, sizes: [F64]) -> List<Cohort> {
-  smallest_first =
-    List.filled_by(sizes.size, index => index).sorted_by(index => (sizes[index], -index))
-  smallest_first.map(index => {
-    space = problem.room[index]
-    if sizes[index] >= F64(space.size) { return space }
-    patients = sizes[index].ceil().to_int(1, space.size) else panic("it's in the room")
-    Cohort { ..space, size: patients.round_up(problem.batch) }
-  })
-}
-
-// Leaves out batches until none can be, beginning with the first cohort. Leaving out others never
-// makes a batch less needed, so one pass is enough.
-fn trimmed(problem: Problem, take cohorts: List<Cohort>) -> List<Cohort> {
-  var margins = problem.margins_with(cohorts), at = 0
-  while at < cohorts.size {
-    size = cohorts[at].size
-    if GroupSize.of(size - margins.surplus(cohorts[at])) is some(needed) {
-      cohorts[at].size = batches.rounded_up(needed, problem.batch, size) else size
-      at += 1
-      if cohorts[at - 1].size == size { continue }
-    } else {
-      cohorts.remove_range(at, end_of_needless(problem, cohorts, at))
-    }
-
-    margins = problem.margins_with(cohorts)
-  }
-
-  cohorts
-}
-
-// Returns where the longest run that can be left out ends, given that `cohorts[start]` can be.
-// Most runs are short, so it only doubles the run at each try, until it has gone too far.
-fn end_of_needless(problem: Problem, cohorts: [Cohort], start: Size) -> Size {
-  var end = start + 1, too_far = cohorts.size + 1
-  while end + 1 < too_far {
-    middle = min(end + (end - start), (end + too_far) / 2)
-    if problem.is_met_by(cohorts[..start] + cohorts[middle..]) {
-      end = middle
-    } else {
-      too_far = middle
-    }
-  }
-
-  end
 }

@@ -1,9 +1,9 @@
 // Puts a review into words.
 import unicode
 import ./batches { rounded_total, untangling_size }
+import ./cohorts { total }
 import ./evidence { Tangle, Weights }
 import ./fraction { Fraction }
-import ./planner
 import ./remedy { JointAddition, Remedy }
 import ./review { Finding, Review, separable_count }
 import ./standing { Standing }
@@ -227,7 +227,7 @@ fn describe_target_plan(study: Study, plan: TargetPlan) -> Text {
   TargetPlan { added, unbatched, is_cut_short, .. } = plan
   lines = added.map(cohort => group_line(study, cohort.cell, cohort.size))
   var text = "Adding {patients(added)} would meet every missed target:\n" + indent(lines.join(""))
-  if planner.total(added) > rounded_total(unbatched, study.batch) {
+  if total(added) > rounded_total(unbatched, study.batch) {
     text.add("Without batches, {patients(unbatched)}")
     text.add(" would do. A cap leaves no room to round that plan up.\n")
   }
@@ -240,8 +240,8 @@ fn describe_target_plan(study: Study, plan: TargetPlan) -> Text {
 }
 
 fn patients(cohorts: [Cohort]) -> Text {
-  total = planner.total(cohorts)
-  "{with_commas(total)} {if total == 1 { "patient" } else { "patients" }}"
+  count = total(cohorts)
+  "{with_commas(count)} {if count == 1 { "patient" } else { "patients" }}"
 }
 
 fn with_commas(count: i128) -> Text {
