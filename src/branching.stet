@@ -8,6 +8,14 @@ import ./study { Cell, Cohort }
 import ./trimming { trimmed }
 import ./twins
 
+// Finding the fewest whole patients is NP-hard in general, so each search has a limit. It's about
+// how many combinations the search's branches may have between them. README.md gives these numbers.
+pub data Effort {
+  near_fewest: Int = 8_000,    // for showing that the plan without batches is near the fewest
+  brief_look: Int = 2_000,     // for a look among all plans, if one passes the rounded-up total
+  within_total: Int = 16_000,  // for the search within that total, if the look was cut short
+}
+
 // The best plan that a search found, and whether it ran out of effort before it was done.
 pub data Outcome { best: List<Cohort>, is_cut_short: Bool }
 

@@ -1,5 +1,7 @@
+import ./cohorts { total }
 import ./problem { problem_of }
 import ./samples { SampleGroup, Trial }
+import ./study { GroupSize }
 import ./study_file
 import ./target_samples { CrampedStudy, SampleTarget }
 
@@ -57,9 +59,12 @@ test "the model finds no plan that's more than 10% smaller, and one for each lin
   })
 }
 
-fn plan_for(text: Str) -> List<Cohort> { proposal_for(text, default_effort).added }
+fn plan_for(text: Str) -> List<Cohort> { proposal_for(text).added }
 
-fn proposal_for(text: Str, effort: Int) -> ProposedPlan {
+const no_effort = Effort { near_fewest: 0, brief_look: 0, within_total: 0 }
+const little_effort = Effort { near_fewest: 100, brief_look: 25, within_total: 200 }
+
+fn proposal_for(text: Str, effort: Effort = Effort {}) -> ProposedPlan {
   study = study_file.read(text)
   propose(Table(study.design()), problem_of(study), effort)
 }
@@ -111,17 +116,17 @@ fn overlapping_targets() -> Text {
 }
 
 test "one group isn't the plan if it's too far above the fewest" {
-  found = proposal_for(overlapping_targets(), default_effort)
+  found = proposal_for(overlapping_targets())
   expect not found.is_cut_short and found.added.size > 1 and total(found.added) <= 3
 }
 
 test "one group is the plan once every much smaller plan is ruled out" {
-  found = proposal_for(overlapping_targets() + "forbid * X *\nforbid * Y *", default_effort)
+  found = proposal_for(overlapping_targets() + "forbid * X *\nforbid * Y *")
   expect not found.is_cut_short and found.added.map(cohort => cohort.size) == [4]
 }
 
 test "a search that runs out of effort says so" {
-  found = proposal_for(overlapping_targets(), 0)
+  found = proposal_for(overlapping_targets(), no_effort)
   expect found.is_cut_short and found.added.map(cohort => cohort.size) == [4]
 }
 
@@ -148,7 +153,7 @@ test "if making up for a cap takes more than rounding up would, a plan that does
 
     """
   expect sizes_in(text).map(size => size.round_up(25)).sum() == 75
-  expect total(proposal_for(text + "batch 25", 0).added) == 100
+  expect total(proposal_for(text + "batch 25", no_effort).added) == 100
   expect total(plan_for(text + "batch 25")) == 75
 }
 
@@ -161,10 +166,10 @@ test "a plan passes the rounded-up total only if no whole batches keep to it, or
   if sample.targets.is_empty() { return }
 
   // A small effort stands in for a large study. The usual one has to be enough for a small study.
-  for effort in [0, 100, default_effort] {
+  for effort in [no_effort, little_effort, Effort {}] {
     found = proposal_for(sample.text() + "batch {sample.batch}", effort)
     allowed = found.unbatched.sum(line => line.size.round_up(sample.batch))
-    expect not found.is_cut_short or effort < default_effort
+    expect not found.is_cut_short or effort != Effort {}
     if not found.is_cut_short and total(found.added) > allowed {
       expect not sample.has_plan_within(allowed)
     }
