@@ -46,13 +46,13 @@ fn kept_to(allowed: i128, problem: Problem, take best: List<Cohort>, effort: Eff
   if total(best) <= allowed { return Outcome { best, is_cut_short: false } }
 
   // A brief look among all plans often finds a smaller one, even if none is small enough.
-  relaxed = relaxation.solve(problem)
-  brief = branching.among_all(problem, relaxed, best, effort.brief_look, (plan, bound) => {
+  relaxed = relaxation.solve(problem, :brief)
+  brief = branching.among_all(problem, :brief, relaxed, best, effort.brief_look, (plan, bound) => {
     is_decided(allowed, plan, bound)
   })
 
   if not brief.is_cut_short { return brief }
-  branching.within(allowed, problem, brief.best, effort.within_total)
+  branching.within(allowed, problem, :brief, brief.best, effort.within_total)
 }
 
 // Leaves out each of the parts of a batch that wouldn't be needed if all of the room were filled.
@@ -70,5 +70,5 @@ fn topped_up(problem: Problem, take start: List<Cohort>) -> List<Cohort> {
   })
 
   rest = Problem { ..problem, planned: problem.planned + start, room }
-  merged(start + rounded_plan(rest, relaxation.solve(rest)))
+  merged(start + rounded_plan(rest, relaxation.solve(rest, :brief)))
 }

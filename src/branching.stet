@@ -2,7 +2,7 @@
 // always takes the branch with the lowest bound next.
 import ./cohorts { merged, resized, total }
 import ./problem { Problem }
-import ./relaxation { Relaxed }
+import ./relaxation { Gathering, Relaxed }
 import ./rounding { rounded_plan }
 import ./study { Cell, Cohort }
 import ./trimming { trimmed }
@@ -25,6 +25,7 @@ type Scope = all_plans | within(i128)
 // `open` has the branches that are still to be split.
 type Search {
   problem: Problem,
+  gathering: Gathering,
   scope: Scope,
   best: List<Cohort>,
   open: List<Branch>,
@@ -35,19 +36,34 @@ type Search {
 // to try. `relaxed` is the problem's solution with fractions of patients.
 pub fn among_all(
   problem: Problem,
+  gathering: Gathering,
   relaxed: Relaxed,
   take best: List<Cohort>,
   effort: Int,
   is_done: fn([Cohort], F64) -> Bool,
 ) -> Outcome {
   open: List<Branch> = [Branch { forced: [], problem, relaxed }]
-  Search { problem, scope: :all_plans, best, open, effort_left: effort }.run(is_done)
+  Search { problem, gathering, scope: :all_plans, best, open, effort_left: effort }.run(is_done)
 }
 
 // Looks among just the plans of at most `allowed` patients, and stops at the first. Those can only
 // use a few of the sites and periods that are twins, so spare levels hardly add to the work.
-pub fn within(allowed: i128, problem: Problem, take best: List<Cohort>, effort: Int) -> Outcome {
-  var search = Search { problem, scope: :within(allowed), best, open: [], effort_left: effort }
+pub fn within(
+  allowed: i128,
+  problem: Problem,
+  gathering: Gathering,
+  take best: List<Cohort>,
+  effort: Int,
+) -> Outcome {
+  var search = Search {
+    problem,
+    gathering,
+    scope: :within(allowed),
+    best,
+    open: [],
+    effort_left: effort,
+  }
+
   search.visit(Bud { forced: [], problem })
   search.run((plan, lower_bound) => is_decided(allowed, plan, lower_bound))
 }
@@ -90,7 +106,7 @@ fn Search.visit(edit self, take bud: Bud) {
     bud.problem = twins.narrowed(bud.problem, spare)
   }
 
-  branch = bud.solved() else return
+  branch = bud.solved(@gathering) else return
   found = branch.plan(@problem)
   if total(found) < total(@best) { @best = found }
 
@@ -109,9 +125,9 @@ data Branch { forced: List<Cohort>, problem: Problem, relaxed: Relaxed }
 // A branch that hasn't been solved yet. It may have no plan.
 data Bud { forced: List<Cohort>, problem: Problem }
 
-fn Bud.solved(self) -> Branch? {
+fn Bud.solved(self, gathering: Gathering) -> Branch? {
   if not @problem.has_a_plan() { return none }
-  Branch { forced: @forced, problem: @problem, relaxed: relaxation.solve(@problem) }
+  Branch { forced: @forced, problem: @problem, relaxed: relaxation.solve(@problem, gathering) }
 }
 
 fn Branch.lower_bound(self) -> F64 { F64(total(@forced)) + @relaxed.lower_bound }

@@ -31,12 +31,15 @@ pub fn propose(table: Table, problem: Problem, effort: Effort = Effort {}) -> Pr
 }
 
 fn by_patients(table: Table, problem: Problem, effort: Int) -> Outcome {
-  relaxed = relaxation.solve(problem)
+  relaxed = relaxation.solve(problem, :thorough)
   best = or_single(table, problem, rounded_plan(problem, relaxed))
 
   // The rounded plan is near the fewest, unless the descent ran out of steps. A single group that
   // takes its place has a smaller allowance, so it may not be. This branches until it's shown to
   // be, or a smaller plan is.
-  found = branching.among_all(problem, relaxed, best, effort, (plan, bound) => is_near(plan, bound))
+  found = branching.among_all(problem, :thorough, relaxed, best, effort, (plan, bound) => {
+    is_near(plan, bound)
+  })
+
   Outcome { ..found, best: in_order(found.best) }
 }

@@ -25,8 +25,36 @@ const reserve = 0.005
 // A size below this stands for no group at all.
 const negligible = 1e-7
 
-// Nearly every descent ends within this many steps. Later ones take more care over their prices.
+// Nearly every descent ends within this many steps. Settling the prices can make a step over ten
+// times the work, and only a descent that circles needs it, so it's kept for the steps after these.
 const quick_steps = 300
+
+// Each step goes on from the last one's prices, so it needn't finish settling them. This bounds its
+// work.
+const most_settling_rounds = 10
+
+// Prices are settled once a pass moves them by no more than this share of their total. They're only
+// found to within `price_precision`, so a much smaller drift would just be noise.
+const settled_drift = 1e-5
+const price_precision = 1e-6
+
+// If no price is falling, nothing else would stop a move along the drift. This many times the least
+// drift that's followed is already ten times the prices' total.
+const most_drift_multiple = 1e6
+
+// Any discount on the prices gives a true lower bound, so we take the better of two. A larger one
+// forgives more, but lowers the bound by about its own share of the total. So the small one leaves
+// a bound that can come within `rough_tolerance`, and the large one within `tolerance`.
+const small_discount = 1.003
+const large_discount = 1.03
+
+// How long to spend on gathering the patients into fewer groups, which takes most of the time.
+// It's `thorough` for a plan that's made from nothing. It's `brief` for mending a plan in batches,
+// since that starts from one that's gathered already.
+pub table Gathering | steps: Int {
+  thorough          | 600
+  brief             | 60
+}
 
 // `costs` has what a patient costs in each combination, and `prices` has a number for each goal.
 type Descent {
@@ -42,7 +70,7 @@ data Bracket { sizes: List<F64>, lower_bound: F64 }
 
 // The problem has to have a plan. `most_steps` is for each of the descent's two parts, in floats
 // and then exact.
-pub fn solve(problem: Problem, most_steps: Int = 500) -> Relaxed {
+pub fn solve(problem: Problem, gathering: Gathering, most_steps: Int = 500) -> Relaxed {
   room = problem.room.map(space => F64(space.size))
   var descent = Descent {
     room,
@@ -55,13 +83,9 @@ pub fn solve(problem: Problem, most_steps: Int = 500) -> Relaxed {
   rough = RoughFit(problem)
   _ = descent.run(most_steps, rough_tolerance, sizes => rough.slopes(sizes))
   found = descent.run(most_steps, tolerance, sizes => slopes.exact(problem, sizes))
-
-  // Gathering takes most of the time. A problem in batches only mends a plan that's gathered
-  // already.
-  steps = if problem.batch == 1 { 600 } else { 60 }
   Relaxed {
     sizes: found.sizes,
-    gathered: descent.gathered(rough, steps),
+    gathered: descent.gathered(rough, gathering.steps),
     lower_bound: found.lower_bound,
   }
 }
@@ -84,7 +108,7 @@ fn Descent.run(
     next = @step(found, least)
     @steps_taken += 1
     if is_met {
-      saving = min(@most_saving(found, 1.003), @most_saving(found, 1.03))
+      saving = min(@most_saving(found, small_discount), @most_saving(found, large_discount))
       best = Bracket { sizes: copy @sizes, lower_bound: max(best.lower_bound, total - saving) }
       if saving <= closeness * max(total, 1.0) { break }
     }
@@ -145,7 +169,7 @@ fn Descent.set_prices(edit self, found: [Slope], least: F64, may_fall: Bool) {
 // from one to another. The prices then lag behind the sizes, and the two can circle forever. So
 // this sees which way a pass moves the prices, and follows that as far as it helps.
 fn Descent.settle_prices(edit self, found: [Slope], least: F64) {
-  for _ in 0..10 {
+  for _ in 0..most_settling_rounds {
     // The first pass makes up for the last move, which would hide the drift.
     @set_prices(found, least, may_fall: true)
     before = copy @prices
@@ -154,7 +178,7 @@ fn Descent.settle_prices(edit self, found: [Slope], least: F64) {
       if @prices[goal] > 0.0 { @prices[goal] - before[goal] } else { 0.0 }
     })
 
-    if drift.sum(change => change.abs()) <= 1e-5 * @prices.sum() { return }
+    if drift.sum(change => change.abs()) <= settled_drift * @prices.sum() { return }
     @follow(drift, found, least)
   }
 }
@@ -162,7 +186,8 @@ fn Descent.settle_prices(edit self, found: [Slope], least: F64) {
 // Moves the prices by a multiple of `drift`, which is found as if it were the price of one blend of
 // the goals. No price goes below 0.
 fn Descent.follow(edit self, drift: [F64], found: [Slope], least: F64) {
-  var blend = Slope { slack: 0.0, gains: List.filled(@sizes.size, 0.0) }, furthest = 1e6
+  var blend = Slope { slack: 0.0, gains: List.filled(@sizes.size, 0.0) }
+  var furthest = most_drift_multiple
   for goal, slope in found {
     blend.slack += drift[goal] * slope.slack
     for index, gain in slope.gains { blend.gains[index] += drift[goal] * gain }
@@ -207,7 +232,7 @@ fn Descent.slack_used(self, slope: Slope, worths: [F64], rise: F64, least: F64) 
 fn least_price(is_enough: fn(F64) -> Bool) -> F64 {
   if is_enough(0.0) { return 0.0 }
   var low = 1e-30, high = 1e200
-  while high > low * (1.0 + 1e-6) {
+  while high > low * (1.0 + price_precision) {
     middle = low.sqrt() * high.sqrt()
     if is_enough(middle) { high = middle } else { low = middle }
   }

@@ -8,7 +8,7 @@ test "a descent that runs out of steps still has sizes that meet the goals, and 
   steps: FewSteps,
 ) {
   problem = reachable_problem(sample.text())
-  found = solve(problem, steps)
+  found = solve(problem, :thorough, steps)
   expect slopes.exact(problem, found.sizes).all(slope => slope.slack >= 0.0)
-  expect found.lower_bound <= solve(problem).sizes.sum() * (1.0 + 1e-9)
+  expect found.lower_bound <= solve(problem, :thorough).sizes.sum() * (1.0 + 1e-9)
 }
