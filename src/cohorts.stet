@@ -1,5 +1,7 @@
-// Arithmetic on lists of cohorts, such as a plan or the room for one.
+// Helpers for lists of cohorts, such as a plan or the room for one.
 import ./study { Cell, Cohort, GroupSize }
+
+pub fn cells_of(cohorts: [Cohort]) -> List<Cell> { cohorts.map(cohort => cohort.cell) }
 
 // Caps can add up to more than an Int holds.
 pub fn total(cohorts: [Cohort]) -> i128 { cohorts.sum(cohort => i128(cohort.size)) }

@@ -1,22 +1,31 @@
 // Suggests groups for a tangled comparison. As with a verdict, the search only proposes an answer,
 // which has to pass a check.
+import ./batches { untangling_size }
+import ./cohorts { cells_of }
 import ./effects { Table }
 import ./evidence {
   Tangle, Weights, check_hidden, check_tangle, check_weights, confounds, is_hidden_from, separates,
 }
 import ./untangling { Choices }
-import ./study { Ban, Cell, Comparison, Design, allowed_cells, avoids, is_forbidden, is_inside }
+import ./study {
+  Ban, Cell, Cohort, Comparison, Design, Study, allowed_cells, avoids, cap_on, is_forbidden,
+  is_inside,
+}
 import ./tangles
 import ./weights
 
 // `weights` is for the planned groups followed by the added ones.
-pub data Addition { cells: List<Cell>, is_fewest: Bool, weights: Weights }
+pub data Addition { added: List<Cohort>, is_fewest: Bool, weights: Weights }
 
 // A hopeless comparison has a tangle that no allowed group would show.
 pub type Remedy = add(Addition) | hopeless(Tangle)
 
 // One list of groups for several comparisons, with weights for each of them.
-pub data JointAddition { cells: List<Cell>, comparisons: List<Comparison>, weights: List<Weights> }
+pub data JointAddition {
+  added: List<Cohort>,
+  comparisons: List<Comparison>,
+  weights: List<Weights>,
+}
 
 pub spec fn helps(
   design: Design,
@@ -30,11 +39,11 @@ pub spec fn helps(
 }
 
 pub spec fn helps_all(design: Design, bans: [Ban], joint: JointAddition) -> Bool {
-  (every cell in joint.cells { avoids(bans, cell) })
+  (every cell in cells_of(joint.added) { avoids(bans, cell) })
     and joint.comparisons.size > 0
     and joint.weights.size == joint.comparisons.size
     and every index, comparison in joint.comparisons {
-      helps(design, bans, comparison, joint.cells, joint.weights[index])
+      helps(design, bans, comparison, cells_of(joint.added), joint.weights[index])
     }
 }
 
@@ -56,22 +65,23 @@ pub spec fn is_good_advice(
   remedy: Remedy,
 ) -> Bool {
   match remedy {
-    :add(addition) => helps(design, bans, comparison, addition.cells, addition.weights)
+    :add(addition) => helps(design, bans, comparison, cells_of(addition.added), addition.weights)
     :hopeless(tangle) => is_hopeless(design, bans, comparison, tangle)
   }
 }
 
-pub fn suggest(table: Table, bans: [Ban], choices: Choices, comparison: Comparison) -> Remedy {
-  claim is_good_advice(table.design, bans, comparison, result)
+pub fn suggest(study: Study, table: Table, choices: Choices, comparison: Comparison) -> Remedy {
+  claim is_good_advice(table.design, study.bans, comparison, result)
 
   if choices.best(table, comparison) is some(proposal) {
-    found = checked_weights(table, bans, comparison, proposal.cells)
-    return :add(Addition { cells: proposal.cells, is_fewest: proposal.is_fewest, weights: found })
+    found = checked_weights(table, study.bans, comparison, proposal.cells)
+    added = sized(study, proposal.cells)
+    return :add(Addition { added, is_fewest: proposal.is_fewest, weights: found })
   }
 
   with_everything = table.with_groups(choices.moves.map(move => move.cell))
   tangle = tangles.find(with_everything, comparison).first() else panic("it's still tangled")
-  if not check_hopeless(table.design, bans, comparison, tangle) {
+  if not check_hopeless(table.design, study.bans, comparison, tangle) {
     panic("every allowed group was tried")
   }
 
@@ -80,19 +90,32 @@ pub fn suggest(table: Table, bans: [Ban], choices: Choices, comparison: Comparis
 
 // Starts from `suggested`, which has the groups that were suggested for each of the comparisons.
 pub fn combine(
+  study: Study,
   table: Table,
-  bans: [Ban],
   choices: Choices,
   comparisons: [Comparison],
   suggested: [Cell],
 ) -> JointAddition {
   require not comparisons.is_empty()
 
-  claim result.comparisons == comparisons and helps_all(table.design, bans, result)
+  claim result.comparisons == comparisons and helps_all(table.design, study.bans, result)
 
   cells = choices.joint(table, suggested, comparisons)
-  found = comparisons.map(comparison => checked_weights(table, bans, comparison, cells))
-  JointAddition { cells, comparisons, weights: found }
+  found = comparisons.map(comparison => checked_weights(table, study.bans, comparison, cells))
+  JointAddition { added: sized(study, cells), comparisons, weights: found }
+}
+
+// Gives each group the median of the planned sizes, in whole batches and within its cap. A group
+// only untangles if its combination is new, so none of that cap is used yet. With no cap, it still
+// has to be a size that a file can have.
+fn sized(study: Study, cells: [Cell]) -> List<Cohort> {
+  claim cells_of(result) == cells
+
+  median = study.sizes().sorted()[study.groups.size / 2]
+  cells.map(cell => {
+    cap = cap_on(study.caps, cell) else Int.max_value()
+    Cohort { cell, size: untangling_size(median, study.batch, cap) }
+  })
 }
 
 fn checked_weights(table: Table, bans: [Ban], comparison: Comparison, cells: [Cell]) -> Weights {

@@ -1,20 +1,19 @@
 import ./samples { Sample, SampleBan, model_allowed, model_separates, sample_cell, short_study }
-import ./study { Factor, Study }
+import ./study { Factor }
 import ./study_file
 
 fn remedy_for(study: Study) -> Remedy {
   table = Table(study.design())
   comparison = study.questions[0].comparison
-  suggest(table, study.bans, Choices(table, study.bans, [], [comparison]), comparison)
+  suggest(study, table, Choices(table, study.bans, [], [comparison]), comparison)
 }
 
 // Writes the suggested groups as `short_study` reads them.
 fn suggestion(groups: Str, rest: Str) -> Text {
   study = short_study(groups, rest)
   :add(addition) = remedy_for(study) else return "hopeless"
-  names = addition.cells.map(
-    cell => Factor.all.map(factor => study.names.of(factor)[cell.of(factor)]).join("")
-  )
+  names = cells_of(addition.added)
+    .map(cell => Factor.all.map(factor => study.names.of(factor)[cell.of(factor)]).join(""))
   names.join(" ")
 }
 
@@ -39,7 +38,7 @@ test "suggestions are allowed, enough and all needed, and none is missed" (
   match remedy_for(study) {
     :hopeless(_) => expect not model_separates(sample.cells() + allowed, contrast)
     :add(addition) => {
-      added = addition.cells.map(cell => sample_cell(study, cell))
+      added = cells_of(addition.added).map(cell => sample_cell(study, cell))
       expect added.all(cell => allowed.has(cell))
       expect model_separates(sample.cells() + added, contrast)
       for left_out in added {

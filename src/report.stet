@@ -1,13 +1,12 @@
 // Puts a review into words.
 import unicode
-import ./batches { rounded_total, untangling_size }
 import ./cohorts { total }
 import ./evidence { Tangle, Weights }
 import ./fraction { Fraction }
 import ./remedy { JointAddition, Remedy }
 import ./review { Finding, Review, separable_count }
 import ./standing { Standing }
-import ./study { Cell, Cohort, Comparison, Factor, GroupSize, Study, Target, cap_on, is_forbidden }
+import ./study { Cell, Cohort, Comparison, Factor, GroupSize, Study, Target, is_forbidden }
 import ./target_plan { TargetPlan }
 import ./weights { standard_error }
 import ./words { quote }
@@ -199,7 +198,7 @@ fn describe_tangle(study: Study, comparison: Comparison, tangle: Tangle) -> Text
 fn describe_remedy(study: Study, remedy: Remedy) -> Text {
   match remedy {
     :add(addition) => {
-      count = addition.cells.size.with_noun("group", "groups")
+      count = addition.added.size.with_noun("group", "groups")
       caveat = if addition.is_fewest {
         ""
       } else {
@@ -207,7 +206,7 @@ fn describe_remedy(study: Study, remedy: Remedy) -> Text {
       }
 
       "Adding {count}, of any size, would untangle it:\n"
-        + indent(group_lines(study, addition.cells))
+        + indent(group_lines(study, addition.added))
         + caveat
     }
     :hopeless(_) =>
@@ -216,18 +215,18 @@ fn describe_remedy(study: Study, remedy: Remedy) -> Text {
 }
 
 fn describe_joint(study: Study, joint: JointAddition) -> Text {
-  count = joint.cells.size.with_noun("group", "groups")
+  count = joint.added.size.with_noun("group", "groups")
   "Adding {count} would untangle the {joint.comparisons.size.with_commas()} comparisons that have suggestions:\n"
-    + indent(group_lines(study, joint.cells))
+    + indent(group_lines(study, joint.added))
 }
 
 fn describe_target_plan(study: Study, plan: TargetPlan) -> Text {
   claim states_cost(result.bytes, study, plan)
 
   TargetPlan { added, unbatched, is_cut_short, .. } = plan
-  lines = added.map(cohort => group_line(study, cohort.cell, cohort.size))
-  var text = "Adding {patients(added)} would meet every missed target:\n" + indent(lines.join(""))
-  if total(added) > rounded_total(unbatched, study.batch) {
+  lines = group_lines(study, added)
+  var text = "Adding {patients(added)} would meet every missed target:\n" + indent(lines)
+  if plan.passes_rounded_total(study.batch) {
     text.add("Without batches, {patients(unbatched)}")
     text.add(" would do. A cap leaves no room to round that plan up.\n")
   }
@@ -252,17 +251,9 @@ fn with_commas(count: i128) -> Text {
   }
 }
 
-// Lines to paste into the study. Each group is given the median of the planned sizes, in whole
-// batches and within its cap. A group only untangles if its combination is new, so none of that cap
-// is used yet. With no cap, it still has to be a size that a file can have.
-fn group_lines(study: Study, cells: [Cell]) -> Text {
-  median = study.sizes().sorted()[study.groups.size / 2]
-  lines = cells.map(cell => {
-    cap = cap_on(study.caps, cell) else Int.max_value()
-    group_line(study, cell, untangling_size(median, study.batch, cap))
-  })
-
-  lines.join("")
+// Lines to paste into the study.
+fn group_lines(study: Study, added: [Cohort]) -> Text {
+  added.map(cohort => group_line(study, cohort.cell, cohort.size)).join("")
 }
 
 // Every suggested group is written here. The remark is a comment, so the line can still be pasted.

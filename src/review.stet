@@ -1,5 +1,6 @@
 // Works out everything that there is to say about a study. It's put into words by the report.
 import ./batches
+import ./cohorts { cells_of }
 import ./effects { Table }
 import ./evidence { Tangle, Weights }
 import ./remedy { JointAddition, Remedy, helps_all, is_good_advice }
@@ -95,7 +96,7 @@ pub fn Review.new(study: Study) -> Review {
   findings = study.questions.map(question => examine(study, table, precision, choices, question))
   Review {
     findings,
-    joint: joint_addition(table, study.bans, choices, findings),
+    joint: joint_addition(study, table, choices, findings),
     target_plan: plan_for_missed(study, table, findings),
   }
 }
@@ -120,19 +121,19 @@ fn examine(
   answer: Answer = match judge(table, precision, question.comparison) {
     :separable(found) => :separable(found)
     :tangled(tangles) =>
-      :tangled(tangles, remedy.suggest(table, study.bans, choices, question.comparison))
+      :tangled(tangles, remedy.suggest(study, table, choices, question.comparison))
   }
 
   Finding { question, answer, standing }
 }
 
 fn joint_addition(
+  study: Study,
   table: Table,
-  bans: [Ban],
   choices: Choices,
   findings: [Finding],
 ) -> JointAddition? {
-  claim is_sound_joint(table.design, bans, findings, result)
+  claim is_sound_joint(table.design, study.bans, findings, result)
 
   var comparisons = List<Comparison>(), suggested = List<Cell>()
   for index, finding in findings {
@@ -140,12 +141,12 @@ fn joint_addition(
 
     if finding.answer is :tangled(_, :add(addition)) {
       comparisons.push(finding.question.comparison)
-      suggested.extend(addition.cells)
+      suggested.extend(cells_of(addition.added))
     }
   }
 
   if comparisons.size < 2 { return none }
-  remedy.combine(table, bans, choices, comparisons, suggested)
+  remedy.combine(study, table, choices, comparisons, suggested)
 }
 
 fn plan_for_missed(study: Study, table: Table, findings: [Finding]) -> TargetPlan? {

@@ -9,7 +9,7 @@ fn outcomes(text: Str) -> List<Int?> {
   Review(study_file.read(text)).findings.map(finding => {
     outcome: Int? = match finding.answer {
       :separable(_) => 0
-      :tangled(_, :add(addition)) => addition.cells.size
+      :tangled(_, :add(addition)) => addition.added.size
       :tangled(_, :hopeless(_)) => none
     }
 

@@ -1,10 +1,12 @@
 // The one plan for all the missed targets. The search only proposes it, and it has to pass a check.
+import ./batches { rounded_total }
+import ./cohorts { total }
 import ./effects { Table }
 import ./evidence { Weights }
 import ./planner { ProposedPlan }
 import ./problem { Problem }
 import ./room { check_allowed, check_batches, is_allowed, is_in_batches }
-import ./study { Cohort, Enrollment, Goal, Study }
+import ./study { Cohort, Enrollment, Goal, GroupSize, Study }
 import ./target_evidence { check_meets, meets }
 import ./weights { Precision }
 
@@ -41,6 +43,11 @@ pub fn TargetPlan.new(study: Study, table: Table, goals: [Goal]) -> TargetPlan {
   precision = Precision(amended_table, amended.cohorts.map(cohort => cohort.size))
   found = goals.map(goal => checked_weights(amended, amended_table, precision, goal))
   TargetPlan { added, unbatched, is_cut_short, goals, weights: found }
+}
+
+// Whether it takes more patients than rounding up each line of the plan without batches would.
+pub fn TargetPlan.passes_rounded_total(self, batch: GroupSize) -> Bool {
+  total(@added) > rounded_total(@unbatched, batch)
 }
 
 fn checked_weights(amended: Enrollment, table: Table, precision: Precision, goal: Goal) -> Weights {
