@@ -1,18 +1,16 @@
-// Proves that renaming or reordering never changes a target's verdict. Nothing here runs.
-//
-// Names and the order of lines only decide how the levels are numbered, and the order of the
-// groups, bans and caps.
-import ./evidence { Weights, movement_of }
-import ./guarantees { expected_average, value_at }
-import ./renaming { Renaming, renumbered }
-import ./review { Review, is_missed }
-import ./room { has_room, is_allowed, patients_in }
-import ./standing { Standing, is_earned }
-import ./study {
+// Proves that renumbering the levels, or reordering the groups, bans and caps, never changes a
+// target's verdict. It starts from two studies that have been read. Nothing here runs.
+import ../evidence { Weights, movement_of }
+import ../guarantees { expected_average, value_at }
+import ../review { Review, is_missed }
+import ../room { has_room, is_allowed, patients_in }
+import ../standing { Standing, is_earned }
+import ../study {
   ByFactor, Cap, Cell, Cohort, Enrollment, Factor, Goal, Pattern, Study, applies, avoids, is_inside,
 }
-import ./target_evidence { Blur, blurs, meets, signal_of }
-import ./target_guarantees { a_blur_rules_out_weights, nothing_allowed_is_clearer }
+import ../target_evidence { Blur, blurs, meets, signal_of }
+import ../target_guarantees { a_blur_rules_out_weights, nothing_allowed_is_clearer }
+import ./numbering { Renaming, renumbered }
 
 spec fn new_level(numbers: [Size], level: Size) -> Size { numbers.get(level) else level }
 
@@ -150,7 +148,7 @@ proof fn is_no_worse(
         to.enrollment().cohorts,
         blur,
       )
-      carry_back(
+      blur_under_old_numbers(
         renaming,
         from.enrollment(),
         goal,
@@ -213,7 +211,7 @@ proof fn stays_in_reach(
     nothing_allowed_is_clearer(to, new_goal, ceiling, moved)
     prove new_cohorts(renaming, amended.cohorts)
       == new_cohorts(renaming, from.enrollment().cohorts) + moved
-    carry_back(
+    blur_under_old_numbers(
       renaming,
       amended,
       goal,
@@ -252,7 +250,7 @@ proof fn same_patients(renaming: Renaming, counts: ByFactor<Size>, cohorts: [Coh
 }
 
 // A blur under the new numbers is a blur under the old ones too.
-proof fn carry_back(
+proof fn blur_under_old_numbers(
   renaming: Renaming,
   from: Enrollment,
   goal: Goal,

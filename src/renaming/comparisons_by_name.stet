@@ -1,19 +1,20 @@
-// Proves that renaming or reordering never changes a verdict, starting from the text of two files.
-// Nothing here runs.
+// Proves that renaming or reordering never changes a comparison's verdict, starting from the text
+// of two files. Nothing here runs.
 //
-// Unlike the proof for numbered designs, this one lets the files differ in their sizes, spare
-// levels, bans and other comparisons, and in the order of a formula's terms.
+// Unlike comparisons_by_number.stet, this lets the files differ in their spare treatments, and it
+// covers reading them. They may also differ in their sizes, bans and other comparisons, and in the
+// order of a formula's terms.
 import big { Integer }
-import ./evidence { Tangle, Weights, confounds, is_hidden_from, movement_of, separates }
-import ./guarantees { a_tangle_rules_out_weights, value_at }
-import ./review { Review }
-import ./study { ByFactor, Comparison, Study }
-import ./study_file { Line, read, split_lines }
-import ./transcription {
+import ../evidence { Tangle, Weights, confounds, is_hidden_from, movement_of, separates }
+import ../guarantees { a_tangle_rules_out_weights, value_at }
+import ../review { Review }
+import ../study { ByFactor, Comparison, Study }
+import ../study_file { Line, read, split_lines }
+import ../transcription {
   WrittenTerm, adds_up, formula_of, has_no_repeats, is_the_group, lines_of, question_lines,
   scaled_share, scaled_total, terms_of, transcribes,
 }
-import ./words { Word }
+import ../words { Word }
 
 // A name that isn't listed stays as it is.
 pub type NewNames = ByFactor<Map<Text, Text>>
@@ -89,7 +90,7 @@ pub proof fn renaming_a_file_keeps_the_verdict(
   spec first_lines = split_lines(first_text)
   spec second_lines = split_lines(second_text)
   if first_answer is :separable(weights) and second_answer is :tangled(tangles, _) {
-    carry_back(
+    tangle_under_old_names(
       there,
       first,
       first_lines,
@@ -103,7 +104,7 @@ pub proof fn renaming_a_file_keeps_the_verdict(
   }
 
   if second_answer is :separable(weights) and first_answer is :tangled(tangles, _) {
-    carry_back(
+    tangle_under_old_names(
       back,
       second,
       second_lines,
@@ -153,7 +154,7 @@ pub proof fn a_swap_is_a_rewrite(names: NewNames, from: [Line], to: [Line]) {
 }
 
 // A tangle in the renamed study is a tangle in the original too, under the old names.
-proof fn carry_back(
+proof fn tangle_under_old_names(
   names: NewNames,
   from: Study,
   from_lines: [Line],

@@ -1,14 +1,14 @@
-// Proves that renaming or reordering never changes a verdict. Nothing here runs.
+// Proves that renumbering the levels never changes a comparison's verdict. Nothing here runs.
 //
-// Names and the order of lines only decide how the levels are numbered, and the order of the cells.
+// For renaming a file or reordering its lines, comparisons_by_name.stet is enough. But that needs
+// the two comparisons to have the same terms, and this only needs the same coefficients. So this
+// also covers writing `A + A - 2 B` for `2 A - 2 B`, and designs that weren't read from a file.
 import big { Integer }
-import ./evidence { Tangle, Weights, confounds, is_hidden_from, movement_of, separates }
-import ./guarantees { a_tangle_rules_out_weights, value_at }
-import ./study { ByFactor, Cell, Comparison, Design }
-import ./verdict { Verdict, is_justified }
-
-// The new number of each level.
-pub type Renaming = ByFactor<List<Size>>
+import ../evidence { Tangle, Weights, confounds, is_hidden_from, movement_of, separates }
+import ../guarantees { a_tangle_rules_out_weights, value_at }
+import ../study { ByFactor, Cell, Comparison, Design }
+import ../verdict { Verdict, is_justified }
+import ./numbering { Renaming, renumbered }
 
 pub spec fn becomes(renaming: Renaming, cell: Cell, renamed: Cell) -> Bool {
   renaming.site.get(cell.site) == renamed.site
@@ -54,16 +54,32 @@ pub proof fn renaming_keeps_the_verdict(
   claim (first_verdict is :separable(_)) == (second_verdict is :separable(_))
 
   if first_verdict is :separable(weights) and second_verdict is :tangled(tangles) {
-    carry_back(there, first, first_comparison, second, second_comparison, tangles[0], weights)
+    tangle_under_old_numbers(
+      there,
+      first,
+      first_comparison,
+      second,
+      second_comparison,
+      tangles[0],
+      weights,
+    )
   }
 
   if second_verdict is :separable(weights) and first_verdict is :tangled(tangles) {
-    carry_back(back, second, second_comparison, first, first_comparison, tangles[0], weights)
+    tangle_under_old_numbers(
+      back,
+      second,
+      second_comparison,
+      first,
+      first_comparison,
+      tangles[0],
+      weights,
+    )
   }
 }
 
 // A tangle in the renamed design is a tangle in the original too, under the old numbers.
-proof fn carry_back(
+proof fn tangle_under_old_numbers(
   renaming: Renaming,
   from: Design,
   asked: Comparison,
@@ -92,15 +108,6 @@ proof fn carry_back(
   )
   prove movement_of(original, asked) == movement_of(tangle, renamed)
   a_tangle_rules_out_weights(from, asked, original, weights)
-}
-
-pub spec fn renumbered(changes: [Integer], numbers: [Size]) -> [Integer] {
-  claim result.size == numbers.size
-  claim every level, number in numbers {
-    if number < changes.size { result[level] == changes[number] }
-  }
-
-  numbers.map(number => changes.get(number) else Integer.from_int(0))
 }
 
 // An example, which shows that `carries` can be met: two sites swap numbers, and so do two
