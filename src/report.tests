@@ -2,17 +2,13 @@
 import big { Integer }
 import random
 import ./fraction { divide_exactly, lcm, whole }
+import ./printed { pasteable_lines, printed_cells, printed_cohorts, report_on, sections_of }
 import ./samples {
   Sample, SampleBan, SampleCap, Trial, model_allowed, model_cap, model_least_variance,
   model_separates, number_in, sample_cell, sixtieths,
 }
 import ./study_file
 import ./target_samples { TargetTrial }
-
-fn report_on(text: Str) -> Text {
-  study = study_file.read(text)
-  write(study, Review(study))
-}
 
 data PrintedWeight { line: Int, names: List<Text>, size: Text, weight: Fraction }
 
@@ -44,8 +40,7 @@ test "pasting the suggested groups gives printed weights that cancel exactly" (
   text = sample.text() + few_bans.map(ban => ban.text()).join("")
   first_report = report_on(text)
   if first_report.contains("No allowed groups would untangle it.") { return }
-  suggested = first_report.lines().filter(line => line.trim().starts_with("group "))
-  amended = text + suggested.join("\n")
+  amended = text + pasteable_lines(first_report).join("")
 
   study = study_file.read(amended)
   for group in study.groups[sample.groups().size..] {
@@ -60,25 +55,6 @@ test "pasting the suggested groups gives printed weights that cancel exactly" (
       expect adds_up_to(rows.filter(row => row.names.has(name)).map(row => row.weight), expected)
     }
   }
-}
-
-// The parts of a report that stand between the overview and the last line.
-fn sections_of(report: Str) -> List<Text> {
-  all = report.split_text("\n\n").map(section => "{section}")
-  all[1..all.size - 1]
-}
-
-fn pasteable_lines(section: Str) -> List<Text> {
-  section.lines().filter(line => line.trim().starts_with("group ")).map(line => "{line}\n")
-}
-
-// The suggested groups, in the trial's own numbering.
-fn printed_groups(section: Str) -> List<Cell> {
-  pasteable_lines(section).map(line => {
-    words = line.cut('#').0.words().list()
-    [_, site, treatment, period, _] = words else panic("a group has five words")
-    Cell { site: number_in(site), treatment: number_in(treatment), period: number_in(period) }
-  })
 }
 
 // Each row has to be a different line of the file, and the weights have to leave just `contrast`.
@@ -128,7 +104,7 @@ test "each of several comparisons gets the model's verdict, with exact weights o
     }
 
     expect section.starts_with("TANGLED: {comparison.text()}\n")
-    added = printed_groups(section)
+    added = printed_cells(section)
     if model_separates(with_everything, contrast) {
       expect section.contains("\n  Adding {group_count_text(added.size)}, of any size, would")
       expect_useful_groups(trial, added, [contrast])
@@ -154,7 +130,7 @@ test "the one list is allowed, and pasting it in separates every comparison that
   }
 
   [list] = sections[contrasts.size..] else panic("there's one list")
-  added = printed_groups(list)
+  added = printed_cells(list)
   expect list.starts_with(
     "Adding {group_count_text(added.size)} would untangle the {helped.size} comparisons that"
   )
@@ -219,7 +195,7 @@ test "caps cut the sizes of untangling groups, and change nothing else" (
   caps: [SampleCap; 3],
 ) {
   expected = report_on(trial.text()).lines().map(line => {
-    [cell] = printed_groups(line) else return "{line}\n"
+    [cell] = printed_cells(line) else return "{line}\n"
     expect not trial.cells().has(cell)
     (start, some(digits)) = line.cut_last(' ') else panic("a group ends with its size")
     median = digits.to_int() else panic("a size is a number")
@@ -235,7 +211,7 @@ test "a batch size rounds up the untangling groups, and changes nothing else" (
 ) {
   batch = Int(size) + 1
   expected = report_on(trial.text()).lines().map(line => {
-    if printed_groups(line).is_empty() { return "{line}\n" }
+    if printed_cells(line).is_empty() { return "{line}\n" }
     (start, some(digits)) = line.cut_last(' ') else panic("a group ends with its size")
     var patients = digits.to_int() else panic("a size is a number")
     while patients % batch != 0 { patients += 1 }
@@ -273,8 +249,7 @@ test "untangling groups keep to their caps, and only change to avoid part of a b
   roomy = model_allowed(trial.bans()).filter(cell => (model_cap(caps, cell) else batch) >= batch)
   for section in sections {
     for line in pasteable_lines(section) {
-      cell = printed_groups(line)[0]
-      patients = line.words().list()[4].to_int() else panic("a size is a number")
+      Cohort { cell, size: patients } = printed_cohorts(line)[0]
       expect 1 <= patients <= (model_cap(caps, cell) else patients)
       expect (patients % batch == 0) == roomy.has(cell)
       expect line.ends_with(
@@ -284,8 +259,8 @@ test "untangling groups keep to their caps, and only change to avoid part of a b
   }
 
   for index, comparison in trial.comparisons() {
-    added = printed_groups(sections[index])
-    usual = printed_groups(unbatched[index])
+    added = printed_cells(sections[index])
+    usual = printed_cells(unbatched[index])
     contrasts = [comparison.contrast()]
     if has_needless_part(trial, roomy, usual, contrasts) {
       expect not has_needless_part(trial, roomy, added, contrasts)
@@ -319,7 +294,7 @@ test "no whole batches could take the place of a part in any untangling list" (
   roomy = model_allowed(trial.bans()).filter(cell => not cramped.has(cell))
   var helped = List<List<Int>>()
   for index, comparison in trial.comparisons() {
-    added = printed_groups(sections[index])
+    added = printed_cells(sections[index])
     if added.is_empty() { continue }
     helped.push(comparison.contrast())
     expect not has_needless_part(trial, roomy, added, [comparison.contrast()])
@@ -327,7 +302,7 @@ test "no whole batches could take the place of a part in any untangling list" (
   }
 
   if helped.size < 2 { return }
-  joint = printed_groups(sections[sections.size - 1])
+  joint = printed_cells(sections[sections.size - 1])
   expect not has_needless_part(trial, roomy, joint, helped)
   expect_useful_groups(trial, joint, helped)
 }

@@ -1,5 +1,5 @@
 import random
-import ./report
+import ./printed { report_on, target_lines }
 import ./samples { Sample, SampleBan }
 import ./study_file
 import ./target_samples { TargetTrial }
@@ -39,18 +39,12 @@ test "renaming and reordering change no verdict, nor how many groups are needed"
   expect outcomes(rewritten(original, seed)) == outcomes(original)
 }
 
-// The last line of each target's section, in alphabetical order.
-fn target_verdicts(text: Str) -> List<Text> {
-  study = study_file.read(text)
-  lines = report.write(study, Review(study)).lines().map(line => "{line}")
-  lines.filter(line => line.starts_with("  Target ")).sorted()
-}
-
 test "renaming and reordering change no target's verdict, nor the best possible" (
   sample: TargetTrial,
   seed: u64,
 ) {
-  expect target_verdicts(rewritten(sample.text(), seed)) == target_verdicts(sample.text())
+  renamed = report_on(rewritten(sample.text(), seed))
+  expect target_lines(renamed).sorted() == target_lines(report_on(sample.text())).sorted()
 }
 
 // Gives every level an odd name, and shuffles the lines.

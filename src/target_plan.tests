@@ -1,49 +1,10 @@
 // These tests read the plan back from the report, and hold it against the model.
 import random
-import ./report
-import ./review { Review }
-import ./samples { number_in }
+import ./printed { pasteable_lines, plan_in, printed_cohorts, report_on, verdicts_in }
 import ./study { Cell, GroupSize }
 import ./study_file
 import ./target_samples { CrampedStudy, SampleTarget, TargetTrial }
 import ./transcription
-
-fn report_on(text: Str) -> Text {
-  study = study_file.read(text)
-  report.write(study, Review(study))
-}
-
-// The plan's section, which has to be the last before the counts.
-fn plan_in(report: Str) -> Text? {
-  sections = report.split_text("\n\n").map(section => "{section}")
-  last = sections[sections.size - 2]
-  if last.contains("every missed target") { last } else { none }
-}
-
-// The indented lines, which are the ones to paste in.
-fn lines_of(plan: Str) -> Text {
-  plan.lines().filter(line => line.starts_with("  ")).map(line => "{line}\n").join("")
-}
-
-// The plan's groups, in the trial's own numbering.
-fn printed_cohorts(plan: Str) -> List<Cohort> {
-  lines_of(plan).lines().map(line => {
-    words = line.cut('#').0.words().list()
-    ["group", site, treatment, period, digits] = words else panic("it's a group")
-    cell = Cell {
-      site: number_in(site),
-      treatment: number_in(treatment),
-      period: number_in(period),
-    }
-
-    Cohort { cell, size: GroupSize(digits.to_int() else panic("a size is a number")) }
-  })
-}
-
-fn verdicts_in(report: Str) -> List<Text> {
-  lines = report.lines().filter(line => line.starts_with("  Target "))
-  lines.map(line => "{line.cut_text(": ").1 else panic("a verdict follows")}")
-}
 
 fn missed_in(sample: TargetTrial, report: Str) -> List<SampleTarget> {
   verdicts = verdicts_in(report)
@@ -71,7 +32,7 @@ test "pasting in the plan meets every missed target, and breaks no cap or ban" (
 
   amended = sample.trial.cohorts() + added
   expect missed_in(sample, report).all(target => target.may_be_met(amended))
-  expect verdicts_in(report_on(sample.text() + lines_of(plan)))
+  expect verdicts_in(report_on(sample.text() + pasteable_lines(plan).join("")))
     == verdicts_in(report).map(verdict => verdict.replace("missed", "met"))
 }
 
@@ -176,7 +137,7 @@ test "a plan in batches meets its targets within the caps, and no batch could be
     expect missed.any(target => target.may_be_unmet(sample.trial.cohorts() + whole))
   }
 
-  expect verdicts_in(report_on(sample.text() + batch.text() + lines_of(plan)))
+  expect verdicts_in(report_on(sample.text() + batch.text() + pasteable_lines(plan).join("")))
     == verdicts_in(report).map(verdict => verdict.replace("missed", "met"))
 
   for index, cohort in added {
@@ -316,5 +277,6 @@ test "many close targets get a plan that's near the fewest, whatever the order o
   text = study_with_close_targets(seed)
   plan = plan_in(report_on(text)) else panic("the targets are missed")
   expect not plan.contains("may exist")
-  expect verdicts_in(report_on(text + lines_of(plan))).all(verdict => verdict == "met.")
+  expect verdicts_in(report_on(text + pasteable_lines(plan).join("")))
+    .all(verdict => verdict == "met.")
 }
