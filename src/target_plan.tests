@@ -23,7 +23,7 @@ test "pasting in the plan meets every missed target, and breaks no cap or ban" (
   expect (plan_in(report) is none) == missed_in(sample, report).is_empty()
   plan = plan_in(report) else return
   added = printed_cohorts(plan)
-  expect plan.starts_with("Adding {added.sum(cohort => cohort.size).with_noun("patient")} would")
+  expect plan.starts_with("Adding {total_of(added).with_noun("patient")} would")
   expect plan.lines().size == 1 + added.size
   expect Set.of(added.map(cohort => cohort.cell)).size == added.size
   for cohort in added {
@@ -42,25 +42,41 @@ test "no patient could be left out of the plan, and no one group would do as wel
   report = report_on(sample.text())
   added = printed_cohorts(plan_in(report) else return)
   missed = missed_in(sample, report)
-  for index, cohort in added {
-    var fewer = sample.trial.cohorts() + added[..index] + added[index + 1..]
-    if GroupSize.of(cohort.size - 1) is some(size) { fewer.push(Cohort { ..cohort, size }) }
-    expect missed.any(target => target.may_be_unmet(fewer))
+  for fewer in each_without_a_batch(added, 1) {
+    expect missed.any(target => target.may_be_unmet(sample.trial.cohorts() + fewer))
   }
 
-  // Only a later group may tie with a plan of one group.
+  expect_no_one_group_would_do(sample, missed, added, 1)
+  names = study_file.read(sample.text()).names
+  expect added.map(cohort => place_of(names, cohort.cell)).is_sorted()
+}
+
+// For each line, the plan without that line's last batch. Without batches, that's its last patient.
+fn each_without_a_batch(added: [Cohort], batch: Int) -> List<List<Cohort>> {
+  List.filled_by(added.size, index => {
+    others = added[..index] + added[index + 1..]
+    size = GroupSize.of(added[index].size - batch) else return others
+    others + [Cohort { ..added[index], size }]
+  })
+}
+
+// Tries whole batches in each combination alone, with no more patients than the plan has. Only a
+// later group may tie with a plan of one group.
+fn expect_no_one_group_would_do(
+  sample: TargetTrial,
+  missed: [SampleTarget],
+  added: [Cohort],
+  batch: Int,
+) {
   names = study_file.read(sample.text()).names
   var may_tie = false
   for space in sample.filling().sorted_by(space => place_of(names, space.cell)) {
     may_tie = may_tie or (added is [only] and only.cell == space.cell)
-    most = added.sum(cohort => cohort.size) - if may_tie { 1 } else { 0 }
-    size = GroupSize.of(min(most, space.size)) else continue
-    expect missed.any(
-      target => target.may_be_unmet(sample.trial.cohorts() + [Cohort { ..space, size }])
-    )
+    most = min(total_of(added) - if may_tie { 1 } else { 0 }, space.size)
+    size = GroupSize.of(most / batch * batch) else continue
+    amended = sample.trial.cohorts() + [Cohort { ..space, size }]
+    expect missed.any(target => target.may_be_unmet(amended))
   }
-
-  expect added.map(cohort => place_of(names, cohort.cell)).is_sorted()
 }
 
 // Where the report lists each of the combination's names.
@@ -147,13 +163,10 @@ test "a plan in batches meets its targets within the caps, and no batch could be
     room = room_for(sample, cohort)
     expect cohort.size <= room
     expect cohort.size % batch.patients() == 0 or cohort.size.round_up(batch.patients()) > room
+  }
 
-    var fewer = sample.trial.cohorts() + added[..index] + added[index + 1..]
-    if GroupSize.of(cohort.size - batch.patients()) is some(size) {
-      fewer.push(Cohort { ..cohort, size })
-    }
-
-    expect missed.any(target => target.may_be_unmet(fewer))
+  for fewer in each_without_a_batch(added, batch.patients()) {
+    expect missed.any(target => target.may_be_unmet(sample.trial.cohorts() + fewer))
   }
 }
 
@@ -170,16 +183,7 @@ test "a plan in batches is no larger than the usual one rounded up, or than one 
     expect total_of(added) <= total_of(rounded)
   }
 
-  // Only a later group may tie with a plan of one group.
-  names = study_file.read(sample.text()).names
-  var may_tie = false
-  for space in sample.filling().sorted_by(space => place_of(names, space.cell)) {
-    may_tie = may_tie or (added is [only] and only.cell == space.cell)
-    most = min(total_of(added) - if may_tie { 1 } else { 0 }, space.size)
-    size = GroupSize.of(most / batch * batch) else continue
-    amended = sample.trial.cohorts() + [Cohort { ..space, size }]
-    expect missed_in(sample, report).any(target => target.may_be_unmet(amended))
-  }
+  expect_no_one_group_would_do(sample, missed_in(sample, report), added, batch)
 }
 
 test "no whole batches could take the place of a line that has part of one" (seed: u64) {
@@ -194,14 +198,7 @@ test "no whole batches could take the place of a line that has part of one" (see
     expect sample.may_be_unmet_by(kept + whole)
   }
 
-  for index, cohort in added {
-    var fewer = added[..index] + added[index + 1..]
-    if GroupSize.of(cohort.size - sample.batch) is some(size) {
-      fewer.push(Cohort { ..cohort, size })
-    }
-
-    expect sample.may_be_unmet_by(fewer)
-  }
+  for fewer in each_without_a_batch(added, sample.batch) { expect sample.may_be_unmet_by(fewer) }
 }
 
 // Expects the plan's groups to be followed by the line about the plan without batches exactly if
