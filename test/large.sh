@@ -1,6 +1,7 @@
 #!/bin/sh
 # Runs the built program on large studies. The first two have 200 sites, 24 periods and uneven sizes.
 set -eu
+. "$(dirname "$0")/helpers.sh"
 
 # Prints a study in which the awk expression $1 says whether site s gets the drug in period p.
 study() {
@@ -13,7 +14,7 @@ study() {
 
 # A stepped wedge. Its weights are short decimals, so awk can add them up exactly, in millionths.
 study 'p > s % 23' > wedge
-"$PROGRAM" wedge > report
+expect_exit 0 "$PROGRAM" wedge
 awk '
   $1 ~ /^[0-9]+$/ {
     split($6, parts, ".")
@@ -26,26 +27,22 @@ awk '
     for (name in total) if (total[name] != 0) { print name " is out by " total[name]; wrong = 1 }
     exit wrong
   }
-' report
+' out
 
 # Each site keeps to one treatment, and only the last may change.
 study 's % 2' > clusters
 awk 'BEGIN { for (s = 0; s < 199; s++) print "forbid", "S" s, "*", "*" }' >> clusters
-code=0
-"$PROGRAM" clusters > report || code=$?
-[ "$code" = 1 ]
-grep '^ *group ' report > suggested
+expect_exit 1 "$PROGRAM" clusters
+grep '^ *group ' out > suggested
 grep -q '^ *group S199 Placebo ' suggested
 [ "$(wc -l < suggested)" -eq 1 ]
-cat clusters suggested | "$PROGRAM" - > report
+expect_enough clusters suggested
 
 # Expects one suggested group for the study $1, in far less time than it takes to list every
 # combination of its levels.
 expect_one_group_quickly() {
-  code=0
-  timeout 10 "$PROGRAM" "$1" > report || code=$?
-  [ "$code" = 1 ] || { echo "$1: expected exit code 1, but got $code"; exit 1; }
-  [ "$(grep -c '^ *group ' report)" -eq 1 ]
+  expect_exit 1 timeout 10 "$PROGRAM" "$1"
+  [ "$(grep -c '^ *group ' out)" -eq 1 ]
 }
 
 # Each of 4,000 clinics has one group, in one of 20 arms, on one of 365 days.

@@ -2,6 +2,7 @@
 # Plans for 50 sites, 12 periods, 4 treatments and 3 targets, each time in under ten seconds.
 # Then plans for 9 targets that are all just missed, and for batches among many spare levels.
 set -eu
+. "$(dirname "$0")/helpers.sh"
 
 # Runs the awk statement $1 for each site s, period p and treatment t. `group` prints a group line.
 each_combination() {
@@ -15,24 +16,21 @@ each_combination() {
 # no more patients than rounding up the last plan would give.
 expect_batches() {
   allowed=$(awk "{ total += int((\$5 + $2 - 1) / $2) * $2 } END { print total }" plan)
-  code=0
-  { cat "$1"; echo "batch $2"; } | timeout 10 "$PROGRAM" - > report || code=$?
-  [ "$code" = 1 ] || { echo "$1 in batches: expected exit code 1, but got $code"; exit 1; }
-  grep '^  group ' report > batches
+  { cat "$1"; echo "batch $2"; } > "$1-in-batches"
+  expect_exit 1 timeout 10 "$PROGRAM" "$1-in-batches"
+  grep '^  group ' out > batches
   awk "\$5 % $2 { wrong = 1 } { total += \$5 } END { exit wrong || total > $allowed }" batches ||
     { echo "$1: expected whole batches of $2, and at most $allowed patients"; exit 1; }
-  cat "$1" batches | "$PROGRAM" - > report || { echo "$1: the batches aren't enough"; exit 1; }
+  expect_enough "$1" batches
 }
 
 # Gives the study $1 the targets $2 to $4, each against T0, and expects a plan that meets them all.
 expect_plan() {
   printf 'target %s T1 - T0\ntarget %s T2 - T0\ntarget %s T3 - T0\n' "$2" "$3" "$4" >> "$1"
-  code=0
-  timeout 10 "$PROGRAM" "$1" > report || code=$?
-  [ "$code" = 1 ] || { echo "$1: expected exit code 1, but got $code"; exit 1; }
-  [ "$(grep -c '^  Target .*: missed\.$' report)" -eq 3 ] || { echo "$1: expected 3 missed"; exit 1; }
-  grep '^  group ' report > plan
-  cat "$1" plan | "$PROGRAM" - > report || { echo "$1: the plan isn't enough"; exit 1; }
+  expect_exit 1 timeout 10 "$PROGRAM" "$1"
+  [ "$(grep -c '^  Target .*: missed\.$' out)" -eq 3 ] || { echo "$1: expected 3 missed"; exit 1; }
+  grep '^  group ' out > plan
+  expect_enough "$1" plan
 }
 
 # A stepped wedge with uneven sizes.
@@ -70,15 +68,13 @@ for seed in 389 519; do
         if (random(5) == 0) print "group", "S" s, "T" t, "P" p, 5 + random(56)
       for (t = 1; t < 10; t++) print "compare", "T" t, "- T0"
     }
-  ' > close
-  "$PROGRAM" close > report
-  awk '/Standard error/ { t++; print "target", $4 * (0.95 + t * 7 % 10 / 220), "T" t, "- T0" }' report >> close
-  code=0
-  timeout 20 "$PROGRAM" close > report || code=$?
-  [ "$code" = 1 ] || { echo "close $seed: expected exit code 1, but got $code"; exit 1; }
-  if grep 'may exist' report; then exit 1; fi
-  grep '^  group ' report > plan
-  cat close plan | "$PROGRAM" - > report || { echo "close $seed: the plan isn't enough"; exit 1; }
+  ' > "close-$seed"
+  expect_exit 0 "$PROGRAM" "close-$seed"
+  awk '/Standard error/ { t++; print "target", $4 * (0.95 + t * 7 % 10 / 220), "T" t, "- T0" }' out >> "close-$seed"
+  expect_exit 1 timeout 20 "$PROGRAM" "close-$seed"
+  if grep 'may exist' out; then exit 1; fi
+  grep '^  group ' out > plan
+  expect_enough "close-$seed" plan
 done
 
 # A cap leaves High no room for a batch, but 40 patients keep to the rounded-up total. That has to
@@ -90,6 +86,6 @@ for low_and_limit in '13 0.243' '15 0.243' '9 0.244'; do
     printf 'target 0.25 Low - Placebo\ntarget %s High - Placebo\ncap * High * 40\nbatch 20\n' "$2"
     awk 'BEGIN { for (s = 2; s <= 50; s++) print "sites S" s; for (p = 2; p <= 12; p++) print "periods P" p }'
   } > spares
-  timeout 10 "$PROGRAM" spares | grep -q '^Adding 40 patients ' ||
-    { echo "spares $*: expected 40 patients"; exit 1; }
+  expect_exit 1 timeout 10 "$PROGRAM" spares
+  grep -q '^Adding 40 patients ' out || { echo "spares $*: expected 40 patients"; exit 1; }
 done

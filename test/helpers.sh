@@ -1,0 +1,19 @@
+# Shared by the scripts in this folder. It has no #! line, so it isn't run as a test.
+
+# Runs a command, saves what it prints in the files out and err, and checks its exit code.
+expect_exit() {
+  expected_code=$1
+  shift
+  code=0
+  "$@" > out 2> err || code=$?
+  if [ "$code" != "$expected_code" ]; then
+    echo "$*: expected exit code $expected_code, but got $code: $(cat err)"
+    exit 1
+  fi
+}
+
+# Pastes the groups in the file $2 into the study $1, and expects that nothing falls short.
+expect_enough() {
+  cat "$1" "$2" > "$1-with-$2"
+  expect_exit 0 "$PROGRAM" "$1-with-$2"
+}
