@@ -34,12 +34,10 @@ None.
   more groups". One at or over its cap is simply full, and gets no note.
 - A comparison that names a spare treatment is tangled, and gets suggestions like any other.
 - A target's number is read as a coefficient is, so it can't be in quotes. A cap may be above 100,000.
-- There's no limit on a study's size.
 
 ### Suggestions
 - A suggestion only uses sites, treatments and periods that the file names. It may give a site a second
-  treatment in one period, or use a period in which it has no group, unless that's forbidden. Periods
-  have no order.
+  treatment in one period, or use a period in which it has no group, unless that's forbidden.
 - Before it's put into batches, an untangling group has the median planned size, the larger if there are
   two, or its cap if that's less. The 100,000 that stands in for a missing cap doesn't apply to it, even
   under a tangled target.

@@ -1,22 +1,24 @@
 # Can This Study Tell
 
-`cantell` checks a planned study before it opens. For each comparison that you want to make, it
-either prints weights on the group averages that cancel every site and period, or shows which effects
-are tangled and which extra groups would untangle them. Give a comparison a target for its standard
-error, and it also plans where to add patients to meet it. It needs no patient data.
+`cantell` is for the statistician of a trial that hasn't opened yet. You list the planned groups by
+site, treatment, period and size, and the comparisons that you want to make. It needs no patient data.
+
+A comparison is *separable* if some weights on the group averages cancel every difference between sites
+and periods, and `cantell` then prints those weights. Otherwise it's *tangled*, and `cantell` shows which
+effects are in the way and which extra groups would untangle it. If you give a comparison a target for
+its standard error, `cantell` also works out where to add patients to meet it.
 
 It takes a group's expected average to be its site's effect plus its period's plus its treatment's.
 It doesn't model interactions or carry-over, and it isn't a power calculation.
 
+## Checking a study
+
+Build the command in this folder, and give it a study file:
+
     stet build -o tmp/cantell
     tmp/cantell examples/doses.txt
-    tmp/cantell --table examples/doses.txt    # with the design's table of effects
 
-It exits with 0 if every comparison can be separated and every target is met, 1 if not, 2 for a mistake
-in the input, and 3 if the report couldn't be written. Any other code, such as 101 for a failed check or
-102 for running out of memory, means that there's no verdict. In place of a file, `-` reads standard input.
-
-## An example
+That file has five groups and two comparisons:
 
     #     site         treatment  period  size
     group North        Placebo    spring  40
@@ -30,7 +32,7 @@ in the input, and 3 if the report couldn't be written. Any other code, such as 1
 
     forbid North High *  # North can't give the high dose in any period.
 
-gives
+The command prints this report:
 
     A study of 5 groups
       sites       North South "St Mary's"
@@ -60,7 +62,29 @@ gives
 Only St Mary's gives the high dose, so a better dose would look just like a better site. Paste the
 suggested line into the file, or forbid it to see another.
 
+Add `--table` to see the design's table of effects too. In place of a file, `-` reads standard input.
+
+The command exits with 0 if every comparison can be separated and every target is met, 1 if not, 2 for a
+mistake in the input, and 3 if the report couldn't be written. Any other code, such as 101 for a failed
+check or 102 for running out of memory, means that there's no verdict.
+
+## Three traps
+
+- **A misspelled site gets around a ban or a cap.** Any name in a `group` line, or in a line of spares
+  such as `sites East West`, counts as a real one. If you type Nroth there, `forbid North High *` doesn't
+  cover it, and you may be told to give High at Nroth. Read the list of names at the top of the report.
+- **Pasting in two suggestions can pass a cap, with no note.** The groups that untangle a comparison
+  and the plan that meets the targets are alternatives, and each only keeps to the caps by itself. Under
+  a cap of 40, a report may suggest 40 patients to untangle a comparison and 27 in the same place to meet
+  its target. Pasting in both makes 67. Paste in one list, and then run the check again.
+- **A target that's out of reach can look reachable.** The report may say "Target 0.2: out of reach. The
+  best possible is about 0.2000." The verdict is exact, but the number is rounded, and here it's really
+  a little above 0.2.
+
 ## The study file
+
+A *combination* is one site, one treatment and one period, and each site, treatment or period is called
+a *level*. A `forbid` line is also called a *ban*.
 
 | Line | Meaning |
 |-|-|
@@ -76,32 +100,27 @@ Lines can come in any order, and a `#` at the start of a word begins a comment. 
 spaces in straight double quotes. A spare's name needs them too if it has a comma, a semicolon, a `#`
 or curly double quotes, or begins with a single quote.
 A name in `compare`, `target`, `forbid` or `cap` has to appear in a group or as a spare, so a
-misspelling is caught.
+misspelling in one of those lines is caught.
 
 ## Reading the report
 
-- **Weights** are exact as printed. Their variance is within 0.1% of the least possible. That, and
+- The **weights** are exact as printed. Their variance is within 0.1% of the least possible. That, and
   the standard error, assume independent patients who all vary alike. Sizes never change what's
   separable.
-- **Suggestions** for a comparison are the fewest groups that would do, unless a cap leaves one of them
-  no room for a batch. If the search for a list of three or more runs long, it stops and says that a
-  shorter list may exist. With several tangled comparisons there's also one list for them all, which has
-  no needless group but may not be the shortest.
+- The **untangling groups** for a comparison are the fewest that would do, unless a cap leaves one of them
+  no room for a batch, or the report says that a shorter list may exist. With several tangled comparisons
+  there's also one list for them all, which has no needless group but may not be the shortest.
 
-A study of 100 sites and 12 periods takes a twentieth of a second, and one of 500 sites and 50 periods
-about 4 seconds. One with 400 sites, 100 periods and 100 treatments takes over a minute.
-A tangled comparison can take a look at every combination of site, treatment and period, above all if
-no single group would untangle it. Then 6 million combinations take about 8 seconds and 500 MB, and
-30 million can take over 40 seconds and 5 GB.
+## Targets and the plan
 
-## Targets
+The study in examples/targets.txt asks for a standard error of at most 0.2:
 
     group North Placebo spring 40
     group North Low     spring 40
     target 0.2 Low - Placebo
     cap North * * 50
 
-gives a report that ends
+Its report ends like this:
 
       Standard error: about 0.2236 times one patient's standard deviation.
       Target 0.2: missed.
@@ -120,45 +139,80 @@ gives a report that ends
 - If not even that would, it's **out of reach**, and the best possible is the standard error after that
   filling, unless the comparison would still be tangled.
 
-There's one plan for all the missed targets. No patient could be left out of it, and its total is at
-most 10% above the fewest possible, plus one for each line. If one group would do with no more patients,
-the plan is the smallest such group, and on a tie the first in the report's order of names. Rarely, it
-would take a long search to confirm the 10%. The search then stops, usually after a few seconds, and the
-report says that a much smaller plan may exist.
+The patients to add are called *the plan*. There's one plan for all the missed targets, and it doesn't
+count on any untangling groups. Three rules keep it small:
 
-Paste in the plan by itself: it doesn't count on any untangling groups, and they don't count on it.
+1. No patient could be left out of it.
+2. Its total is at most 10% above the fewest possible, plus one for each line. In the rare case that this
+   can't be confirmed, the report says that a much smaller plan may exist.
+3. If one group would do with no more patients, the plan is the smallest such group, and on a tie the
+   first in the report's order of names.
 
-A plan for 50 sites, 12 periods, 4 treatments and 3 targets takes about a second, and the slowest of over
-a thousand that were tried took 4. With 100 sites and 24 periods it can take 6 seconds, and with 200 about
-a minute. One for 30 sites, 6 periods and up to 11 targets that are all just missed takes 1 to 3 seconds.
-A target that isn't met takes a look at every combination.
+## A stepped wedge
+
+In a stepped wedge, every site starts on usual care, and they change to the new treatment one after
+another. This one is in examples/wedge.txt:
+
+    # East changes to the new treatment in period 2, and West in period 3.
+    group East Usual 1 20
+    group East New   2 10
+    group East New   3 20
+    group West Usual 1 20
+    group West Usual 2 20
+    group West New   3 20
+
+    target 0.4 New - Usual
+
+    # In each period, a site can only give the treatment that the schedule has for it.
+    forbid East New   1
+    forbid East Usual 2
+    forbid East Usual 3
+    forbid West New   1
+    forbid West New   2
+    forbid West Usual 3
+
+Its target is missed, and the plan adds to a group that's already on the schedule:
+
+    Adding 7 patients would meet every missed target:
+      group East New 2 7
+
+The study needs its `forbid` lines because `cantell` knows nothing about schedules. To it, periods have no
+order, and a site can give any treatment in any period unless that's forbidden. Without those lines, the
+plan is `group East Usual 3 2`. That takes fewer patients, but it puts East back on usual care in period 3.
 
 ## Batches
+
+If patients can only be added so many at a time, say so in a `batch` line:
 
     group North Placebo spring 40
     group North Low     spring 45
     target 0.2 Low - Placebo
     batch 20
 
-gives the plan
+This study gets a plan of one batch:
 
     Adding 20 patients would meet every missed target:
       group North Placebo spring 20
 
-Without the `batch` line it adds to both groups, so rounding up by hand would take 40.
+Without the `batch` line, the plan adds a few patients to both groups, and rounding up each of those lines
+to whole batches would take 40. That number is called the *rounded-up total*.
 
 Only what's added is counted in batches. Planned groups may have any size, and the batch size never
 changes a verdict, a weight, a standard error or the exit code. `batch 1` changes nothing.
 
-An untangling group's size is rounded up to whole batches. The plan's three rules become these: no whole
-batch could be left out of it, and its total is at most what rounding up each line of the usual plan would
-give. If one group of whole batches would do with no more patients, the plan is the smallest such group,
-and on a tie the first.
+An untangling group's size is rounded up to whole batches. The three rules that keep the plan small become
+these:
+
+1. No whole batch could be left out of it.
+2. Its total is at most the rounded-up total, unless a cap is in the way.
+3. If one group of whole batches would do with no more patients, the plan is the smallest such group, and
+   on a tie the first.
 
 **A cap outranks a batch.** Where rounding up would pass a cap:
 
 - An untangling group is rounded down. If not even one batch fits, groups that have room for one are
-  suggested instead, even if it takes more of them. If none could take its place, it keeps its usual size.
+  suggested instead, even if it takes more of them. If none could take its place, it has the size that
+  it would have without batches.
 - The plan adds whole batches elsewhere, which can take more patients than rounding up would have, and
   sometimes far more.
 
@@ -168,28 +222,54 @@ still be pasted in:
 
     group North High spring 5  # part of a batch
 
-That holds whatever it costs, so doing without a part can add many patients. A plan whose total is above
-what rounding up would give is followed by a line such as this, which is the cue to look at the caps:
+That holds whatever it costs, so doing without a part can add many patients. A plan that passes the
+rounded-up total is followed by a line such as this, which is the cue to look at the caps:
 
     Without batches, 52 patients would do. A cap leaves no room to round that plan up.
 
 A plan only passes that total if no whole batches within the caps and bans could keep to it, or if the search
 for them reaches its limit. Then the report adds "Each of those is needed, but a much smaller plan may exist."
 
-**The limit** is 16,000 units of work. The search splits the possible plans into branches, and each branch
-costs a unit for each combination that it leaves open, and one for each level of the study. That allows about
-500 branches with 20 combinations and 10 levels, and 7 with 2,400 combinations. Sites or periods that have the
-same groups, caps and bans are only tried as far as the total could use them, so spare ones add little.
-Reaching the limit takes 1 to 10 seconds. Of the studies with tight caps that were tried, about 1 in 2,000
-did with up to 3 targets, and 1 in 100 with 3 to 11.
+## Times and limits
 
-Otherwise planning in batches takes about a tenth longer, and a few times as long where caps get in the way.
+There's no limit on a study's size. These are the times that we've measured:
 
-## How sure it is
+| Job | Study | Time |
+|-|-|-|
+| Checking comparisons | 100 sites and 12 periods | a twentieth of a second |
+| | 500 sites and 50 periods | about 4 seconds |
+| | 400 sites, 100 periods and 100 treatments | over a minute |
+| Untangling, when it has to look at every combination | 6 million combinations | about 8 seconds, with 500 MB |
+| | 30 million combinations | can be over 40 seconds, with 5 GB |
+| Making a plan | 50 sites, 12 periods, 4 treatments and 3 targets | about a second, and 4 for the slowest of over a thousand |
+| | 30 sites, 6 periods and up to 11 targets that are all just missed | 1 to 3 seconds |
+| | 100 sites and 24 periods | can be 6 seconds |
+| | 200 sites and 24 periods | about a minute |
+
+A tangled comparison can take a look at every combination, above all if no single group would untangle it.
+A target that isn't met always does. Planning in batches takes about a tenth longer than planning without
+them, and a few times as long where caps get in the way.
+
+Three searches have a limit on their work. One that reaches it gives its best answer so far, and the report
+says that a shorter list or a much smaller plan may exist.
+
+- The search for the fewest untangling groups stops after about a second for each comparison. That only
+  affects lists of three or more.
+- The search that confirms a plan's 10% stops after 8,000 units of work, which usually takes a few seconds.
+  It splits the possible plans into branches, and each branch costs a unit for each combination that the
+  study has room in.
+- The search for whole batches within the rounded-up total first takes a brief look in the same way, for
+  2,000 units. It then looks at just the plans within that total, for 16,000 units. There each branch
+  costs a unit for each combination that it leaves open, and one for each level of the study. That allows
+  about 500 branches with 20 combinations and 10 levels, and 7 with 2,400 combinations. Sites or periods
+  that have the same groups, caps and bans are only tried as far as the total could use them, so spare
+  ones add little. Reaching the limit takes 1 to 10 seconds. Of the studies with tight caps that were
+  tried, about 1 in 2,000 reached it with up to 3 targets, and 1 in 100 with 3 to 11.
+
+## What's proved, and what's only tested
 
 The proofs say that an answer is right if there is one. **It isn't proved that every study gets a
-report.** That's only tested. Each search for a plan has a limit on its work, and at that limit it gives
-the best plan so far.
+report.** That's only tested.
 
 **Checked on every run.** Elimination or a search only proposes an answer. A separate check in exact
 arithmetic has to accept it, or the program stops with no report. It's proved that no answer skips its
@@ -233,8 +313,7 @@ sites, treatments and periods that the file names.
 These proofs start from a line's words and a number's value. Splitting a line into words, with its
 quotes and comment, and reading a number such as 0.25 or 1/3, are only tested. So are which files are
 accepted, and the messages for those that aren't. The proofs compare names exactly as they're typed,
-so refusing two spellings of one name is only tested, and a misspelling in a `group` or spare line
-makes a new level. The report begins by listing every name, so that you can look for one.
+so refusing two spellings of one name is only tested.
 
 **Proved of the report and the exit code.**
 
@@ -257,13 +336,18 @@ worked out is within the cap. It's the median rounded up to whole batches if tha
 many batches as do. If none does, it's the smaller of the median and the cap. Finding the median and
 the cap, and printing the size, are only tested.
 
-**Only tested.** The rest of the report's text, including the weights, tangles and groups as they're
-printed, and the comparison that a heading quotes. Also that the weights are precise, the standard
-error, that suggestions are the fewest, and that the one list has no needless group. For targets:
-which section a verdict is printed in, the best possible standard error, the plan as it's printed, and
-all three rules about how small it is, with or without batches. For batches: that they change no weight
-or standard error, that `batch 1` changes nothing, that each part of a batch is needed, and that a plan
-only passes the rounded-up total where it has to.
+**Only tested.**
+
+- The rest of the report's text is only tested. That includes the weights, tangles and groups as they're
+  printed, and the comparison that a heading quotes.
+- For comparisons, it's only tested that the weights are precise, that the standard error is right, that
+  suggestions are the fewest, and that the one list has no needless group.
+- For targets, it's only tested that a verdict is in the right section, that the best possible standard
+  error is right, and that the plan is printed as it was found. So are the three rules that keep the plan
+  small, with or without batches.
+- For batches, it's only tested that they change no weight or standard error, that `batch 1` changes
+  nothing, that each part of a batch is needed, and that a plan only passes the rounded-up total where it
+  has to.
 
 The tests generate studies with up to four comparisons, fractions for coefficients, and bans, and then
 read the report back. They compare its verdicts with a textbook rank test and its variances with a
