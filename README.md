@@ -6,7 +6,7 @@ site, treatment, period and size, and the comparisons that you want to make. It 
 A comparison is *separable* if some weights on the group averages cancel every difference between sites
 and periods, and `cantell` then prints those weights. Otherwise it's *tangled*, and `cantell` shows which
 effects are in the way and which extra groups would untangle it. If you give a comparison a target for
-its standard error, `cantell` also works out where to add patients to meet it.
+its standard error, `cantell` also works out where to add patients to meet it, which is called *the plan*.
 
 It takes a group's expected average to be its site's effect plus its period's plus its treatment's.
 It doesn't model interactions or carry-over, and it isn't a power calculation.
@@ -68,19 +68,6 @@ The command exits with 0 if every comparison can be separated and every target i
 mistake in the input, and 3 if the report couldn't be written. Any other code, such as 101 for a failed
 check or 102 for running out of memory, means that there's no verdict.
 
-## Three traps
-
-- **A misspelled site gets around a ban or a cap.** Any name in a `group` line, or in a line of spares
-  such as `sites East West`, counts as a real one. If you type Nroth there, `forbid North High *` doesn't
-  cover it, and you may be told to give High at Nroth. Read the list of names at the top of the report.
-- **Pasting in two suggestions can pass a cap, with no note.** The groups that untangle a comparison
-  and the plan that meets the targets are alternatives, and each only keeps to the caps by itself. Under
-  a cap of 40, a report may suggest 40 patients to untangle a comparison and 27 in the same place to meet
-  its target. Pasting in both makes 67. Paste in one list, and then run the check again.
-- **A target that's out of reach can look reachable.** The report may say "Target 0.2: out of reach. The
-  best possible is about 0.2000." The verdict is exact, but the number is rounded, and here it's really
-  a little above 0.2.
-
 ## The study file
 
 A *combination* is one site, one treatment and one period, and each site, treatment or period is called
@@ -101,6 +88,19 @@ spaces in straight double quotes. A spare's name needs them too if it has a comm
 or curly double quotes, or begins with a single quote.
 A name in `compare`, `target`, `forbid` or `cap` has to appear in a group or as a spare, so a
 misspelling in one of those lines is caught.
+
+## Three traps
+
+- **A misspelled site gets around a ban or a cap.** Any name in a `group` line, or in a line of spares
+  such as `sites East West`, counts as a real one. If you type Nroth there, `forbid North High *` doesn't
+  cover it, and you may be told to give High at Nroth. Read the list of names at the top of the report.
+- **Pasting in two suggestions can pass a cap, with no note.** The groups that untangle a comparison
+  and the plan that meets the targets are alternatives, and each only keeps to the caps by itself. Under
+  a cap of 40, a report may suggest 40 patients to untangle a comparison and 27 in the same place to meet
+  its target. Pasting in both makes 67. Paste in one list, and then run the check again.
+- **A target that's out of reach can look reachable.** The report may say "Target 0.2: out of reach. The
+  best possible is about 0.2000." The verdict is exact, but the number is rounded, and here it's really
+  a little above 0.2.
 
 ## Reading the report
 
@@ -139,8 +139,8 @@ Its report ends like this:
 - If not even that would, it's **out of reach**, and the best possible is the standard error after that
   filling, unless the comparison would still be tangled.
 
-The patients to add are called *the plan*. There's one plan for all the missed targets, and it doesn't
-count on any untangling groups. Three rules keep it small:
+There's one plan for all the missed targets, and it doesn't count on any untangling groups. Three rules
+keep it small:
 
 1. No patient could be left out of it.
 2. Its total is at most 10% above the fewest possible, plus one for each line. In the rare case that this
