@@ -1,7 +1,13 @@
 // Helpers for lists of cohorts, such as a plan or the room for one.
 import ./study { Cell, Cohort, GroupSize }
 
-pub fn cells_of(cohorts: [Cohort]) -> List<Cell> { cohorts.map(cohort => cohort.cell) }
+pub fn cells_of(cohorts: [Cohort]) -> List<Cell> {
+  // The claims about suggestions go by these cells, so it mustn't lose or change one.
+  claim result.size == cohorts.size
+  claim every index, cohort in cohorts { result[index] == cohort.cell }
+
+  cohorts.map(cohort => cohort.cell)
+}
 
 // Caps can add up to more than an Int holds.
 pub fn total(cohorts: [Cohort]) -> i128 { cohorts.sum(cohort => i128(cohort.size)) }
