@@ -73,7 +73,17 @@ pub fn write(study: Study, review: Review, shows_table: Bool = false) -> Text {
 
   var sections: List<Text> = [overview(study)]
   if shows_table { sections.push(table_of_effects(study)) }
-  for finding in review.findings { sections.push(describe(study, finding)) }
+  for index, finding in review.findings {
+    // The prover can find this by itself, but only after a long search.
+    invariant every done in review.findings[..index] {
+      any section in sections {
+        section.starts_with(heading(done)) and states_standing(section.bytes, done)
+      }
+    }
+
+    sections.push(describe(study, finding))
+  }
+
   if review.joint is some(joint) { sections.push(describe_joint(study, joint)) }
   if review.target_plan is some(found) { sections.push(describe_target_plan(study, found)) }
 
@@ -141,7 +151,11 @@ fn describe(study: Study, finding: Finding) -> Text {
 
   target = finding.question.target else return section
   standing = finding.standing else panic("a target has a verdict")
-  section + "  Target {target.written}: {describe_standing(standing)}\n"
+  line = "  Target {target.written}: {describe_standing(standing)}\n"
+
+  // Without this step, the claim about the verdict takes a long search.
+  prove line.starts_with(target_line(target, standing))
+  section + line
 }
 
 fn describe_standing(standing: Standing) -> Text {
