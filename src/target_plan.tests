@@ -120,13 +120,45 @@ fn without_suggestions(report: Str) -> List<Str> {
   })
 }
 
+const no_room = " would do. A cap leaves no room to round that plan up.\n"
+const caveat = "Each of those is needed, but a much smaller plan may exist.\n"
+
+// Batches can add the caveat in just one way: the search within the rounded-up total reaches its
+// limit, and so the plan passes that total. `usual` is the report without batches.
+fn without_new_caveat(report: Text, usual: Str) -> Text {
+  if usual.contains(caveat) { report } else { report.replace(no_room + caveat, no_room) }
+}
+
 test "a batch size changes only the suggestions, and a batch of 1 changes nothing" (
   sample: TargetTrial,
   batch: SampleBatch,
 ) {
   usual = report_on(sample.text())
   expect report_on(sample.text() + "batch 1") == usual
-  expect without_suggestions(report_on(sample.text() + batch.text())) == without_suggestions(usual)
+  batched = without_new_caveat(report_on(sample.text() + batch.text()), usual)
+  expect without_suggestions(batched) == without_suggestions(usual)
+}
+
+test "a search within the rounded-up total that reaches its limit adds just the caveat" {
+  set_time_limit(120s)
+  text = """
+    sites S0 S1 S2 S3
+    treatments T0 T1 T2 T3
+    periods P0 P1 P2 P3
+    group S3 T0 P0 149
+    group S3 T2 P1 132
+    forbid * T2 *
+    forbid * T0 *
+    target 12 1/3 T1 - 1/3 T2
+    target 12 1/3 T1 - 1/3 T2
+    target 12/190 1/2 T0 + 1/2 T1 + 1/2 T2 - 3/2 T3
+    cap * T3 P2 113
+    cap S3 T3 * 80
+
+    """
+  (usual, batched) = (report_on(text), report_on(text + "batch 61"))
+  expect batched.contains("\nWithout batches, 35,807 patients{no_room}{caveat}\n")
+  expect without_suggestions(batched.replace(caveat, "")) == without_suggestions(usual)
 }
 
 test "a plan in batches meets its targets within the caps, and no batch could be left out" (
@@ -202,10 +234,11 @@ test "no whole batches could take the place of a line that has part of one" (see
 }
 
 // Expects the plan's groups to be followed by the line about the plan without batches exactly if
-// they pass its rounded-up total, and by nothing else.
+// they pass its rounded-up total, and by nothing else but the caveat that can come with that line.
 fn expect_cost_is_told(text: Str, batch: Int) {
-  plan = plan_in(report_on("{text}batch {batch}")) else return
-  usual = printed_cohorts(plan_in(report_on(text)) else panic("a target is missed"))
+  unbatched = report_on(text)
+  plan = plan_in(without_new_caveat(report_on("{text}batch {batch}"), unbatched)) else return
+  usual = printed_cohorts(plan_in(unbatched) else panic("a target is missed"))
   added = printed_cohorts(plan)
   told = if total_of(added) > usual.sum(cohort => cohort.size.round_up(batch)) {
     "Without batches, {total_of(usual).with_noun("patient")} would do. A cap leaves no room to round that plan up."
